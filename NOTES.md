@@ -1,0 +1,19 @@
+# Notes
+
+## Open questions
+- **May amounts be negative?** SPEC.md only promises that nonnegative ones stay so. They're accepted, for anomalies and heat. No part of a layer takes the opposite sign to the whole, even if that flattens a straight profile where it crosses zero.
+- **Does a ripple of one unit count as a new peak?** It's taken not to, since 10 units can't fill three equal layers evenly. The rule on peaks holds exactly before rounding, and rounding moves each layer by less than one unit.
+- **May a layer have no thickness?** It's refused, since it has no concentration and no overlap fraction. A model whose layers vanish has to drop those first.
+
+## Rules that must always hold
+1. No salt is lost or made. Grids that cover the same depths hold exactly the same total, however often a profile is converted.
+2. Where the grids cover different depths, the report names those depths, and accounts for every unit that was left out.
+3. Nonnegative amounts never become negative.
+4. Converting to an identical grid changes nothing.
+5. A slope never creates a new peak or dip.
+6. Each total down to a new boundary is the exact one, rounded once. Nothing wraps or loses precision, however large the depths and amounts are.
+
+## Other rules
+- An amount is what a whole layer holds, and not a concentration.
+- A grid has at least one layer, and its boundaries increase with depth. They may be any Ints.
+- A total that lies halfway between two units rounds up. Rounding to even would turn a steady 1, 1, 1, 1 into 0, 2, 0, 2 on a staggered grid.
