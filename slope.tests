@@ -1,0 +1,35 @@
+const even = Limiter(10, 10, 10)
+
+test "a straight profile keeps its slope" {
+  expect even.fit(100, 200, 300) == Slope { tilt: 50, rises: true }
+  expect even.fit(-100, -200, -300) == Slope { tilt: 50, rises: false }
+
+  // The concentration is twice the depth, on boundaries 0, 1, 4 and 10.
+  expect Limiter(1, 3, 6).fit(1, 15, 84) == Slope { tilt: 9, rises: true }
+}
+
+test "the gentler side sets the slope, which is rounded down" {
+  expect even.fit(100, 111, 900).tilt == 5
+  expect even.fit(100, 889, 900).tilt == 5
+}
+
+test "a peak, a dip and the edge of a plateau are flat" {
+  (above, amount, below) = each((1, 90, 50), (90, 10, 50), (50, 50, 90), (90, 50, 50))
+  expect even.fit(above, amount, below).tilt == 0
+}
+
+test "peaks are judged by concentration, and not by amount" {
+  expect Limiter(10, 1, 10).fit(100, 200, 300).tilt == 0
+  expect Limiter(1, 10, 1).fit(10, 200, 30).tilt > 0
+}
+
+test "a slope stops where the layer would change sign" {
+  expect even.fit(-100, 7, 100) == Slope { tilt: 7, rises: true }
+  expect even.fit(-100, 0, 100).tilt == 0
+}
+
+test "a tilt of more than 64 bits isn't mistaken for its low word" {
+  limiter = Limiter(1, u64.max_value() - 2, 1)
+  slope = limiter.fit(Int.max_value(), Int.min_value(), Int.min_value())
+  expect slope == Slope { tilt: 1 << 63, rises: false }
+}
