@@ -1,0 +1,67 @@
+// Says which depths only one of two grids covers.
+
+import ./grid { Grid }
+
+pub data Depths { top: Int, bottom: Int }
+
+pub type Gap =
+  | left_out(Depths, i128)  // Only the source has these depths, and this much was in them.
+  | unfilled(Depths)        // Only the target has these depths, and they got nothing.
+
+// A grid has no holes, so there's at most one gap at each end of the column.
+pub data Report { above: Gap?, below: Gap? }
+
+// Takes the amounts that the source has above the target's top and below its bottom.
+pub fn report_of(source: Grid, target: Grid, amount_above: i128, amount_below: i128) -> Report {
+  above: Gap? = if source.top() < target.top() {
+    :left_out(depths_above(source, target), amount_above)
+  } else if target.top() < source.top() {
+    :unfilled(depths_above(target, source))
+  } else {
+    none
+  }
+
+  below: Gap? = if source.bottom() > target.bottom() {
+    :left_out(depths_below(source, target), amount_below)
+  } else if target.bottom() > source.bottom() {
+    :unfilled(depths_below(target, source))
+  } else {
+    none
+  }
+
+  Report { above, below }
+}
+
+fn depths_above(grid: Grid, other: Grid) -> Depths {
+  Depths { top: grid.top(), bottom: min(grid.bottom(), other.top()) }
+}
+
+fn depths_below(grid: Grid, other: Grid) -> Depths {
+  Depths { top: max(grid.top(), other.bottom()), bottom: grid.bottom() }
+}
+
+// Whether the two grids cover the same depths.
+pub fn Report.is_covered(self) -> Bool { @above is none and @below is none }
+
+// The amount that the target had no place for. A total of many layers may not fit in an Int.
+pub fn Report.left_out(self) -> i128 { left_out_in(@above) + left_out_in(@below) }
+
+fn left_out_in(gap: Gap?) -> i128 {
+  if gap is some(:left_out(_, amount)) { amount } else { 0 }
+}
+
+Gap is Shown {
+  fn text(self) -> Text {
+    match self {
+      :left_out(depths, amount) => "left out {amount} from depths {depths.top} to {depths.bottom}"
+      :unfilled(depths) => "had nothing for depths {depths.top} to {depths.bottom}"
+    }
+  }
+}
+
+Report is Shown {
+  fn text(self) -> Text {
+    if @is_covered() { return "covered every depth" }
+    [@above, @below].filter_map(end => end.map(gap => "{gap}")).join(", and ")
+  }
+}
