@@ -1,0 +1,154 @@
+// Tries the rules in NOTES.md directly, without saying how a slope is fitted or a total is rounded.
+
+import random
+import regrid { Grid, Plan }
+import ./samples
+
+fn convert(source: [Int], target: [Int], amounts: [Int]) -> List<Int> {
+  Plan(Grid(source), Grid(target)).convert(amounts).amounts
+}
+
+test "a total survives a long chain of conversions" (seed: u64) {
+  var rng = random.new(seed)
+  bits = rng.between(4, 64)
+  var boundaries = samples.boundaries(edit rng, bits)
+  var amounts = samples.amounts(edit rng, boundaries.size - 1, rng.between(1, 60))
+  total = amounts.sum()
+  for _ in 0..100 {
+    next = samples.boundaries_within(edit rng, boundaries, bits)
+    amounts = convert(boundaries, next, amounts)
+    boundaries = next
+    expect amounts.sum() == total
+  }
+}
+
+fn covers(boundaries: [Int], depth: Int) -> Bool {
+  boundaries[0] <= depth < boundaries[boundaries.size - 1]
+}
+
+test "the report names just the depths that one grid lacks" (seed: u64) {
+  var rng = random.new(seed)
+  source = samples.boundaries(edit rng, 5)
+  shift = rng.between(-30, 30)
+  target = samples.boundaries(edit rng, 5).map(depth => depth + shift)
+  amounts = samples.amounts(edit rng, source.size - 1, 20)
+  converted = Plan(Grid(source), Grid(target)).convert(amounts)
+  expect converted.amounts.sum() + converted.report.left_out() == amounts.sum()
+
+  var left_out = List<Int>(), unfilled = List<Int>()
+  for end in [converted.report.above, converted.report.below] {
+    match end {
+      some(:left_out(depths, _)) => for depth in depths.top..depths.bottom { left_out.push(depth) }
+      some(:unfilled(depths)) => for depth in depths.top..depths.bottom { unfilled.push(depth) }
+      none => {}
+    }
+  }
+
+  column = List.filled_by(100, i => i - 50)
+  expect left_out == column.filter(depth => covers(source, depth) and not covers(target, depth))
+  expect unfilled == column.filter(depth => covers(target, depth) and not covers(source, depth))
+}
+
+test "a layer that draws on no negative amount isn't negative" (seed: u64) {
+  var rng = random.new(seed)
+  for _ in 0..50 {
+    bits = rng.between(4, 64)
+    source = samples.boundaries(edit rng, bits)
+    target = samples.boundaries(edit rng, bits)
+    amounts = List.filled_by(source.size - 1, _ => samples.number(edit rng, rng.between(1, 60)))
+    for at, amount in convert(source, target, amounts) {
+      if amount >= 0 { continue }
+      expect any i in 0..amounts.size {
+        amounts[i] < 0 and source[i] < target[at + 1] and target[at] < source[i + 1]
+      }
+    }
+  }
+}
+
+test "an identical grid changes nothing" (seed: u64) {
+  var rng = random.new(seed)
+  boundaries = samples.boundaries(edit rng, rng.between(4, 64))
+  amounts = samples.amounts(edit rng, boundaries.size - 1, 64)
+  expect convert(boundaries, boundaries, amounts) == amounts
+}
+
+test "splitting layers and merging them again changes nothing" (seed: u64) {
+  var rng = random.new(seed)
+  bits = rng.between(4, 64)
+  coarse = samples.boundaries(edit rng, bits)
+  fine = Set.of(coarse + samples.boundaries_within(edit rng, coarse, bits)).keys().sorted()
+  amounts = samples.amounts(edit rng, coarse.size - 1, 64)
+  expect convert(fine, coarse, convert(coarse, fine, amounts)) == amounts
+}
+
+// Lists the profile's runs from the top, with 1 for a rise in concentration and -1 for a fall. It
+// skips a step that could be undone by moving both amounts less than `slack`.
+fn runs(boundaries: [Int], amounts: [Int], slack: Int) -> List<Int> {
+  var directions = List<Int>()
+  for at in 1..amounts.size {
+    upper = i128(boundaries[at]) - boundaries[at - 1]
+    lower = i128(boundaries[at + 1]) - boundaries[at]
+    rise = amounts[at] * upper - amounts[at - 1] * lower
+    if rise != 0 and rise.abs() >= slack * (upper + lower) { directions.push(Int(rise.sign())) }
+  }
+
+  directions.dedup()
+  directions
+}
+
+test "no peak or dip appears, beyond the rounding of a unit" (seed: u64) {
+  var rng = random.new(seed)
+  for _ in 0..50 {
+    source = samples.boundaries(edit rng, 7)
+    depth_count = source[source.size - 1] - source[0] + 1
+    every_depth = List.filled_by(depth_count, i => source[0] + i)
+    target = if rng.below(2) == 0 {
+      every_depth
+    } else {
+      samples.boundaries_within(edit rng, source, 7)
+    }
+
+    amounts = samples.amounts(edit rng, source.size - 1, rng.between(1, 60))
+
+    // Runs alternate, so one list is within another if it's shorter or the same.
+    before = runs(source, amounts, 0)
+    after = runs(target, convert(source, target, amounts), 1)
+    expect after.size < before.size or after == before
+  }
+}
+
+test "no concentration leaves the range that the source had" (seed: u64) {
+  var rng = random.new(seed)
+  for _ in 0..50 {
+    bits = rng.between(4, 64)
+    source = samples.boundaries(edit rng, bits)
+    target = samples.boundaries_within(edit rng, source, bits)
+    amounts = samples.amounts(edit rng, source.size - 1, rng.between(1, 60))
+    for at, amount in convert(source, target, amounts) {
+      thickness = i128(target[at + 1]) - target[at]
+      var reaches_up = false, reaches_down = false
+      for i, held in amounts {
+        source_thickness = i128(source[i + 1]) - source[i]
+        reaches_up = reaches_up or (amount - 1) * source_thickness < held * thickness
+        reaches_down = reaches_down or (amount + 1) * source_thickness > held * thickness
+      }
+
+      expect reaches_up and reaches_down
+    }
+  }
+}
+
+// Code that flattened every slope would pass all of the tests above.
+test "a straight profile is kept exactly between its end layers" (seed: u64) {
+  var rng = random.new(seed)
+  inner = samples.boundaries(edit rng, 20)
+  source = [inner[0] - 7] + inner + [inner[inner.size - 1] + 300]
+  target = samples.boundaries_within(edit rng, inner, 20)
+  expect convert(source, target, straight_profile(source)) == straight_profile(target)
+}
+
+// The concentration is 2^21 plus twice the depth.
+fn straight_profile(boundaries: [Int]) -> List<Int> {
+  totals = boundaries.map(depth => (1 << 21) * depth + depth * depth)
+  List.filled_by(totals.size - 1, i => totals[i + 1] - totals[i])
+}
