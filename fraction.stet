@@ -62,3 +62,10 @@ pub inline fn Fraction.whole_of(self, factor: U128) -> U128 {
   (high, upper) = @mul_add(factor.high, Fraction { words: shifted })
   U128 { high, low: upper.words[n - 1] }
 }
+
+// Like whole_of, but with just the two leading words, so it's exact while factor * denominator is
+// below 2^128. Adding the factor rounds those words up.
+pub inline fn Fraction.whole_of_narrow(self, factor: u64) -> u64 {
+  leading = Fraction { words: [@words[n - 2], @words[n - 1]] }
+  leading.mul_add(factor, Fraction { words: [factor, 0] }).0
+}

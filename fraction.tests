@@ -58,3 +58,15 @@ test "a product just short of a whole number stays short of it" {
   expect fraction.whole_of(square) == U128 { low: 1 }
   expect fraction.whole_of(square.wrapping_sub(U128 { low: 1 })) == U128 {}
 }
+
+type SmallDivisor = u32 where it > 0
+
+test "two words are exact for a 64-bit factor and denominator" (
+  n: U128,
+  a: SmallDivisor,
+  b: SmallDivisor,
+  factor: u64,
+) {
+  fraction = Fraction<4>.of(below(n, a, b), a, b)
+  expect U128 { low: fraction.whole_of_narrow(factor) } == fraction.whole_of(U128 { low: factor })
+}

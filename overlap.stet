@@ -5,7 +5,7 @@
 // 2t - t^2 of one that's thickest at the top. None of the terms is negative, so rounding each of
 // those fractions up can only add to the sum.
 
-import u128 { mul_wide }
+import u128 { U128, mul_wide }
 import ./fraction { Fraction }
 import ./slope { Slope, magnitude }
 
@@ -14,7 +14,10 @@ import ./slope { Slope, magnitude }
 // than 2^-129 away from one. That error therefore never changes how a sum rounds.
 pub type Overlap { of_flat: Fraction<3>, of_deep_wedge: Fraction<3>, of_shallow_wedge: Fraction<3> }
 
-const half: u64 = 1 << 63
+const half = Fraction<3> { words: [0, 0, 1 << 63] }
+
+// This is 2^-129 less, which outweighs the fractions' error at a tie, and changes nothing else.
+const just_under_half = Fraction<3> { words: [1 << 63, u64.max_value(), (1 << 63) - 1] }
 
 // Describes the part of a layer that's within `offset` of its top.
 pub fn Overlap.new(offset: u64, thickness: u64) -> Overlap {
@@ -33,16 +36,29 @@ pub fn Overlap.new(offset: u64, thickness: u64) -> Overlap {
 pub inline fn Overlap.share(self, amount: Int, slope: Slope) -> i128 {
   require slope.tilt <= max(amount, -amount)
 
-  // A negative amount is handled by its magnitude, which has to round a tie down. So what's added
-  // for rounding is a half less 2^-129, which is enough to outweigh the fractions' error.
-  is_negative = amount < 0
-  rounding = Fraction {
-    words: if is_negative { [half, u64.max_value(), half - 1] } else { [0, 0, half] },
-  }
+  units = i128(@quick_magnitude(amount, slope) else @full_magnitude(amount, slope))
+  if amount < 0 { -units } else { units }
+}
 
-  of_wedge = if slope.rises != is_negative { @of_deep_wedge } else { @of_shallow_wedge }
+// Returns the share's magnitude, from two 256-bit products.
+fn Overlap.full_magnitude(self, amount: Int, slope: Slope) -> u64 {
+  // For a negative amount to round a tie up, its magnitude has to round down.
+  rounding = if amount < 0 { just_under_half } else { half }
   (from_flat, left) = @of_flat.mul_add(magnitude(amount) - slope.tilt, rounding)
-  (from_wedge, _) = of_wedge.mul_add(slope.tilt, left)
-  units = i128(from_flat) + from_wedge
-  if is_negative { -units } else { units }
+  (from_wedge, _) = @of_wedge(amount, slope).mul_add(slope.tilt, left)
+  from_flat + from_wedge
+}
+
+// Finds the same from just the leading words, or returns none if the others could change it. They
+// can add no more than one to the estimate's low word for each unit of the amount.
+inline fn Overlap.quick_magnitude(self, amount: Int, slope: Slope) -> u64? {
+  estimate = mul_wide(@of_flat.words[2], magnitude(amount) - slope.tilt)
+    .wrapping_add(mul_wide(@of_wedge(amount, slope).words[2], slope.tilt))
+    .wrapping_add(U128 { low: half.words[2] - u64(amount < 0) })
+  if magnitude(amount) <= u64.max_value() - estimate.low { estimate.high } else { none }
+}
+
+// A negative amount has its greatest magnitude where its concentration is least.
+inline fn Overlap.of_wedge(self, amount: Int, slope: Slope) -> read Fraction<3> {
+  if slope.rises != (amount < 0) { @of_deep_wedge } else { @of_shallow_wedge }
 }

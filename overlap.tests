@@ -22,6 +22,10 @@ fn check_share(offset: u64, thickness: u64, amount: Int, slope: Slope) {
   rounded =
     numerator.mul_int(2).add(square).div_rem_floor(square.mul_int(2)) else panic("w isn't 0")
   expect Integer.from_i128(Overlap(offset, thickness).share(amount, slope)) == rounded.quotient
+
+  // Few inputs reach the full products by themselves.
+  full = Overlap(offset, thickness).full_magnitude(amount, slope)
+  expect Integer.from_i128(full) == rounded.quotient.abs()
 }
 
 test "a share is the exact integral, rounded" (a: u64, b: u64, amount: Int, slope: Slope) {
@@ -61,4 +65,10 @@ test "the largest layers and amounts are shared exactly" {
   amount = each(Int.min_value(), Int.max_value())
   tilt = each(0, 2, magnitude(amount))
   check_share(offset, thickness, amount, Slope { tilt, rises: each(true, false) })
+}
+
+test "the leading words aren't trusted when the others could carry" {
+  sixth = Overlap(1, 6)
+  expect sixth.quick_magnitude(9, flat) is none and sixth.full_magnitude(9, flat) == 2
+  expect sixth.quick_magnitude(10, flat) == 2
 }

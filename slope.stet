@@ -14,7 +14,8 @@ pub data Slope { tilt: u64, rises: Bool }
 pub const flat = Slope { tilt: 0, rises: false }
 
 // All that's needed to fit a slope to one layer, apart from the amounts.
-pub type Limiter { thickness: u64, above: Neighbor, below: Neighbor }
+// Amounts whose magnitudes are below `narrow_bound` can be fitted in 64-bit arithmetic.
+pub type Limiter { thickness: u64, above: Neighbor, below: Neighbor, narrow_bound: u64 }
 
 // The reciprocal turns a difference between the two layers into the tilt that would reach this one.
 type Neighbor { thickness: u64, reciprocal: Fraction<4> }
@@ -24,7 +25,15 @@ pub fn Limiter.new(above: u64, thickness: u64, below: u64) -> Limiter {
   require above > 0, thickness > 0, below > 0
   require above + thickness + below <= u64.max_value()
 
-  Limiter { thickness, above: Neighbor(above, thickness), below: Neighbor(below, thickness) }
+  // Below this bound, a rise fits in an Int, and each reciprocal's denominator fits in a word.
+  span = thickness + max(above, below)
+  narrow_bound: u64 = if span.bit_width() <= 32 { 1 << (63 - span.bit_width()) } else { 0 }
+  Limiter {
+    thickness,
+    above: Neighbor(above, thickness),
+    below: Neighbor(below, thickness),
+    narrow_bound,
+  }
 }
 
 fn Neighbor.new(thickness: u64, middle: u64) -> Neighbor {
@@ -37,6 +46,25 @@ pub inline fn Limiter.fit(self, above: Int, amount: Int, below: Int) -> Slope {
   // No part of the layer has the opposite sign to the whole.
   claim result.tilt <= max(amount, -amount)
 
+  if (magnitude(above) | magnitude(amount) | magnitude(below)) < @narrow_bound {
+    @fit_narrow(above, amount, below)
+  } else {
+    @fit_wide(above, amount, below)
+  }
+}
+
+// Gives the same tilt as fit_wide. It has no branch on peaks, which noise makes hard to predict.
+inline fn Limiter.fit_narrow(self, above: Int, amount: Int, below: Int) -> Slope {
+  rise_in = amount * Int(@above.thickness) - above * Int(@thickness)
+  rise_out = below * Int(@thickness) - amount * Int(@below.thickness)
+  from_above = @above.reciprocal.whole_of_narrow(magnitude(rise_in))
+  from_below = @below.reciprocal.whole_of_narrow(magnitude(rise_out))
+  tilt = min(min(from_above, from_below), magnitude(amount))
+  is_monotonic = (rise_in < 0) == (rise_out < 0)
+  Slope { tilt: tilt * u64(is_monotonic), rises: rise_in > 0 }
+}
+
+fn Limiter.fit_wide(self, above: Int, amount: Int, below: Int) -> Slope {
   // Each is a difference of concentrations, times both thicknesses. It fits in an i128 because the
   // two thicknesses add up to less than 2^64.
   rise_in = i128(amount) * @above.thickness - i128(above) * @thickness

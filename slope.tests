@@ -33,3 +33,19 @@ test "a tilt of more than 64 bits isn't mistaken for its low word" {
   slope = limiter.fit(Int.max_value(), Int.min_value(), Int.min_value())
   expect slope == Slope { tilt: 1 << 63, rises: false }
 }
+
+test "the narrow fit agrees with the wide one, on both sides of its bound" {
+  thicknesses: List<u64> = [1, 2, 255, (1 << 31) - 1, 1 << 31, (1 << 32) - 2]
+  limiter = Limiter(each(thicknesses), each(thicknesses), each(thicknesses))
+  bound = Int(limiter.narrow_bound)
+  amounts = [-bound, 1 - bound, -bound / 3, 0, bound / 2, bound - 1, bound]
+  for above in amounts {
+    for amount in amounts {
+      for below in amounts {
+        fitted = limiter.fit(above, amount, below)
+        wide = limiter.fit_wide(above, amount, below)
+        expect fitted == wide or (fitted.tilt == 0 and wide.tilt == 0)
+      }
+    }
+  }
+}
