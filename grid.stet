@@ -17,7 +17,9 @@ GridError is Shown {
 }
 
 pub spec fn is_increasing(depths: [Int]) -> Bool {
-  every i in 1..depths.size { depths[i - 1] < depths[i] }
+  every j in 0..depths.size {
+    every i in 0..j { depths[i] < depths[j] }
+  }
 }
 
 // Makes a grid from its boundaries, shallowest first. A layer with no thickness is refused, since
@@ -28,6 +30,8 @@ pub fn Grid.new(boundaries: [Int]) -> Grid fails GridError {
 
   if boundaries.size < 2 { fail :no_layers }
   for at in 1..boundaries.size {
+    invariant is_increasing(boundaries[..at])
+
     if boundaries[at] <= boundaries[at - 1] { fail :not_increasing(at) }
   }
 

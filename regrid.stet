@@ -39,6 +39,8 @@ pub type Plan {
   cuts: List<Cut>,
   limiters: List<Limiter>,
 }
+  claim @cuts.size == @target.boundaries.size
+  claim every at, cut in @cuts { cut.is_at(@target.boundaries[at], @source.boundaries) }
 
 // Where one of the target's boundaries falls in the source.
 type Cut {
@@ -54,7 +56,17 @@ type Cut {
   limiter: Size? = none,
 }
 
+spec fn Cut.is_at(self, depth: Int, boundaries: [Int]) -> Bool {
+  last = boundaries.size - 1
+  @layers_above <= last
+    and (@layers_above == 0 or boundaries[@layers_above] <= depth)
+    and (@layers_above == last or depth < boundaries[@layers_above + 1])
+    and (@overlap is not none) == (@layers_above < last and boundaries[@layers_above] < depth)
+}
+
 pub fn Plan.new(take source: Grid, take target: Grid) -> Plan {
+  claim identical(result.source, old source) and identical(result.target, old target)
+
   var cuts = List<Cut>(), limiters = List<Limiter>(), layer = 0, last_fitted = 0
   cuts.reserve(target.boundaries.size)
   for depth in target.boundaries {
@@ -83,6 +95,11 @@ fn limiter_for(source: Grid, layer: Int) -> Limiter {
 
 // Takes the amount in each of the source's layers, and returns those in the target's.
 pub fn Plan.convert(self, amounts: [Int]) -> Converted fails ConvertError {
+  claim if succeeds { @conserves(amounts, result.amounts, result.report) }
+  claim if @source.boundaries == @target.boundaries and amounts.size == @source.layer_count() {
+    succeeds and result.amounts == amounts
+  }
+
   var converted = List.filled(@target.layer_count(), 0)
   report = @convert_into(amounts, edit converted)
   Converted { amounts: converted, report }
@@ -92,14 +109,34 @@ pub fn Plan.convert(self, amounts: [Int]) -> Converted fails ConvertError {
 // leaves it partly written.
 pub fn Plan.convert_into(self, amounts: [Int], edit out: [Int]) -> Report fails ConvertError {
   require out.size == @target.layer_count()
+  claim if succeeds { @conserves(amounts, out, result) }
+  claim if @source.boundaries == @target.boundaries and amounts.size == @source.layer_count() {
+    succeeds and out == amounts
+  }
 
   if amounts.size != @source.layer_count() { fail :wrong_size(@source.layer_count(), amounts.size) }
+
+  spec is_identical = @source.boundaries == @target.boundaries
+  prove if is_identical {
+    every at, cut in @cuts { cut.layers_above == at and cut.overlap is none }
+  }
+
+  prove every at in 1..@cuts.size { @cuts[at - 1].layers_above <= @cuts[at].layers_above }
 
   // Each layer gets the difference between two rounded totals, so the roundings cancel out.
   var layer = 0, passed: i128 = 0, fitted = flat
   var above: i128 = 0, previous: i128 = 0
   for at, cut in @cuts {
+    invariant layer == if at == 0 { 0 } else { @cuts[at - 1].layers_above }
+    invariant passed == amounts[..layer].sum()
+    invariant if at > 0 { above + out[..at - 1].sum() == previous }
+    invariant if at > 0 and @cuts[0].layers_above == 0 and @cuts[0].overlap is none { above == 0 }
+    invariant if at > 0 and @cuts[at - 1].overlap is none { previous == passed }
+    invariant if is_identical and at > 0 { out[..at - 1] == amounts[..at - 1] }
+
     while layer < cut.layers_above {
+      invariant layer <= cut.layers_above and passed == amounts[..layer].sum()
+
       passed += amounts[layer]
       layer += 1
       fitted = flat
@@ -121,6 +158,25 @@ pub fn Plan.convert_into(self, amounts: [Int], edit out: [Int]) -> Report fails 
     previous = total
   }
 
-  for amount in amounts[layer..] { passed += amount }
+  for rest in layer..amounts.size {
+    invariant passed == amounts[..rest].sum()
+
+    passed += amounts[rest]
+  }
+
   report_of(@source, @target, above, passed - previous)
+}
+
+// Every unit is either in the target or in the report, and between grids that cover the same depths
+// they're all in the target.
+pub spec fn Plan.conserves(self, before: [Int], after: [Int], report: Report) -> Bool {
+  after.size == @target.layer_count()
+    and after.sum() + amount_in(report.above) + amount_in(report.below) == before.sum()
+    and if @source.top() == @target.top() and @source.bottom() == @target.bottom() {
+      after.sum() == before.sum()
+    }
+}
+
+spec fn amount_in(gap: Gap?) -> Int {
+  if gap is some(:left_out(_, amount)) { amount } else { 0 }
 }
