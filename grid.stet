@@ -40,9 +40,17 @@ pub fn Grid.new(boundaries: [Int]) -> Grid fails GridError {
 
 pub fn Grid.layer_count(self) -> Int { @boundaries.size - 1 }
 
-pub fn Grid.top(self) -> Int { @boundaries[0] }
+pub fn Grid.top(self) -> Int {
+  claim @boundaries.has(result) and every depth in @boundaries { result <= depth }
 
-pub fn Grid.bottom(self) -> Int { @boundaries[@layer_count()] }
+  @boundaries[0]
+}
+
+pub fn Grid.bottom(self) -> Int {
+  claim @boundaries.has(result) and every depth in @boundaries { depth <= result }
+
+  @boundaries[@layer_count()]
+}
 
 // This is a u64 because the distance between two Ints may not fit in an Int.
 pub fn Grid.thickness(self, layer: Int) -> u64 {

@@ -96,6 +96,7 @@ fn limiter_for(source: Grid, layer: Int) -> Limiter {
 // Takes the amount in each of the source's layers, and returns those in the target's.
 pub fn Plan.convert(self, amounts: [Int]) -> Converted fails ConvertError {
   claim if succeeds { @conserves(amounts, result.amounts, result.report) }
+  claim if succeeds { result.report.names_gaps(@source, @target) }
   claim if @source.boundaries == @target.boundaries and amounts.size == @source.layer_count() {
     succeeds and result.amounts == amounts
   }
@@ -110,9 +111,12 @@ pub fn Plan.convert(self, amounts: [Int]) -> Converted fails ConvertError {
 pub fn Plan.convert_into(self, amounts: [Int], edit out: [Int]) -> Report fails ConvertError {
   require out.size == @target.layer_count()
   claim if succeeds { @conserves(amounts, out, result) }
+  claim if succeeds { result.names_gaps(@source, @target) }
   claim if @source.boundaries == @target.boundaries and amounts.size == @source.layer_count() {
     succeeds and out == amounts
   }
+
+  claim never allocates
 
   if amounts.size != @source.layer_count() { fail :wrong_size(@source.layer_count(), amounts.size) }
 

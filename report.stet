@@ -13,6 +13,8 @@ pub data Report { above: Gap?, below: Gap? }
 
 // Takes the amounts that the source has above the target's top and below its bottom.
 pub fn report_of(source: Grid, target: Grid, amount_above: i128, amount_below: i128) -> Report {
+  claim result.names_gaps(source, target)
+
   above: Gap? = if source.top() < target.top() {
     :left_out(depths_above(source, target), amount_above)
   } else if target.top() < source.top() {
@@ -64,4 +66,23 @@ Report is Shown {
     if @is_covered() { return "covered every depth" }
     [@above, @below].filter_map(end => end.map(gap => "{gap}")).join(", and ")
   }
+}
+
+// A depth is reported exactly when one grid covers it and the other doesn't.
+pub spec fn Report.names_gaps(self, source: Grid, target: Grid) -> Bool {
+  every depth: Int {
+    in_source = source.top() <= depth < source.bottom()
+    in_target = target.top() <= depth < target.bottom()
+    (is_left_out(depth, @above) or is_left_out(depth, @below)) == (in_source and not in_target)
+      and (is_unfilled(depth, @above) or is_unfilled(depth, @below))
+        == (in_target and not in_source)
+  }
+}
+
+spec fn is_left_out(depth: Int, gap: Gap?) -> Bool {
+  gap is some(:left_out(depths, _)) and depths.top <= depth < depths.bottom
+}
+
+spec fn is_unfilled(depth: Int, gap: Gap?) -> Bool {
+  gap is some(:unfilled(depths)) and depths.top <= depth < depths.bottom
 }
