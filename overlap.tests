@@ -72,3 +72,13 @@ test "the leading words aren't trusted when the others could carry" {
   expect sixth.quick_magnitude(9, flat) is none and sixth.full_magnitude(9, flat) == 2
   expect sixth.quick_magnitude(10, flat) == 2
 }
+
+// These were solved for, so that the integral's magnitude is 1 / (2 w^2) below a tie, and then as
+// far above one, in the thickest layer of all. No input comes closer.
+test "the thickest layer's nearest misses of a tie round the right way" {
+  sign = each(1, -1)
+  below = Slope { tilt: 1 << 57, rises: sign < 0 }
+  check_share(8, u64.max_value(), sign * 1_008_806_316_530_991_104, below)
+  above = Slope { tilt: 1_905_655_379_515_449_547, rises: sign < 0 }
+  check_share(11, u64.max_value(), sign * 8_994_693_391_312_921_863, above)
+}

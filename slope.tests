@@ -49,3 +49,8 @@ test "the narrow fit agrees with the wide one, on both sides of its bound" {
     }
   }
 }
+
+test "a denominator that may not fit in a word always takes the wide fit" {
+  expect Limiter(1, 1 << 31, 1 << 31).narrow_bound == 0
+  expect Limiter(1 << 31, 1 << 31, 1).narrow_bound == 0
+}
