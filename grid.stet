@@ -30,8 +30,6 @@ pub fn Grid.new(boundaries: [Int]) -> Grid fails GridError {
 
   if boundaries.size < 2 { fail :no_layers }
   for at in 1..boundaries.size {
-    invariant is_increasing(boundaries[..at])
-
     if boundaries[at] <= boundaries[at - 1] { fail :not_increasing(at) }
   }
 
