@@ -14,6 +14,5 @@
 6. Each total down to a new boundary is the exact one, rounded once. Nothing wraps or loses precision, however large the depths and amounts are.
 
 ## Other rules
-- An amount is what a whole layer holds, and not a concentration.
-- A grid has at least one layer, and its boundaries increase with depth. They may be any Ints.
 - A total that lies halfway between two units rounds up. Rounding to even would turn a steady 1, 1, 1, 1 into 0, 2, 0, 2 on a staggered grid.
+- A target layer that the source only partly covers gets just that part's amount. Nothing is extrapolated.

@@ -56,6 +56,7 @@ type Cut {
   limiter: Size? = none,
 }
 
+// Whether this cut is where a depth falls among the source's boundaries.
 spec fn Cut.is_at(self, depth: Int, boundaries: [Int]) -> Bool {
   last = boundaries.size - 1
   @layers_above <= last
@@ -128,6 +129,8 @@ pub fn Plan.convert_into(self, amounts: [Int], edit out: [Int]) -> Report fails 
   prove every at in 1..@cuts.size { @cuts[at - 1].layers_above <= @cuts[at].layers_above }
 
   // Each layer gets the difference between two rounded totals, so the roundings cancel out.
+  // `passed` is the total of the source's first `layer` layers. `above` is the total down to the
+  // first cut, and `previous` is the total down to the latest.
   var layer = 0, passed: i128 = 0, fitted = flat
   var above: i128 = 0, previous: i128 = 0
   for at, cut in @cuts {
