@@ -6,6 +6,7 @@
 pub module
 
 import ./grid
+import ./narrow/plan { NarrowPlan }
 import ./pass { Outside }
 import ./report { report_of }
 import ./wide { WidePlan }
@@ -23,13 +24,15 @@ pub data Converted { amounts: List<Int>, report: Report }
 pub type Plan { pub readonly source: Grid, pub readonly target: Grid, method: Method }
   claim (@method is :identical) == (@source.boundaries == @target.boundaries)
 
-type Method = identical | wide(WidePlan)
+type Method = identical | narrow(NarrowPlan) | wide(WidePlan)
 
 pub fn Plan.new(take source: Grid, take target: Grid) -> Plan {
   claim identical(result.source, old source) and identical(result.target, old target)
 
   method: Method = if source.boundaries == target.boundaries {
     :identical
+  } else if NarrowPlan.of(source, target) is some(narrow) {
+    :narrow(narrow)
   } else {
     :wide(WidePlan(source, target))
   }
@@ -70,7 +73,8 @@ pub fn Plan.convert_into(self, amounts: [Int], edit out: [Int]) -> Report fails 
       Outside { above: 0, below: 0 }
     }
 
-    :wide(plan) => plan.convert(@source, @target, amounts, edit out)
+    :narrow(narrow) => narrow.convert(@source, @target, amounts, edit out)
+    :wide(wide) => wide.convert(@source, @target, amounts, edit out)
   }
 
   report_of(@source, @target, outside.above, outside.below)

@@ -49,3 +49,35 @@ test "every pair of small grids converts exactly" {
     for target in grids { compare(source, target, [1, 15, 20, 99][..source.size - 1]) }
   }
 }
+
+test "grids that are long enough for rows convert exactly" (seed: u64) {
+  var rng = random.new(seed)
+  for _ in 0..3 {
+    (source, target, amounts) = samples.long_case(edit rng, rng.between(7, 26), rng.between(7, 26))
+    compare(source, target, amounts)
+  }
+}
+
+// The target splits each layer in two.
+test "amounts and thicknesses at the limits of floats convert exactly" {
+  thickness = each(3, (1 << 24) - 1, 1 << 24, (1 << 24) + 1)
+  most = (1 << 49) / max(thickness, 9) + each(-1, 0)
+  top = each(-(1 << 53) - 1, -(1 << 53), (1 << 53) - 9 * thickness, (1 << 53) - 9 * thickness + 1)
+  sign = each(1, -1)
+  source = List.filled_by(10, i => top + i * thickness)
+  target = List.filled_by(19, i => top + i * thickness / 2)
+  compare(source, target, List.filled_by(9, i => sign * (most >> (8 - i))))
+}
+
+test "a target may reach to the ends of the Ints" {
+  source = List.filled_by(17, i => i * i)
+  inner = List.filled_by(each(7, 16, 30), i => 9 * i - 10)
+  target = [Int.min_value()] + inner + [Int.max_value()]
+  compare(source, target, List.filled_by(16, i => 1000 * i * i))
+}
+
+test "an overflow between thin layers is reported" {
+  source = List.filled_by(17, i => 2 * i)
+  target = List.filled_by(each(9, 20), i => 5 * i)
+  compare(source, target, List.filled_by(16, i => if i < 9 { i } else { Int.max_value() }))
+}

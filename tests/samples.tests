@@ -26,3 +26,53 @@ pub fn boundaries_within(edit rng: Rng, other: [Int], bits: Int) -> List<Int> {
 pub fn amounts(edit rng: Rng, count: Int, bits: Int) -> List<Int> {
   List.filled_by(count, _ => number(edit rng, bits))
 }
+
+// Exactly this many layers. In some grids they're even, and in some, runs of them are very thin.
+pub fn long_boundaries(edit rng: Rng, top: Int, layers: Size, thickest: Int) -> List<Int> {
+  style = rng.below(4)
+  var depths: List<Int> = [top]
+  for at in 0..layers {
+    thickness = match style {
+      0 => thickest
+      1 if at / 11 % 2 == 0 => 1
+      else => rng.between(1, thickest)
+    }
+
+    depths.push(depths[at] + thickness)
+  }
+
+  depths
+}
+
+// Amounts of up to `most`, which may follow a smooth concentration, be noise, or have either sign.
+pub fn profile(edit rng: Rng, depths: [Int], most: Int) -> List<Int> {
+  layers = depths.size - 1
+  thickest = List.filled_by(layers, i => depths[i + 1] - depths[i]).max() else 1
+  style = rng.below(3)
+  List.filled_by(layers, i => {
+    level = most / thickest / (2 * layers) * (layers + i)
+    match style {
+      0 => level * (depths[i + 1] - depths[i]) + rng.below(3)
+      1 => rng.between(0, most)
+      else => rng.between(0, most) * (1 - 2 * rng.below(2))
+    }
+  })
+}
+
+// Two grids with these counts of layers, and a profile for the first. The thicknesses and amounts
+// are on both sides of what floats can hold, and the grids' ends may meet, cross or miss.
+pub fn long_case(edit rng: Rng, from: Size, to: Size) -> (List<Int>, List<Int>, List<Int>) {
+  thickest = rng.between(1, 1 << rng.below(26))
+  source = long_boundaries(edit rng, number(edit rng, rng.between(1, 56)), from, thickest)
+  column = source[from] - source[0]
+  shift = match rng.below(4) {
+    0 => 0
+    1 => rng.between(-2 * column, 2 * column)
+    else => rng.between(-thickest, thickest)
+  }
+
+  var target = long_boundaries(edit rng, source[0] + shift, to, 1 + 2 * column / to)
+  if rng.below(2) == 0 and target[to - 1] < source[from] { target[to] = source[from] }
+  bits = if rng.below(8) == 0 { 62 } else { rng.between(25, 52) }
+  (source, target, profile(edit rng, source, max((1 << bits) / thickest, 1)))
+}

@@ -1,0 +1,82 @@
+// A plan for grids whose layers are thin enough to convert eight at a time, in floats.
+
+import ../grid { Grid }
+import ../pass { ConvertError, Outside }
+import ./exact { Arithmetic, max_product, max_thickness }
+import ./large
+import ./refine { Refiner }
+
+// Floats hold every depth up to this exactly.
+const max_depth = 1 << 53
+
+// Floats suit amounts up to `amount_limit`, and the quick arithmetic suits tilts below
+// `tilt_limit`.
+pub type NarrowPlan { rows: Refiner, amount_limit: Int, tilt_limit: F64 }
+
+// Returns none if the grids are too small to fill a row, or too large for floats.
+pub fn NarrowPlan.of(source: Grid, target: Grid) -> NarrowPlan? {
+  if source.layer_count() < 8 or target.layer_count() < source.layer_count() { return none }
+  if source.top() < -max_depth or source.bottom() > max_depth { return none }
+  thickest = thickest_layer(source.boundaries)
+  if thickest > max_thickness { return none }
+
+  NarrowPlan {
+    rows: Refiner(source.boundaries, target.boundaries),
+
+    // The count of layers is here to keep their total near the origin.
+    amount_limit: max_product / max(thickest, source.layer_count()),
+    tilt_limit: F64(max_product) / F64(thickest * thickest),
+  }
+}
+
+simd fn thickest_layer(boundaries: [Int]) -> Int {
+  var thickest = 0
+  for at in 1..boundaries.size {
+    thickest = max(thickest, boundaries[at] - boundaries[at - 1])
+  }
+
+  thickest
+}
+
+// Takes the grids that the plan was made for.
+pub inline fn NarrowPlan.convert(
+  self,
+  source: Grid,
+  target: Grid,
+  amounts: [Int],
+  edit out: [Int],
+) -> Outside fails ConvertError {
+  require amounts.size == source.layer_count(), out.size == target.layer_count()
+
+  @convert_quickly(amounts, edit out)
+    else @convert_carefully(amounts, edit out)
+    else large.convert(source, target, amounts, edit out)
+}
+
+// Returns none if an amount is negative or too large, or a tilt is too steep.
+simd fn NarrowPlan.convert_quickly(self, amounts: [Int], edit out: [Int]) -> Outside? {
+  var bits = 0
+  for amount in amounts { bits |= amount }
+  if not 0 <= bits < @amount_limit { return none }
+
+  @convert_rows(amounts, edit out, :quick, @tilt_limit)
+}
+
+// Returns none if an amount is too large.
+simd fn NarrowPlan.convert_carefully(self, amounts: [Int], edit out: [Int]) -> Outside? {
+  var bits = 0
+  for amount in amounts { bits |= amount ^ (amount >> 63) }
+  if bits >= @amount_limit { return none }
+
+  @convert_rows(amounts, edit out, :careful, F64.infinity())
+}
+
+inline fn NarrowPlan.convert_rows(
+  self,
+  amounts: [Int],
+  edit out: [Int],
+  arithmetic: Arithmetic,
+  tilt_limit: F64,
+) -> Outside? {
+  @rows.convert(amounts, edit out, arithmetic, tilt_limit)
+}

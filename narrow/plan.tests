@@ -1,0 +1,50 @@
+import random
+import /tests/samples
+import /wide { WidePlan }
+
+fn even_grid(layers: Size, thickness: Int) -> Grid {
+  Grid(List.filled_by(layers + 1, i => i * thickness))
+}
+
+fn compare_with_wide(source: Grid, target: Grid, amounts: [Int]) {
+  plan = NarrowPlan.of(source, target) else return
+  var out = List.filled(target.layer_count(), -1), expected = List.filled(target.layer_count(), -1)
+  outside = plan.convert(source, target, amounts, edit out) catch _ {
+    expect WidePlan(source, target).convert(source, target, amounts, edit expected) fails _
+    expect out == expected
+    return
+  }
+
+  expect outside == WidePlan(source, target).convert(source, target, amounts, edit expected)
+  expect out == expected
+}
+
+test "a narrow plan gives a wide plan's answers" (seed: u64) {
+  var rng = random.new(seed)
+  for _ in 0..10 {
+    (source, target, amounts) = samples.long_case(edit rng, rng.between(8, 70), rng.between(8, 70))
+    compare_with_wide(Grid(source), Grid(target), amounts)
+  }
+}
+
+test "each profile gets the quickest arithmetic that's exact for it" {
+  plan = NarrowPlan.of(even_grid(8, 1 << 16), even_grid(20, 30_000)) else panic("they're narrow")
+  var out = List.filled(20, 0)
+  gentle = List.filled_by(8, i => 100_000_000 + i * 100_000)
+  expect plan.convert_quickly(gentle, edit out) is not none
+
+  steep = List.filled_by(8, i => i * 100_000_000)
+  for amounts in [steep, gentle.map(amount => -amount)] {
+    expect plan.convert_quickly(amounts, edit out) is none
+    expect plan.convert_carefully(amounts, edit out) is not none
+  }
+
+  expect plan.convert_carefully(gentle.map(amount => amount * 100), edit out) is none
+}
+
+test "short grids and thick layers aren't narrow" {
+  expect NarrowPlan.of(even_grid(7, 10), even_grid(20, 3)) is none
+  expect NarrowPlan.of(even_grid(20, 3), even_grid(7, 10)) is none
+  expect NarrowPlan.of(even_grid(8, max_thickness + 1), even_grid(20, 3)) is none
+  expect NarrowPlan.of(even_grid(8, max_thickness), even_grid(20, 3)) is not none
+}

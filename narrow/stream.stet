@@ -1,0 +1,79 @@
+// The two ends of a conversion by rows: totals of the source's amounts come in, and differences
+// between the totals at the target's boundaries go out.
+
+import ../pass { Outside }
+import ./exact { origin }
+import ./row { Floats, Ints, count, greater, load, row, slide, store }
+
+// Adds up the source a row at a time. Each total is the one eight layers up plus a sum of eight,
+// so that one row only waits on the last for a single addition.
+pub type Sums {
+  ones: Floats,
+  twos: Floats,
+  fours: Floats,
+
+  // The totals down to the bottoms of the latest layers.
+  pub readonly totals: Floats,
+}
+
+pub inline fn Sums.new() -> Sums {
+  Sums { ones: [0.0; 8], twos: [0.0; 8], fours: [0.0; 8], totals: [origin; 8] }
+}
+
+pub inline fn Sums.add(edit self, amounts: Floats) {
+  twos = plus(amounts, slide(@ones, amounts, 7))
+  fours = plus(twos, slide(@twos, twos, 6))
+  @totals = plus(@totals, plus(fours, slide(@fours, fours, 4)))
+  @ones = amounts
+  @twos = twos
+  @fours = fours
+}
+
+inline fn plus(a: Floats, b: Floats) -> Floats { row(k => a[k] + b[k]) }
+
+// Up to eight of the target's boundaries, moved to within the source's depths. Spare lanes repeat
+// the last, so that the next batch always finds the total before its own in lane 7.
+pub data Batch { depths: Ints, deepest: Int, size: Size }
+
+// Takes boundaries from `next` on, down to `limit`. The target's top has a batch to itself, since
+// it isn't the bottom of any layer.
+pub inline fn Batch.new(source: [Int], target: [Int], next: Size, limit: Int) -> Batch {
+  require target.size >= 8, next < target.size, target[next] <= limit
+
+  depths = load(target, next, Int.max_value())
+  size = if next == 0 { 1 } else { min(count(k => depths[k] <= limit), target.size - next) }
+  deepest = min(target[next + size - 1], source[source.size - 1])
+  Batch { depths: row(k => max(min(depths[k], deepest), source[0])), deepest, size }
+}
+
+// Turns the totals at the target's boundaries into its amounts.
+pub type Differences { previous: Ints, above: Int, steepest: Floats }
+
+pub inline fn Differences.new() -> Differences {
+  Differences { previous: [units_in(origin); 8], above: 0, steepest: [0.0; 8] }
+}
+
+// Takes the totals for the batch that starts at this boundary. Its spare lanes write zeros, which
+// later batches replace.
+pub inline fn Differences.write(edit self, totals: Floats, boundary: Size, edit out: [Int]) {
+  require out.size >= 8
+
+  units = row(k => units_in(totals[k]))
+  before = slide(@previous, units, 7)
+  amounts = row(k => units[k] - before[k])
+  @previous = units
+  if boundary == 0 { @above = amounts[0] } else { store(edit out, boundary - 1, amounts) }
+}
+
+pub inline fn Differences.note_tilts(edit self, tilts: Floats) {
+  @steepest = row(k => greater(@steepest[k], tilts[k].abs()))
+}
+
+// Returns none if any tilt reached the limit.
+pub inline fn Differences.finish(self, sums: Sums, tilt_limit: F64) -> Outside? {
+  if count(k => @steepest[k] >= tilt_limit) > 0 { return none }
+  Outside { above: @above, below: units_in(sums.totals[7]) - @previous[7] }
+}
+
+// Every total has the same exponent, so its mantissa counts whole units.
+inline fn units_in(total: F64) -> Int { Int(total.bits() & ((1 << 52) - 1)) }
