@@ -2,6 +2,7 @@
 
 import ../grid { Grid }
 import ../pass { ConvertError, Outside }
+import ./coarsen { Coarsener }
 import ./exact { Arithmetic, max_product, max_thickness }
 import ./large
 import ./refine { Refiner }
@@ -11,17 +12,26 @@ const max_depth = 1 << 53
 
 // Floats suit amounts up to `amount_limit`, and the quick arithmetic suits tilts below
 // `tilt_limit`.
-pub type NarrowPlan { rows: Refiner, amount_limit: Int, tilt_limit: F64 }
+pub type NarrowPlan { rows: Rows, amount_limit: Int, tilt_limit: F64 }
+
+// Both suit any grids, so a plan takes the one that fits fewer slopes.
+type Rows = refine(Refiner) | coarsen(Coarsener)
 
 // Returns none if the grids are too small to fill a row, or too large for floats.
 pub fn NarrowPlan.of(source: Grid, target: Grid) -> NarrowPlan? {
-  if source.layer_count() < 8 or target.layer_count() < source.layer_count() { return none }
+  if source.layer_count() < 8 or target.layer_count() < 8 { return none }
   if source.top() < -max_depth or source.bottom() > max_depth { return none }
   thickest = thickest_layer(source.boundaries)
   if thickest > max_thickness { return none }
 
+  rows: Rows = if target.layer_count() >= source.layer_count() {
+    :refine(Refiner(source.boundaries, target.boundaries))
+  } else {
+    :coarsen(Coarsener(source.boundaries, target.boundaries))
+  }
+
   NarrowPlan {
-    rows: Refiner(source.boundaries, target.boundaries),
+    rows,
 
     // The count of layers is here to keep their total near the origin.
     amount_limit: max_product / max(thickest, source.layer_count()),
@@ -78,5 +88,8 @@ inline fn NarrowPlan.convert_rows(
   arithmetic: Arithmetic,
   tilt_limit: F64,
 ) -> Outside? {
-  @rows.convert(amounts, edit out, arithmetic, tilt_limit)
+  match @rows {
+    :refine(refiner) => refiner.convert(amounts, edit out, arithmetic, tilt_limit)
+    :coarsen(coarsener) => coarsener.convert(amounts, edit out, arithmetic, tilt_limit)
+  }
 }

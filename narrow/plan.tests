@@ -27,13 +27,29 @@ test "a narrow plan gives a wide plan's answers" (seed: u64) {
   }
 }
 
+test "sources of several tiles give a wide plan's answers" (seed: u64) {
+  var rng = random.new(seed)
+  from = 256 * rng.between(1, 3) + rng.between(-2, 9)
+  to = if rng.below(2) == 0 { rng.between(8, 20) } else { rng.between(8, from + 20) }
+  (source, target, amounts) = samples.long_case(edit rng, from, to)
+  compare_with_wide(Grid(source), Grid(target), amounts)
+}
+
+test "boundaries on both sides of a tile's edge give a wide plan's answers" {
+  layers = each(255, 256, 257, 512, 1100)
+  edge = 3 * each(255, 511)
+  target = Grid([1] + List.filled_by(13, i => edge - 6 + i) + [3200])
+  compare_with_wide(even_grid(layers, 3), target, List.filled_by(layers, i => 7 * i * i + 1))
+}
+
 test "each profile gets the quickest arithmetic that's exact for it" {
-  plan = NarrowPlan.of(even_grid(8, 1 << 16), even_grid(20, 30_000)) else panic("they're narrow")
-  var out = List.filled(20, 0)
-  gentle = List.filled_by(8, i => 100_000_000 + i * 100_000)
+  target = each(even_grid(8, 70_000), even_grid(20, 30_000))
+  plan = NarrowPlan.of(even_grid(9, 1 << 16), target) else panic("they're narrow")
+  var out = List.filled(target.layer_count(), 0)
+  gentle = List.filled_by(9, i => 100_000_000 + i * 100_000)
   expect plan.convert_quickly(gentle, edit out) is not none
 
-  steep = List.filled_by(8, i => i * 100_000_000)
+  steep = List.filled_by(9, i => i * 100_000_000)
   for amounts in [steep, gentle.map(amount => -amount)] {
     expect plan.convert_quickly(amounts, edit out) is none
     expect plan.convert_carefully(amounts, edit out) is not none

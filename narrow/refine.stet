@@ -3,7 +3,7 @@
 
 import ../pass { Outside }
 import ./exact { Arithmetic, Fitted, Limiters, Overlaps }
-import ./row { Floats, Lanes, floats, load, pick, row, search, slide }
+import ./row { Floats, Lanes, floats, load, minus, pick, search, slide }
 import ./stream { Batch, Differences, Sums }
 
 pub type Refiner { blocks: List<Block>, cuts: List<Cuts> }
@@ -34,8 +34,7 @@ pub simd fn Refiner.new(source: [Int], target: [Int]) -> Refiner {
     while next < target.size and target[next] <= limit {
       batch = Batch(source, target, next, limit)
       lanes = search(tops, batch.depths)
-      starts = pick(floats(tops), lanes)
-      offsets = row(k => F64(batch.depths[k]) - starts[k])
+      offsets = minus(floats(batch.depths), pick(floats(tops), lanes))
       cuts.push(Cuts { lanes, overlaps: Overlaps(offsets, pick(thickness, lanes)), boundary: next })
       next += batch.size
     }
@@ -53,9 +52,7 @@ inline fn thicknesses(boundaries: [Int], first: Size) -> Floats {
   require boundaries.size > 8
 
   bottom = boundaries[boundaries.size - 1]
-  tops = load(boundaries, first, bottom)
-  bottoms = load(boundaries, first + 1, bottom)
-  row(k => F64(bottoms[k]) - F64(tops[k]))
+  minus(floats(load(boundaries, first + 1, bottom)), floats(load(boundaries, first, bottom)))
 }
 
 // Returns none if a tilt reached the limit, and then `out` may be wrong.
@@ -82,7 +79,7 @@ pub inline fn Refiner.convert(
     sums.add(current)
 
     write_cuts(@cuts[start..end], fitted, arithmetic, edit differences, edit out)
-    passed = row(k => sums.totals[k] - current[k])
+    passed = minus(sums.totals, current)
     fitted = Fitted { thickness: block.limiters.thickness, amount: current, tilt, passed }
     (start, end) = (end, block.cuts_end)
     previous = current

@@ -13,6 +13,10 @@ pub inline fn row<T: Plain>(item: fn(Lane) -> T) -> [T; 8] {
 
 pub inline fn floats(ints: Ints) -> Floats { row(k => F64(ints[k])) }
 
+pub inline fn plus(a: Floats, b: Floats) -> Floats { row(k => a[k] + b[k]) }
+
+pub inline fn minus(a: Floats, b: Floats) -> Floats { row(k => a[k] - b[k]) }
+
 // Unlike min and max, these have no rule for NaN or -0, so each is one instruction.
 pub inline fn lesser(a: F64, b: F64) -> F64 {
   if a < b { a } else { b }

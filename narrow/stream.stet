@@ -3,7 +3,7 @@
 
 import ../pass { Outside }
 import ./exact { origin }
-import ./row { Floats, Ints, count, greater, load, row, slide, store }
+import ./row { Floats, Ints, count, greater, load, plus, row, slide, store }
 
 // Adds up the source a row at a time. Each total is the one eight layers up plus a sum of eight,
 // so that one row only waits on the last for a single addition.
@@ -28,8 +28,6 @@ pub inline fn Sums.add(edit self, amounts: Floats) {
   @twos = twos
   @fours = fours
 }
-
-inline fn plus(a: Floats, b: Floats) -> Floats { row(k => a[k] + b[k]) }
 
 // Up to eight of the target's boundaries, moved to within the source's depths. Spare lanes repeat
 // the last, so that the next batch always finds the total before its own in lane 7.

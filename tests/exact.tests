@@ -58,14 +58,14 @@ test "grids that are long enough for rows convert exactly" (seed: u64) {
   }
 }
 
-// The target splits each layer in two.
 test "amounts and thicknesses at the limits of floats convert exactly" {
   thickness = each(3, (1 << 24) - 1, 1 << 24, (1 << 24) + 1)
   most = (1 << 49) / max(thickness, 9) + each(-1, 0)
   top = each(-(1 << 53) - 1, -(1 << 53), (1 << 53) - 9 * thickness, (1 << 53) - 9 * thickness + 1)
   sign = each(1, -1)
   source = List.filled_by(10, i => top + i * thickness)
-  target = List.filled_by(19, i => top + i * thickness / 2)
+  layers = each(8, 18)
+  target = List.filled_by(layers + 1, i => top + i * 9 * thickness / layers)
   compare(source, target, List.filled_by(9, i => sign * (most >> (8 - i))))
 }
 
