@@ -32,7 +32,7 @@ pub simd fn Coarsener.new(source: [Int], target: [Int]) -> Coarsener {
       layers = find_layers(source[..source.size - 1], batch, edit searched)
       (limiters, tops) = limiters_and_tops(source, layers)
       overlaps = Overlaps(minus(floats(batch.depths), tops), limiters.thickness)
-      places = row(k => u8(layers[k] + 1 - tile * tile_size))
+      places = row(k => u8((layers[k] + 1) % tile_size))
       cuts.push(Cuts { limiters, overlaps, places, tile, boundary: next })
       next += batch.size
     }

@@ -6,6 +6,8 @@ import ./coarsen { Coarsener }
 import ./exact { Arithmetic, max_product, max_thickness }
 import ./large
 import ./refine { Refiner }
+import ./row { greater, row }
+import ./stream { thicknesses }
 
 // Floats hold every depth up to this exactly.
 const max_depth = 1 << 53
@@ -40,12 +42,17 @@ pub fn NarrowPlan.of(source: Grid, target: Grid) -> NarrowPlan? {
 }
 
 simd fn thickest_layer(boundaries: [Int]) -> Int {
-  var thickest = 0
-  for at in 1..boundaries.size {
-    thickest = max(thickest, boundaries[at] - boundaries[at - 1])
+  require boundaries.size > 8
+
+  var thickest = [0.0; 8]
+  for first in 0..boundaries.size - 1 by 8 {
+    thickness = thicknesses(boundaries, first)
+    thickest = row(k => greater(thickest[k], thickness[k]))
   }
 
-  thickest
+  var most = 0.0
+  for k in 0..8 { most = greater(most, thickest[k]) }
+  most.to_int() else panic("depths within max_depth are less than an Int apart")
 }
 
 // Takes the grids that the plan was made for.

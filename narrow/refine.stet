@@ -3,8 +3,8 @@
 
 import ../pass { Outside }
 import ./exact { Arithmetic, Fitted, Limiters, Overlaps }
-import ./row { Floats, Lanes, floats, load, minus, pick, search, slide }
-import ./stream { Batch, Differences, Sums }
+import ./row { Lanes, floats, load, minus, pick, search, slide }
+import ./stream { Batch, Differences, Sums, thicknesses }
 
 pub type Refiner { blocks: List<Block>, cuts: List<Cuts> }
 
@@ -45,14 +45,6 @@ pub simd fn Refiner.new(source: [Int], target: [Int]) -> Refiner {
   }
 
   Refiner { blocks, cuts }
-}
-
-// Layers past the bottom have no thickness.
-inline fn thicknesses(boundaries: [Int], first: Size) -> Floats {
-  require boundaries.size > 8
-
-  bottom = boundaries[boundaries.size - 1]
-  minus(floats(load(boundaries, first + 1, bottom)), floats(load(boundaries, first, bottom)))
 }
 
 // Returns none if a tilt reached the limit, and then `out` may be wrong.

@@ -1,9 +1,9 @@
-// The two ends of a conversion by rows: totals of the source's amounts come in, and differences
-// between the totals at the target's boundaries go out.
+// What refining and coarsening share: reading the grids a row at a time, adding up the source's
+// amounts, and writing the differences between the totals at the target's boundaries.
 
 import ../pass { Outside }
 import ./exact { origin }
-import ./row { Floats, Ints, count, greater, load, plus, row, slide, store }
+import ./row { Floats, Ints, count, floats, greater, load, minus, plus, row, slide, store }
 
 // Adds up the source a row at a time. Each total is the one eight layers up plus a sum of eight,
 // so that one row only waits on the last for a single addition.
@@ -29,6 +29,14 @@ pub inline fn Sums.add(edit self, amounts: Floats) {
   @fours = fours
 }
 
+// Measures eight layers from `first` on. Those past the bottom have no thickness.
+pub inline fn thicknesses(boundaries: [Int], first: Size) -> Floats {
+  require boundaries.size > 8
+
+  bottom = boundaries[boundaries.size - 1]
+  minus(floats(load(boundaries, first + 1, bottom)), floats(load(boundaries, first, bottom)))
+}
+
 // Up to eight of the target's boundaries, moved to within the source's depths. Spare lanes repeat
 // the last, so that the next batch always finds the total before its own in lane 7.
 pub data Batch { depths: Ints, deepest: Int, size: Size }
@@ -39,7 +47,16 @@ pub inline fn Batch.new(source: [Int], target: [Int], next: Size, limit: Int) ->
   require target.size >= 8, next < target.size, target[next] <= limit
 
   depths = load(target, next, Int.max_value())
-  size = if next == 0 { 1 } else { min(count(k => depths[k] <= limit), target.size - next) }
+
+  // Most batches are full, and a branch for those saves the next batch from waiting on the count.
+  size = if next == 0 {
+    1
+  } else if next + 8 <= target.size and target[next + 7] <= limit {
+    8
+  } else {
+    min(count(k => depths[k] <= limit), target.size - next)
+  }
+
   deepest = min(target[next + size - 1], source[source.size - 1])
   Batch { depths: row(k => max(min(depths[k], deepest), source[0])), deepest, size }
 }
