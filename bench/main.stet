@@ -39,9 +39,16 @@ fn measure(name: Str, from: Size, to: Size, column: Int, scale: Int) {
 }
 
 fn main() {
-  measure("100 layers to 100", 100, 100, 400_000, 1000)
-  measure("40 layers to 1,000", 40, 1000, 400_000, 1000)
-  measure("1,000 layers to 40", 1000, 40, 400_000, 1000)
+  measure("3 layers to 2", 3, 2, 400_000, 1)
+  measure("8 layers to 8", 8, 8, 20_000, 1)
+  measure("200 layers to 80", 200, 80, 280_000, 1)
+  measure("80 layers to 200", 80, 200, 280_000, 1)
+  measure("40 layers to 1,000", 40, 1000, 400_000, 1)
+  measure("1,000 layers to 40", 1000, 40, 400_000, 1)
+  measure("100 layers to 100", 100, 100, 400_000, 1)
+  measure("100 layers to 100, with negative amounts", 100, 100, 400_000, -1)
+  measure("100 layers to 100, with 37-bit amounts", 100, 100, 400_000, 1000)
+  measure("40 layers to 1,000, with 38-bit amounts", 40, 1000, 400_000, 1000)
   measure("100 layers to 100, with 40-bit thicknesses", 100, 100, 100 << 40, 50)
   measure("A million layers to a million", 1_000_000, 1_000_000, 4_000_000_000, 1)
 }
