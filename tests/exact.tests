@@ -81,3 +81,18 @@ test "an overflow between thin layers is reported" {
   target = List.filled_by(each(9, 20), i => 5 * i)
   compare(source, target, List.filled_by(16, i => if i < 9 { i } else { Int.max_value() }))
 }
+
+test "a station's profile converts exactly, to a model's layers and back" {
+  var rng = random.new(1)
+  var instruments: List<Int> = [0]
+  for at in 0..200 { instruments.push(instruments[at] + rng.between(200, 2600)) }
+  surface = each(-1000, 0, 731)
+  model = List.filled_by(81, i => surface + (instruments[200] - surface) * i / 80)
+  measured = List.filled_by(200, i => {
+    thickness = instruments[i + 1] - instruments[i]
+    thickness * (30_000 + instruments[i] / 35) + rng.below(thickness * 60)
+  })
+
+  compare(instruments, model, measured)
+  compare(model, instruments, Plan(Grid(instruments), Grid(model)).convert(measured).amounts)
+}

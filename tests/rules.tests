@@ -22,6 +22,19 @@ test "a total survives a long chain of conversions" (seed: u64) {
   }
 }
 
+test "long grids lose nothing, and make no negative amount" (seed: u64) {
+  var rng = random.new(seed)
+  for _ in 0..5 {
+    (source, target, drawn) = samples.long_case(edit rng, rng.between(8, 300), rng.between(8, 300))
+
+    // Even the total of these fits in an Int, so no layer overflows.
+    amounts = drawn.map(amount => amount.abs() >> 9)
+    converted = Plan(Grid(source), Grid(target)).convert(amounts)
+    expect converted.amounts.sum() + converted.report.left_out() == amounts.sum()
+    expect every amount in converted.amounts { amount >= 0 }
+  }
+}
+
 fn covers(boundaries: [Int], depth: Int) -> Bool {
   boundaries[0] <= depth < boundaries[boundaries.size - 1]
 }
