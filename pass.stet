@@ -33,9 +33,9 @@ pub inline fn convert(
   share: fn(Size, Int, Slope) -> i128,
 ) -> Outside fails ConvertError {
   require amounts.size == source.layer_count(), out.size == target.layer_count()
-  tested claim if succeeds { result.above + out.sum() + result.below == amounts.sum() }
-  tested claim if succeeds and target.top() <= source.top() { result.above == 0 }
-  tested claim if succeeds and target.bottom() >= source.bottom() { result.below == 0 }
+  claim if succeeds { result.above + out.sum() + result.below == amounts.sum() }
+  claim if succeeds and target.top() <= source.top() { result.above == 0 }
+  claim if succeeds and target.bottom() >= source.bottom() { result.below == 0 }
 
   // Each layer gets the difference between two rounded totals, so the roundings cancel out.
   // `passed` is the total of the source's first `layer` layers. `above` is the total down to the
@@ -43,7 +43,18 @@ pub inline fn convert(
   var layer: Size = 0, passed: i128 = 0, fitted = flat, last_fitted = 0
   var above: i128 = 0, previous: i128 = 0
   for at, depth in target.boundaries {
+    invariant layer <= amounts.size and passed == amounts[..layer].sum()
+    invariant if at == 0 { layer == 0 }
+    invariant if at > 0 { above + out[..at - 1].sum() == previous }
+    invariant if at > 0 and target.top() <= source.top() { above == 0 }
+    invariant if at > 0 and target.boundaries[at - 1] >= source.bottom() {
+      layer == amounts.size and previous == passed
+    }
+
     while layer < amounts.size and source.boundaries[layer + 1] <= depth {
+      invariant layer <= amounts.size and passed == amounts[..layer].sum()
+      invariant if at == 0 and depth <= source.top() { layer == 0 }
+
       passed += amounts[layer]
       layer += 1
     }
@@ -67,7 +78,11 @@ pub inline fn convert(
     previous = total
   }
 
-  for rest in layer..amounts.size { passed += amounts[rest] }
+  for rest in layer..amounts.size {
+    invariant passed == amounts[..rest].sum()
+
+    passed += amounts[rest]
+  }
 
   Outside { above, below: passed - previous }
 }

@@ -43,6 +43,10 @@ pub fn Plan.new(take source: Grid, take target: Grid) -> Plan {
 // Takes the amount in each of the source's layers, and returns those in the target's.
 pub fn Plan.convert(self, amounts: [Int]) -> Converted fails ConvertError {
   tested claim if succeeds { @conserves(amounts, result.amounts, result.report) }
+  claim if succeeds and @method is not :narrow(_) {
+    @conserves(amounts, result.amounts, result.report)
+  }
+
   claim if succeeds { result.report.names_gaps(@source, @target) }
   claim if @source.boundaries == @target.boundaries and amounts.size == @source.layer_count() {
     succeeds and result.amounts == amounts
@@ -58,6 +62,7 @@ pub fn Plan.convert(self, amounts: [Int]) -> Converted fails ConvertError {
 pub fn Plan.convert_into(self, amounts: [Int], edit out: [Int]) -> Report fails ConvertError {
   require out.size == @target.layer_count()
   tested claim if succeeds { @conserves(amounts, out, result) }
+  claim if succeeds and @method is not :narrow(_) { @conserves(amounts, out, result) }
   claim if succeeds { result.names_gaps(@source, @target) }
   claim if @source.boundaries == @target.boundaries and amounts.size == @source.layer_count() {
     succeeds and out == amounts
