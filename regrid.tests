@@ -1,3 +1,6 @@
+import random
+import /tests/samples
+
 const least = Int.min_value()
 const most = Int.max_value()
 
@@ -65,6 +68,30 @@ test "totals may be larger than an Int" {
 
 test "a layer may span every depth" {
   expect convert([least, most], [least, 0, most], [least]).amounts == [least / 2, least / 2]
+}
+
+fn convert_both_ways(source: [Int], target: [Int], amounts: [Int]) {
+  plan = Plan(Grid(source), Grid(target))
+  var out = List.filled(target.size - 1, -1)
+  converted = plan.convert(amounts) catch error {
+    expect plan.convert_into(amounts, edit out) fails found and found == error
+    return
+  }
+
+  expect plan.convert_into(amounts, edit out) == converted.report
+  expect out == converted.amounts
+}
+
+// The claims are checked on these calls, which take paths that generated plans don't.
+test "a new list and a used buffer get the same amounts" (seed: u64) {
+  var rng = random.new(seed)
+  (source, target, amounts) = samples.long_case(edit rng, rng.between(7, 300), rng.between(7, 300))
+  convert_both_ways(source, target, amounts)
+  convert_both_ways(source, target, samples.amounts(edit rng, amounts.size, 62))
+
+  thick = samples.boundaries(edit rng, 64)
+  huge = samples.amounts(edit rng, thick.size - 1, 64)
+  convert_both_ways(thick, samples.boundaries(edit rng, 64), huge)
 }
 
 expect "{ConvertError.wrong_size(1, 3)}" == "the grid has 1 layer, but the profile has 3"

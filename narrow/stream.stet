@@ -39,7 +39,7 @@ pub inline fn thicknesses(boundaries: [Int], first: Size) -> Floats {
 
 // Up to eight of the target's boundaries, moved to within the source's depths. Spare lanes repeat
 // the last, so that the next batch always finds the total before its own in lane 7.
-pub data Batch { depths: Ints, deepest: Int, size: Size }
+pub data Batch { depths: Ints, deepest: Int, size: Int where 1 <= it <= 8 }
 
 // Takes boundaries from `next` on, down to `limit`. The target's top has a batch to itself, since
 // it isn't the bottom of any layer.
