@@ -4,6 +4,7 @@
 - **May amounts be negative?** SPEC.md only promises that nonnegative ones stay so. They're accepted, for anomalies and heat. No part of a layer takes the opposite sign to the whole, even if that flattens a straight profile where it crosses zero.
 - **Does a ripple of one unit count as a new peak?** It's taken not to, since 10 units can't fill three equal layers evenly. The rule on peaks holds exactly before rounding, and rounding moves each layer by less than one unit.
 - **May a layer have no thickness?** It's refused, since it has no concentration and no overlap fraction. A model whose layers vanish has to drop those first.
+- **Must every conversion use 256-bit products, in strictly one pass?** It's taken that the answers must be those of that method. A narrow plan gets them from shorter exact arithmetic. It scans a profile's range before its pass, and repeats the pass with more care if a slope turns out to be very steep.
 
 ## Rules that must always hold
 1. No salt is lost or made. Grids that cover the same depths hold exactly the same total, however often a profile is converted.

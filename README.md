@@ -35,27 +35,41 @@ Depths and amounts may be any Ints, in any units. demo/main.stet is a longer exa
 
 The total is kept, but detail isn't: each conversion between mismatched grids blurs a profile a little, and thousands of round trips can mix it completely. Choose a unit that's small beside your amounts, since rounding can leave a ripple of one unit.
 
+A plan picks one of three methods, which all give the same answers:
+- **Identical** grids are copied.
+- A **narrow** plan (narrow/) works on eight layers at a time, in floats, within ranges where those are exact. It takes grids that both have at least 8 layers, if the source's depths are within ±2^53 and none of its layers is thicker than 2^24. If an amount times the thickest layer, or times the number of layers, nears 2^49, that profile is converted in 128-bit integers instead.
+- A **wide** plan (wide.stet) takes all other grids, and uses the 256-bit products.
+
 ## What's proved
 For all grids and amounts, whenever a conversion returns:
-- The new amounts, plus those in the report, add up to the old ones. If the grids cover the same depths, the new amounts alone do.
+- Unless the plan is narrow, the new amounts, plus those in the report, add up to the old ones. If the grids cover the same depths, the new amounts alone do.
 - The report names a depth exactly when one grid covers it and the other doesn't, and says which.
 - An identical grid gives back the same amounts. Given one amount for each layer, that conversion is never refused.
 - `convert_into` allocates no memory.
 
 ## What's only tested
-- The slopes and the wide arithmetic, which decide the layer that each unit lands in, and when an overflow is reported. They're compared unit for unit with a plain version in exact rationals (tests/plain.tests), up to the largest Ints.
+- A narrow plan loses no unit either. Most real grids get a narrow plan.
+- The slopes and the arithmetic, which decide the layer that each unit lands in, and when an overflow is reported. They're compared unit for unit with a plain version in exact rationals (tests/plain.tests), up to the largest Ints. The scripts in test/ compare the built vector code with the wide plan, on up to a million layers.
 - Nonnegative amounts never become negative.
 - No peak or dip appears, beyond that ripple of a unit, between grids that cover the same depths.
 - A conversion doesn't panic. Some of its indexes and sums are checked at run time.
 
 ## Speed
-bench/main.stet measured these on one core of an AMD EPYC. A conversion is one pass, with no division.
+These were measured on one core of an AMD EPYC with AVX-512. bench/station.stet converts three years of a station's profiles, one a minute, from 200 layers to 80 and back, with new plans after every ten. It takes 0.47 s and 0.7 MB, or 0.42 s with `convert_into`. With only AVX2 it takes 1.1 s.
+
+bench/main.stet gave these:
 
 | Layers | Making a plan | Each profile |
 |-|-|-|
-| 100 to 100 | 13 µs | 1.2 µs, or 2 µs with 40-bit thicknesses |
-| 40 to 1,000 | 80 µs | 7.5 µs |
-| 1,000 to 40 | 6 µs | 0.9 µs |
-| A million to a million | 150 ms | 18 ms |
+| 3 to 2 | 0.16 µs | 0.03 µs |
+| 200 to 80 | 0.3 µs | 0.12 µs |
+| 80 to 200 | 0.3 µs | 0.11 µs |
+| 40 to 1,000 | 0.7 µs | 0.4 µs |
+| 1,000 to 40 | 0.5 µs | 0.3 µs |
+| 100 to 100 | 0.25 µs | 0.09 µs |
+| The same, with negative amounts | 0.25 µs | 0.16 µs |
+| The same, with amounts too large for floats | 0.25 µs | 1.6 µs |
+| The same, with 40-bit thicknesses (a wide plan) | 11 µs | 1.6 µs |
+| A million to a million | 9 ms | 3.6 ms |
 
-A plan takes up to about 220 bytes for each target layer, and 8 for each source layer.
+Besides its grids, a narrow plan takes up to about 90 bytes for each layer of the coarser grid, and 40 for each of the finer. A wide one takes about 170 for each target layer.
