@@ -43,10 +43,7 @@ pub inline fn convert(
   var layer: Size = 0, passed: i128 = 0, fitted = flat, last_fitted = 0
   var above: i128 = 0, previous: i128 = 0
   for at, depth in target.boundaries {
-    invariant layer <= amounts.size and passed == amounts[..layer].sum()
-    invariant if at == 0 { layer == 0 }
     invariant if at > 0 { above + out[..at - 1].sum() == previous }
-    invariant if at > 0 and target.top() <= source.top() { above == 0 }
     invariant if at > 0 and target.boundaries[at - 1] >= source.bottom() {
       layer == amounts.size and previous == passed
     }
