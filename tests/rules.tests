@@ -2,6 +2,7 @@
 
 import random
 import regrid { Grid, Plan }
+import /narrow/plan { NarrowPlan }
 import ./samples
 
 fn convert(source: [Int], target: [Int], amounts: [Int]) -> List<Int> {
@@ -19,6 +20,23 @@ test "a total survives a long chain of conversions" (seed: u64) {
     amounts = convert(boundaries, next, amounts)
     boundaries = next
     expect amounts.sum() == total
+  }
+}
+
+test "a total survives a long chain of conversions between long grids" (seed: u64) {
+  var rng = random.new(seed)
+  first = samples.narrow_source(edit rng, rng.between(30, 300))
+  var boundaries = copy first, amounts = samples.narrow_profile(edit rng, first)
+  total = amounts.sum()
+  is_nonnegative = amounts.all(amount => amount >= 0)
+  for _ in 0..30 {
+    next = samples.narrow_within(edit rng, first, rng.between(8, 2 * first.size))
+    amounts = convert(boundaries, next, amounts)
+    boundaries = next
+    expect amounts.sum() == total
+    if is_nonnegative {
+      expect every amount in amounts { amount >= 0 }
+    }
   }
 }
 
@@ -109,6 +127,13 @@ fn runs(boundaries: [Int], amounts: [Int], slack: Int) -> List<Int> {
   directions
 }
 
+fn check_peaks(source: [Int], target: [Int], amounts: [Int]) {
+  // Runs alternate, so one list is within another if it's shorter or the same.
+  before = runs(source, amounts, 0)
+  after = runs(target, convert(source, target, amounts), 1)
+  expect after.size < before.size or after == before
+}
+
 test "no peak or dip appears, beyond the rounding of a unit" (seed: u64) {
   var rng = random.new(seed)
   for _ in 0..50 {
@@ -122,11 +147,21 @@ test "no peak or dip appears, beyond the rounding of a unit" (seed: u64) {
     }
 
     amounts = samples.amounts(edit rng, source.size - 1, rng.between(1, 60))
+    check_peaks(source, target, amounts)
+  }
+}
 
-    // Runs alternate, so one list is within another if it's shorter or the same.
-    before = runs(source, amounts, 0)
-    after = runs(target, convert(source, target, amounts), 1)
-    expect after.size < before.size or after == before
+fn check_range(source: [Int], target: [Int], amounts: [Int]) {
+  for at, amount in convert(source, target, amounts) {
+    thickness = i128(target[at + 1]) - target[at]
+    var reaches_up = false, reaches_down = false
+    for i, held in amounts {
+      source_thickness = i128(source[i + 1]) - source[i]
+      reaches_up = reaches_up or (amount - 1) * source_thickness < held * thickness
+      reaches_down = reaches_down or (amount + 1) * source_thickness > held * thickness
+    }
+
+    expect reaches_up and reaches_down
   }
 }
 
@@ -136,19 +171,47 @@ test "no concentration leaves the range that the source had" (seed: u64) {
     bits = rng.between(4, 64)
     source = samples.boundaries(edit rng, bits)
     target = samples.boundaries_within(edit rng, source, bits)
-    amounts = samples.amounts(edit rng, source.size - 1, rng.between(1, 60))
-    for at, amount in convert(source, target, amounts) {
-      thickness = i128(target[at + 1]) - target[at]
-      var reaches_up = false, reaches_down = false
-      for i, held in amounts {
-        source_thickness = i128(source[i + 1]) - source[i]
-        reaches_up = reaches_up or (amount - 1) * source_thickness < held * thickness
-        reaches_down = reaches_down or (amount + 1) * source_thickness > held * thickness
-      }
-
-      expect reaches_up and reaches_down
-    }
+    check_range(source, target, samples.amounts(edit rng, source.size - 1, rng.between(1, 60)))
   }
+}
+
+type Direction = coarser | finer
+
+// The longer sources have more than one of the coarsener's tiles.
+fn narrow_grids(edit rng: random.Rng, direction: Direction) -> (List<Int>, List<Int>) {
+  from = rng.between(9, if rng.below(4) == 0 { 600 } else { 60 })
+  to = match direction {
+    :coarser => rng.between(8, from - 1)
+    :finer => rng.between(from, 3 * from)
+  }
+
+  source = samples.narrow_source(edit rng, from)
+  target = samples.narrow_within(edit rng, source, to)
+  expect NarrowPlan.of(Grid(source), Grid(target)) is not none
+  (source, target)
+}
+
+test "a narrow plan makes no peak or dip, and keeps the range" (seed: u64, direction: Direction) {
+  var rng = random.new(seed)
+  (source, target) = narrow_grids(edit rng, direction)
+  for _ in 0..3 {
+    amounts = samples.narrow_profile(edit rng, source)
+    check_peaks(source, target, amounts)
+    check_range(source, target, amounts)
+  }
+}
+
+// A coarser grid hides most of a noisy source's peaks, so a new one could pass for one of those.
+test "a narrow plan keeps a staircase rising" (seed: u64, direction: Direction) {
+  var rng = random.new(seed)
+  (source, target) = narrow_grids(edit rng, direction)
+  var level = rng.between(-3000, 3000)
+  amounts = List.filled_by(source.size - 1, i => {
+    level += rng.below(1 << rng.below(12))
+    level * (source[i + 1] - source[i])
+  })
+
+  expect not runs(target, convert(source, target, amounts), 1).has(-1)
 }
 
 // Code that flattened every slope would pass all of the tests above.

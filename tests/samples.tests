@@ -76,3 +76,42 @@ pub fn long_case(edit rng: Rng, from: Size, to: Size) -> (List<Int>, List<Int>, 
   bits = if rng.below(8) == 0 { 62 } else { rng.between(25, 52) }
   (source, target, profile(edit rng, source, max((1 << bits) / thickest, 1)))
 }
+
+// A source that gets a narrow plan, with room for `narrow_within` to pick its boundaries.
+pub fn narrow_source(edit rng: Rng, layers: Size) -> List<Int> {
+  thickest = rng.between(1, 1 << rng.below(23))
+  long_boundaries(edit rng, number(edit rng, rng.between(1, 50)), layers, thickest)
+    .map(depth => 4 * depth)
+}
+
+// A grid of exactly this many layers, from the other's top to its bottom. It shares some of the
+// other's boundaries, and divides some of its layers.
+pub fn narrow_within(edit rng: Rng, other: [Int], layers: Size) -> List<Int> {
+  require layers <= other[other.size - 1] - other[0]
+
+  var depths = Set.of([other[0], other[other.size - 1]])
+  while depths.size <= layers {
+    layer = rng.below(other.size - 1)
+    depths.add(rng.between(other[layer], other[layer + 1]))
+  }
+
+  depths.keys().sorted()
+}
+
+// A profile of any shape, whose amounts may be on either side of what floats can hold. Even their
+// total fits in an Int.
+pub fn narrow_profile(edit rng: Rng, depths: [Int]) -> List<Int> {
+  layers = depths.size - 1
+  thickest = List.filled_by(layers, i => depths[i + 1] - depths[i]).max() else 1
+  most = max((1 << rng.between(10, 54)) / max(thickest, layers), 1)
+  if rng.below(2) == 0 { return profile(edit rng, depths, most) }
+
+  // Long rises and falls, in steps of very different heights, leave few layers flat.
+  var level = most / thickest / 2, direction = 1
+  tallest = level / layers + 1
+  List.filled_by(layers, i => {
+    if rng.below(30) == 0 { direction = -direction }
+    level += direction * rng.below((tallest >> rng.below(6)) + 1)
+    level * (depths[i + 1] - depths[i])
+  })
+}
