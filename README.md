@@ -42,13 +42,12 @@ A plan picks one of three methods, which all give the same answers:
 
 ## What's proved
 For all grids and amounts, whenever a conversion returns:
-- Unless the plan is narrow, the new amounts, plus those in the report, add up to the old ones. If the grids cover the same depths, the new amounts alone do.
+- The new amounts, plus those in the report, add up to the old ones. If the grids cover the same depths, the new amounts alone do.
 - The report names a depth exactly when one grid covers it and the other doesn't, and says which.
 - An identical grid gives back the same amounts. Given one amount for each layer, that conversion is never refused.
 - `convert_into` allocates no memory.
 
 ## What's only tested
-- A narrow plan loses no unit either. Most real grids get a narrow plan.
 - The slopes and the arithmetic, which decide the layer that each unit lands in, and when an overflow is reported. They're compared unit for unit with a plain version in exact rationals (tests/plain.tests), up to the largest Ints. The scripts in test/ compare the built vector code with the wide plan, on up to a million layers.
 - Nonnegative amounts never become negative.
 - No peak or dip appears, beyond that ripple of a unit, between grids that cover the same depths.

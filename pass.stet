@@ -20,6 +20,19 @@ ConvertError is Shown {
 // What the source holds above the target's top and below its bottom.
 pub data Outside { above: i128, below: i128 }
 
+// Every unit is in the target or outside it, and none is outside at an end that the target covers.
+pub spec fn Outside.accounts_for(
+  self,
+  source: Grid,
+  target: Grid,
+  amounts: [Int],
+  out: [Int],
+) -> Bool {
+  @above + out.sum() + @below == amounts.sum()
+    and (target.top() > source.top() or @above == 0)
+    and (target.bottom() < source.bottom() or @below == 0)
+}
+
 // For each of the target's boundaries that divides a layer, from the top down, this calls
 // `share(layer, depth, slope)` to get the part of the layer that's above it. Before a layer's first
 // share it calls `fit(layer)`, except in the top and bottom layers. With a neighbor on only one
@@ -33,9 +46,7 @@ pub inline fn convert(
   share: fn(Size, Int, Slope) -> i128,
 ) -> Outside fails ConvertError {
   require amounts.size == source.layer_count(), out.size == target.layer_count()
-  claim if succeeds { result.above + out.sum() + result.below == amounts.sum() }
-  claim if succeeds and target.top() <= source.top() { result.above == 0 }
-  claim if succeeds and target.bottom() >= source.bottom() { result.below == 0 }
+  claim if succeeds { result.accounts_for(source, target, amounts, out) }
 
   // Each layer gets the difference between two rounded totals, so the roundings cancel out.
   // `passed` is the total of the source's first `layer` layers. `above` is the total down to the

@@ -23,6 +23,7 @@ pub data Converted { amounts: List<Int>, report: Report }
 // The part of a conversion that depends only on the two grids.
 pub type Plan { pub readonly source: Grid, pub readonly target: Grid, method: Method }
   claim (@method is :identical) == (@source.boundaries == @target.boundaries)
+  claim if @method is :narrow(narrow) { narrow.fits(@source, @target) }
 
 type Method = identical | narrow(NarrowPlan) | wide(WidePlan)
 
@@ -42,11 +43,7 @@ pub fn Plan.new(take source: Grid, take target: Grid) -> Plan {
 
 // Takes the amount in each of the source's layers, and returns those in the target's.
 pub fn Plan.convert(self, amounts: [Int]) -> Converted fails ConvertError {
-  tested claim if succeeds { @conserves(amounts, result.amounts, result.report) }
-  claim if succeeds and @method is not :narrow(_) {
-    @conserves(amounts, result.amounts, result.report)
-  }
-
+  claim if succeeds { @conserves(amounts, result.amounts, result.report) }
   claim if succeeds { result.report.names_gaps(@source, @target) }
   claim if @source.boundaries == @target.boundaries and amounts.size == @source.layer_count() {
     succeeds and result.amounts == amounts
@@ -61,8 +58,7 @@ pub fn Plan.convert(self, amounts: [Int]) -> Converted fails ConvertError {
 // leaves it partly written.
 pub fn Plan.convert_into(self, amounts: [Int], edit out: [Int]) -> Report fails ConvertError {
   require out.size == @target.layer_count()
-  tested claim if succeeds { @conserves(amounts, out, result) }
-  claim if succeeds and @method is not :narrow(_) { @conserves(amounts, out, result) }
+  claim if succeeds { @conserves(amounts, out, result) }
   claim if succeeds { result.names_gaps(@source, @target) }
   claim if @source.boundaries == @target.boundaries and amounts.size == @source.layer_count() {
     succeeds and out == amounts

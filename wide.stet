@@ -41,9 +41,7 @@ pub fn WidePlan.convert(
   edit out: [Int],
 ) -> Outside fails ConvertError {
   require amounts.size == source.layer_count(), out.size == target.layer_count()
-  claim if succeeds { result.above + out.sum() + result.below == amounts.sum() }
-  claim if succeeds and target.top() <= source.top() { result.above == 0 }
-  claim if succeeds and target.bottom() >= source.bottom() { result.below == 0 }
+  claim if succeeds { result.accounts_for(source, target, amounts, out) }
 
   var fits = 0, shares = 0
   pass.convert(

@@ -1,10 +1,10 @@
 // Converts to a coarser grid, where many layers need no slope. It adds up a tile of the source, and
 // then each of the target's boundaries in the tile finds its three amounts from four of the totals.
 
-import ../pass { Outside }
+import ../grid { is_increasing }
 import ./exact { Arithmetic, Fitted, Limiters, Overlaps }
-import ./row { Floats, floats, load, load_runs, minus, row, search }
-import ./stream { Batch, Differences, Sums }
+import ./row { Floats, floats, load, load_runs, minus, repeats, row, search }
+import ./stream { Batch, Differences, Ends, Span, Sums }
 
 // A cut needs the layer below its own, so a tile's cuts run from the layer before its first to the
 // one before its last.
@@ -12,13 +12,38 @@ const tile_size = 256
 
 pub type Coarsener { cuts: List<Cuts> }
 
-// Where the batch that starts at one of the target's boundaries falls in a tile. A place counts
-// layers from the one before the tile's first.
-type Cuts { limiters: Limiters, overlaps: Overlaps, places: [u8; 8], tile: Size, boundary: Size }
+// Where a span of the target's boundaries falls in a tile. A place counts layers from the one
+// before the tile's first.
+type Cuts { limiters: Limiters, overlaps: Overlaps, places: [u8; 8], tile: Size, span: Span }
+  claim @limiters.repeat(@span.size()) and @overlaps.repeat(@span.size())
+  claim repeats(@places, @span.size())
+
+// Each of the cuts is in one of the source's tiles, and each of the target's boundaries is in one
+// of the cuts.
+pub spec fn Coarsener.fits(self, from: Int, to: Int) -> Bool {
+  follow_on(@cuts, from / tile_size, to + 1)
+}
+
+// Each span starts where the one before it ended, up to the boundary `end`, and in the same tile or
+// a later one, up to `last_tile`.
+spec fn follow_on(cuts: [Cuts], last_tile: Int, end: Int) -> Bool {
+  reached(cuts, cuts.size) == end and every at in 0..cuts.size {
+    cuts[at].span.first == reached(cuts, at)
+      and cuts[at].span.end <= end
+      and cuts[at].tile <= last_tile
+      and if at > 0 { cuts[at - 1].tile <= cuts[at].tile }
+  }
+}
+
+spec fn reached(cuts: [Cuts], at: Int) -> Int {
+  if 0 < at <= cuts.size { cuts[at - 1].span.end } else { 0 }
+}
 
 // Takes the boundaries of two grids that suit a NarrowPlan.
 pub simd fn Coarsener.new(source: [Int], target: [Int]) -> Coarsener {
   require source.size > 8, target.size > 8
+  proved require is_increasing(target)
+  claim result.fits(source.size - 1, target.size - 1)
 
   last_tile = (source.size - 1) / tile_size
   var cuts = List<Cuts>()
@@ -26,15 +51,19 @@ pub simd fn Coarsener.new(source: [Int], target: [Int]) -> Coarsener {
 
   var next: Size = 0, searched: Size = 0
   for tile in 0..=last_tile {
+    invariant follow_on(cuts, tile, next) and next <= target.size
+
     limit = if tile < last_tile { source[(tile + 1) * tile_size - 1] - 1 } else { Int.max_value() }
     while next < target.size and target[next] <= limit {
+      invariant follow_on(cuts, tile, next) and next <= target.size
+
       batch = Batch(source, target, next, limit)
       layers = find_layers(source[..source.size - 1], batch, edit searched)
       (limiters, tops) = limiters_and_tops(source, layers)
       overlaps = Overlaps(minus(floats(batch.depths), tops), limiters.thickness)
       places = row(k => u8((layers[k] + 1) % tile_size))
-      cuts.push(Cuts { limiters, overlaps, places, tile, boundary: next })
-      next += batch.size
+      cuts.push(Cuts { limiters, overlaps, places, tile, span: batch.span })
+      next = batch.span.end
     }
   }
 
@@ -45,9 +74,13 @@ pub simd fn Coarsener.new(source: [Int], target: [Int]) -> Coarsener {
 // batch's deepest boundary, which is where the next search starts.
 inline fn find_layers(tops: [Int], batch: Batch, edit first: Size) -> [Size; 8] {
   require tops.size >= 8
+  proved require repeats(batch.depths, batch.span.size())
+  claim repeats(result, batch.span.size())
 
   var layers: [Size; 8] = [0; 8]
   loop {
+    invariant repeats(layers, batch.span.size())
+
     sorted = load(tops, first, Int.max_value())
     lanes = search(sorted, batch.depths)
     layers = row(k => if sorted[0] <= batch.depths[k] { first + lanes[k] } else { layers[k] })
@@ -59,6 +92,9 @@ inline fn find_layers(tops: [Int], batch: Batch, edit first: Size) -> [Size; 8] 
 // A layer is normally the middle one of a run of three. The top and bottom layers are at its ends.
 inline fn limiters_and_tops(source: [Int], layers: [Size; 8]) -> (Limiters, Floats) {
   require source.size > 8
+  claim every size in 1..9 {
+    if repeats(layers, size) { result.0.repeat(size) and repeats(result.1, size) }
+  }
 
   last = source.size - 2
   starts: [Size; 8] = row(k => min(max(layers[k] - 1, 0), last - 2))
@@ -77,14 +113,19 @@ pub inline fn Coarsener.convert(
   edit out: [Int],
   arithmetic: Arithmetic,
   tilt_limit: F64,
-) -> Outside? {
+) -> Ends? {
   require amounts.size >= 8, out.size >= 8
+  proved require @fits(amounts.size, out.size)
+  claim if result is some(ends) { ends.top + out.sum() == ends.bottom }
 
   // These are the totals down to the bottoms of a tile's layers, after the eight before them. A
   // cut in the bottom layer reads one that isn't written, but that layer is flat whatever it is.
   var totals = [0.0; 8 + tile_size]
   var sums = Sums(), differences = Differences(), next: Size = 0
   for tile in 0..=amounts.size / tile_size {
+    invariant next <= @cuts.size and differences.has_written(out, reached(@cuts, next))
+    invariant if next < @cuts.size { tile <= @cuts[next].tile }
+
     for k in 0..8 { totals[k] = sums.totals[k] }
     first = tile * tile_size
     for at in 0..min(tile_size, amounts.size - first) by 8 {
@@ -93,6 +134,9 @@ pub inline fn Coarsener.convert(
     }
 
     while next < @cuts.size and @cuts[next].tile == tile {
+      invariant next <= @cuts.size and differences.has_written(out, reached(@cuts, next))
+      invariant if next < @cuts.size { tile <= @cuts[next].tile }
+
       cuts = @cuts[next]
       run = load_runs(totals, k => Int(cuts.places[k]) + 5)
       amount = minus(run[2], run[1])
@@ -100,10 +144,10 @@ pub inline fn Coarsener.convert(
       differences.note_tilts(tilt)
 
       layers = Fitted { thickness: cuts.limiters.thickness, amount, tilt, passed: run[1] }
-      differences.write(cuts.overlaps.totals(layers, arithmetic), cuts.boundary, edit out)
+      differences.write(cuts.overlaps.totals(layers, arithmetic), cuts.span, edit out)
       next += 1
     }
   }
 
-  differences.finish(sums, tilt_limit)
+  differences.finish(tilt_limit)
 }

@@ -6,7 +6,7 @@
 // The quick arithmetic also needs nonnegative amounts, and tilt * w^2 < max_product. The careful
 // arithmetic doesn't, because it checks each quotient against its exact remainder.
 
-import ./row { Floats, greater, lesser, row }
+import ./row { Floats, greater, lesser, repeats, row }
 
 pub const max_thickness = 1 << 24
 pub const max_product = 1 << 49
@@ -27,9 +27,23 @@ pub type Limiters { pub readonly thickness: Floats, above: Neighbors, below: Nei
 // The reciprocal turns a difference between two layers into the tilt that would reach this one.
 type Neighbors { thickness: Floats, reciprocal: Floats }
 
+pub spec fn Limiters.repeat(self, size: Int) -> Bool {
+  repeats(@thickness, size) and @above.repeat(size) and @below.repeat(size)
+}
+
+spec fn Neighbors.repeat(self, size: Int) -> Bool {
+  repeats(@thickness, size) and repeats(@reciprocal, size)
+}
+
 // Takes the thicknesses of the layers and their neighbors. A neighbor that's missing has a
 // thickness of 0, and keeps its layer flat.
 pub inline fn Limiters.new(above: Floats, thickness: Floats, below: Floats) -> Limiters {
+  claim every size in 1..9 {
+    if repeats(above, size) and repeats(thickness, size) and repeats(below, size) {
+      result.repeat(size)
+    }
+  }
+
   Limiters { thickness, above: Neighbors(above, thickness), below: Neighbors(below, thickness) }
 }
 
@@ -46,6 +60,12 @@ pub inline fn Limiters.fit(
   below: Floats,
   arithmetic: Arithmetic,
 ) -> Floats {
+  claim every size in 1..9 {
+    if @repeat(size) and repeats(above, size) and repeats(amount, size) and repeats(below, size) {
+      repeats(result, size)
+    }
+  }
+
   rise_in = row(k => amount[k].mul_add(@above.thickness[k], -(above[k] * @thickness[k])))
   rise_out = row(k => below[k].mul_add(@thickness[k], -(amount[k] * @below.thickness[k])))
   from_above = @above.reach(rise_in, @thickness, arithmetic)
@@ -63,6 +83,10 @@ pub inline fn Limiters.fit(
 // 1 / (2 w^2) short of the next whole number. A quick tilt is never less than the true one, so
 // callers can test it against its limit afterward.
 inline fn Neighbors.reach(self, rise: Floats, middle: Floats, arithmetic: Arithmetic) -> Floats {
+  claim every size in 1..9 {
+    if @repeat(size) and repeats(rise, size) and repeats(middle, size) { repeats(result, size) }
+  }
+
   if arithmetic is :quick { return row(k => rise[k] * @reciprocal[k]) }
 
   magnitude = row(k => {
@@ -92,7 +116,15 @@ inline fn floor_of_ratio(a: F64, b: F64, divisor: F64, estimate: F64) -> F64 {
 // down first. The reciprocal is 1 / 2w.
 pub type Overlaps { twice_offset: Floats, wedge: Floats, reciprocal: Floats }
 
+pub spec fn Overlaps.repeat(self, size: Int) -> Bool {
+  repeats(@twice_offset, size) and repeats(@wedge, size) and repeats(@reciprocal, size)
+}
+
 pub inline fn Overlaps.new(offset: Floats, thickness: Floats) -> Overlaps {
+  claim every size in 1..9 {
+    if repeats(offset, size) and repeats(thickness, size) { result.repeat(size) }
+  }
+
   reciprocal = row(k => 0.5 / thickness[k])
   Overlaps {
     twice_offset: row(k => 2.0 * offset[k]),
@@ -104,8 +136,19 @@ pub inline fn Overlaps.new(offset: Floats, thickness: Floats) -> Overlaps {
 // Eight layers with their slopes, and the totals down to their tops.
 pub data Fitted { thickness: Floats, amount: Floats, tilt: Floats, passed: Floats }
 
+pub spec fn Fitted.repeat(self, size: Int) -> Bool {
+  repeats(@thickness, size)
+    and repeats(@amount, size)
+    and repeats(@tilt, size)
+    and repeats(@passed, size)
+}
+
 // Returns the total down to each offset, to the nearest unit. A tie rounds up.
 pub inline fn Overlaps.totals(self, layers: Fitted, arithmetic: Arithmetic) -> Floats {
+  claim every size in 1..9 {
+    if @repeat(size) and layers.repeat(size) { repeats(result, size) }
+  }
+
   row(k => {
     // The true product is a multiple of 1 / w. Adding 1 / 2w outweighs a quick one's error, and
     // doesn't reach the next multiple.

@@ -13,6 +13,7 @@ type Thickness = u64 where 0 < it <= max_thickness
 pub fn convert(source: Grid, target: Grid, amounts: [Int], edit out: [Int]) -> Outside
     fails ConvertError {
   require amounts.size == source.layer_count(), out.size == target.layer_count()
+  claim if succeeds { result.accounts_for(source, target, amounts, out) }
 
   pass.convert(
     source,

@@ -7,7 +7,7 @@ import ./exact { Arithmetic, max_product, max_thickness }
 import ./large
 import ./refine { Refiner }
 import ./row { greater, row }
-import ./stream { thicknesses }
+import ./stream { Ends, thicknesses }
 
 // Floats hold every depth up to this exactly.
 const max_depth = 1 << 53
@@ -19,8 +19,21 @@ pub type NarrowPlan { rows: Rows, amount_limit: Int, tilt_limit: F64 }
 // Both suit any grids, so a plan takes the one that fits fewer slopes.
 type Rows = refine(Refiner) | coarsen(Coarsener)
 
+// The plan has the right shape for these grids, and its amounts can't add up to more than floats
+// hold.
+pub spec fn NarrowPlan.fits(self, source: Grid, target: Grid) -> Bool {
+  from = source.layer_count()
+  to = target.layer_count()
+  from >= 8 and to >= 8 and 0 <= @amount_limit * from <= max_product and match @rows {
+    :refine(refiner) => refiner.fits(from, to)
+    :coarsen(coarsener) => coarsener.fits(from, to)
+  }
+}
+
 // Returns none if the grids are too small to fill a row, or too large for floats.
 pub fn NarrowPlan.of(source: Grid, target: Grid) -> NarrowPlan? {
+  claim if result is some(plan) { plan.fits(source, target) }
+
   if source.layer_count() < 8 or target.layer_count() < 8 { return none }
   if source.top() < -max_depth or source.bottom() > max_depth { return none }
   thickest = thickest_layer(source.boundaries)
@@ -64,28 +77,69 @@ pub inline fn NarrowPlan.convert(
   edit out: [Int],
 ) -> Outside fails ConvertError {
   require amounts.size == source.layer_count(), out.size == target.layer_count()
+  proved require @fits(source, target)
+  claim if succeeds { result.accounts_for(source, target, amounts, out) }
 
-  @convert_quickly(amounts, edit out)
-    else @convert_carefully(amounts, edit out)
+  @convert_quickly(source, target, amounts, edit out)
+    else @convert_carefully(source, target, amounts, edit out)
     else large.convert(source, target, amounts, edit out)
 }
 
 // Returns none if an amount is negative or too large, or a tilt is too steep.
-simd fn NarrowPlan.convert_quickly(self, amounts: [Int], edit out: [Int]) -> Outside? {
-  var bits = 0
-  for amount in amounts { bits |= amount }
+simd fn NarrowPlan.convert_quickly(
+  self,
+  source: Grid,
+  target: Grid,
+  amounts: [Int],
+  edit out: [Int],
+) -> Outside? {
+  require amounts.size == source.layer_count(), out.size == target.layer_count()
+  proved require @fits(source, target)
+  claim if result is some(outside) { outside.accounts_for(source, target, amounts, out) }
+
+  var bits = 0, total = 0
+  for at, amount in amounts {
+    invariant if 0 <= bits < @amount_limit {
+      total == amounts[..at].sum() and 0 <= total <= at * @amount_limit
+    }
+
+    bits |= amount
+    total +%= amount
+  }
+
   if not 0 <= bits < @amount_limit { return none }
 
-  @convert_rows(amounts, edit out, :quick, @tilt_limit)
+  ends = try @convert_rows(amounts, edit out, :quick, @tilt_limit)
+  outside_of(source, target, ends, total)
 }
 
 // Returns none if an amount is too large.
-simd fn NarrowPlan.convert_carefully(self, amounts: [Int], edit out: [Int]) -> Outside? {
-  var bits = 0
-  for amount in amounts { bits |= amount ^ (amount >> 63) }
+simd fn NarrowPlan.convert_carefully(
+  self,
+  source: Grid,
+  target: Grid,
+  amounts: [Int],
+  edit out: [Int],
+) -> Outside? {
+  require amounts.size == source.layer_count(), out.size == target.layer_count()
+  proved require @fits(source, target)
+  claim if result is some(outside) { outside.accounts_for(source, target, amounts, out) }
+
+  var bits = 0, total = 0
+  for at, amount in amounts {
+    invariant bits >= 0
+    invariant if bits < @amount_limit {
+      total == amounts[..at].sum() and -at * @amount_limit <= total <= at * @amount_limit
+    }
+
+    bits |= amount ^ (amount >> 63)
+    total +%= amount
+  }
+
   if bits >= @amount_limit { return none }
 
-  @convert_rows(amounts, edit out, :careful, F64.infinity())
+  ends = try @convert_rows(amounts, edit out, :careful, F64.infinity())
+  outside_of(source, target, ends, total)
 }
 
 inline fn NarrowPlan.convert_rows(
@@ -94,9 +148,16 @@ inline fn NarrowPlan.convert_rows(
   edit out: [Int],
   arithmetic: Arithmetic,
   tilt_limit: F64,
-) -> Outside? {
+) -> Ends? {
   match @rows {
     :refine(refiner) => refiner.convert(amounts, edit out, arithmetic, tilt_limit)
     :coarsen(coarsener) => coarsener.convert(amounts, edit out, arithmetic, tilt_limit)
   }
+}
+
+// Returns none if the floats left a unit outside at an end that the target covers.
+inline fn outside_of(source: Grid, target: Grid, ends: Ends, total: Int) -> Outside? {
+  if target.top() <= source.top() and ends.top != 0 { return none }
+  if target.bottom() >= source.bottom() and ends.bottom != total { return none }
+  Outside { above: ends.top, below: i128(total) - ends.bottom }
 }

@@ -17,6 +17,17 @@ fn compare_with_wide(source: Grid, target: Grid, amounts: [Int]) {
 
   expect outside == WidePlan(source, target).convert(source, target, amounts, edit expected)
   expect out == expected
+
+  // A wrong answer from the floats may be caught and replaced, so they're asked directly too.
+  if amounts.all(amount => -plan.amount_limit / 2 <= amount < plan.amount_limit / 2) {
+    out.fill(-1)
+    expect plan.convert_carefully(source, target, amounts, edit out) == outside and out == expected
+  }
+
+  if amounts.all(amount => 0 <= amount < plan.amount_limit / 2 and F64(amount) < plan.tilt_limit) {
+    out.fill(-1)
+    expect plan.convert_quickly(source, target, amounts, edit out) == outside and out == expected
+  }
 }
 
 test "a narrow plan gives a wide plan's answers" (seed: u64) {
@@ -44,18 +55,20 @@ test "boundaries on both sides of a tile's edge give a wide plan's answers" {
 
 test "each profile gets the quickest arithmetic that's exact for it" {
   target = each(even_grid(8, 70_000), even_grid(20, 30_000))
-  plan = NarrowPlan.of(even_grid(9, 1 << 16), target) else panic("they're narrow")
+  source = even_grid(9, 1 << 16)
+  plan = NarrowPlan.of(source, target) else panic("they're narrow")
   var out = List.filled(target.layer_count(), 0)
   gentle = List.filled_by(9, i => 100_000_000 + i * 100_000)
-  expect plan.convert_quickly(gentle, edit out) is not none
+  expect plan.convert_quickly(source, target, gentle, edit out) is not none
 
   steep = List.filled_by(9, i => i * 100_000_000)
   for amounts in [steep, gentle.map(amount => -amount)] {
-    expect plan.convert_quickly(amounts, edit out) is none
-    expect plan.convert_carefully(amounts, edit out) is not none
+    expect plan.convert_quickly(source, target, amounts, edit out) is none
+    expect plan.convert_carefully(source, target, amounts, edit out) is not none
   }
 
-  expect plan.convert_carefully(gentle.map(amount => amount * 100), edit out) is none
+  expect plan.convert_carefully(source, target, gentle.map(amount => amount * 100), edit out)
+    is none
 }
 
 test "short grids and thick layers aren't narrow" {

@@ -1,22 +1,53 @@
 // Converts to a finer grid. It fits eight of the source's layers at a time, and then each of the
 // target's boundaries among them picks out its own layer's slope.
 
-import ../pass { Outside }
+import ../grid { is_increasing }
 import ./exact { Arithmetic, Fitted, Limiters, Overlaps }
-import ./row { Lanes, floats, load, minus, pick, search, slide }
-import ./stream { Batch, Differences, Sums, thicknesses }
+import ./row { Lanes, floats, load, minus, pick, repeats, search, slide }
+import ./stream { Batch, Differences, Ends, Span, Sums, thicknesses }
 
 pub type Refiner { blocks: List<Block>, cuts: List<Cuts> }
 
 // Eight of the source's layers. Their cuts follow the previous block's, and stop before `cuts_end`.
 type Block { limiters: Limiters, cuts_end: Size }
 
-// Where the batch that starts at one of the target's boundaries falls in a block.
-type Cuts { lanes: Lanes, overlaps: Overlaps, boundary: Size }
+// Where a span of the target's boundaries falls in a block.
+type Cuts { lanes: Lanes, overlaps: Overlaps, span: Span }
+  claim repeats(@lanes, @span.size()) and @overlaps.repeat(@span.size())
+
+// There's a block for each eight of the source's layers, each of the cuts is in one block, and each
+// of the target's boundaries is in one of the cuts.
+pub spec fn Refiner.fits(self, from: Int, to: Int) -> Bool {
+  @blocks.size == (from + 7) / 8
+    and are_in_order(@blocks, @cuts.size)
+    and follow_on(@cuts, 0, to + 1)
+}
+
+spec fn are_in_order(blocks: [Block], end: Int) -> Bool {
+  cuts_before(blocks, blocks.size) == end
+    and every at in 0..blocks.size { cuts_before(blocks, at) <= blocks[at].cuts_end <= end }
+}
+
+spec fn cuts_before(blocks: [Block], at: Int) -> Int {
+  if 0 < at <= blocks.size { blocks[at - 1].cuts_end } else { 0 }
+}
+
+// Each span starts where the one before it ended, from the boundary `first` up to `end`.
+spec fn follow_on(cuts: [Cuts], first: Int, end: Int) -> Bool {
+  reached(cuts, first, cuts.size) == end and every at in 0..cuts.size {
+    cuts[at].span.first == reached(cuts, first, at) and cuts[at].span.end <= end
+  }
+}
+
+spec fn reached(cuts: [Cuts], first: Int, at: Int) -> Int {
+  if 0 < at <= cuts.size { cuts[at - 1].span.end } else { first }
+}
 
 // Takes the boundaries of two grids that suit a NarrowPlan.
 pub simd fn Refiner.new(source: [Int], target: [Int]) -> Refiner {
   require source.size > 8, target.size > 8
+  proved require is_increasing(target)
+  claim result.fits(source.size - 1, target.size - 1)
 
   layers = source.size - 1
   var blocks = List<Block>(), cuts = List<Cuts>()
@@ -25,6 +56,9 @@ pub simd fn Refiner.new(source: [Int], target: [Int]) -> Refiner {
 
   var next: Size = 0, previous = [0.0; 8], thickness = thicknesses(source, 0)
   for first in 0..layers by 8 {
+    invariant blocks.size * 8 == first and are_in_order(blocks, cuts.size)
+    invariant follow_on(cuts, 0, next) and next <= target.size
+
     following = thicknesses(source, first + 8)
     limiters = Limiters(slide(previous, thickness, 7), thickness, slide(thickness, following, 1))
 
@@ -32,11 +66,20 @@ pub simd fn Refiner.new(source: [Int], target: [Int]) -> Refiner {
     tops = load(source[..layers], first, Int.max_value())
     limit = if first + 8 < layers { source[first + 8] - 1 } else { Int.max_value() }
     while next < target.size and target[next] <= limit {
+      invariant follow_on(cuts, 0, next) and next <= target.size
+      invariant are_in_order(blocks, cuts_before(blocks, blocks.size))
+        and cuts_before(blocks, blocks.size) <= cuts.size
+
       batch = Batch(source, target, next, limit)
       lanes = search(tops, batch.depths)
       offsets = minus(floats(batch.depths), pick(floats(tops), lanes))
-      cuts.push(Cuts { lanes, overlaps: Overlaps(offsets, pick(thickness, lanes)), boundary: next })
-      next += batch.size
+      cuts.push(Cuts {
+        lanes,
+        overlaps: Overlaps(offsets, pick(thickness, lanes)),
+        span: batch.span,
+      })
+
+      next = batch.span.end
     }
 
     blocks.push(Block { limiters, cuts_end: cuts.size })
@@ -54,8 +97,10 @@ pub inline fn Refiner.convert(
   edit out: [Int],
   arithmetic: Arithmetic,
   tilt_limit: F64,
-) -> Outside? {
+) -> Ends? {
   require amounts.size >= 8, out.size >= 8
+  proved require @fits(amounts.size, out.size)
+  claim if result is some(ends) { ends.top + out.sum() == ends.bottom }
 
   var sums = Sums(), differences = Differences()
   var previous = [0.0; 8], current = floats(load(amounts, 0, 0))
@@ -64,13 +109,16 @@ pub inline fn Refiner.convert(
   var fitted = Fitted { thickness: previous, amount: previous, tilt: previous, passed: previous }
   var start: Size = 0, end: Size = 0
   for at, block in @blocks {
+    invariant start <= end <= @cuts.size and end == cuts_before(@blocks, at)
+    invariant differences.has_written(out, reached(@cuts, 0, start))
+
     following = floats(load(amounts, at * 8 + 8, 0))
     above = slide(previous, current, 7)
     tilt = block.limiters.fit(above, current, slide(current, following, 1), arithmetic)
     differences.note_tilts(tilt)
     sums.add(current)
 
-    write_cuts(@cuts[start..end], fitted, arithmetic, edit differences, edit out)
+    @write_cuts(start, end, fitted, arithmetic, edit differences, edit out)
     passed = minus(sums.totals, current)
     fitted = Fitted { thickness: block.limiters.thickness, amount: current, tilt, passed }
     (start, end) = (end, block.cuts_end)
@@ -78,20 +126,27 @@ pub inline fn Refiner.convert(
     current = following
   }
 
-  write_cuts(@cuts[start..end], fitted, arithmetic, edit differences, edit out)
-  differences.finish(sums, tilt_limit)
+  @write_cuts(start, end, fitted, arithmetic, edit differences, edit out)
+  differences.finish(tilt_limit)
 }
 
-inline fn write_cuts(
-  batches: [Cuts],
+inline fn Refiner.write_cuts(
+  self,
+  start: Size,
+  end: Size,
   block: Fitted,
   arithmetic: Arithmetic,
   edit differences: Differences,
   edit out: [Int],
 ) {
   require out.size >= 8
+  proved require start <= end <= @cuts.size and follow_on(@cuts, 0, out.size + 1)
+  proved require differences.has_written(out, reached(@cuts, 0, start))
+  claim differences.has_written(out, reached(@cuts, 0, end))
 
-  for cuts in batches {
+  for at, cuts in @cuts[start..end] {
+    invariant differences.has_written(out, reached(@cuts, 0, start + at))
+
     layers = Fitted {
       thickness: pick(block.thickness, cuts.lanes),
       amount: pick(block.amount, cuts.lanes),
@@ -99,6 +154,6 @@ inline fn write_cuts(
       passed: pick(block.passed, cuts.lanes),
     }
 
-    differences.write(cuts.overlaps.totals(layers, arithmetic), cuts.boundary, edit out)
+    differences.write(cuts.overlaps.totals(layers, arithmetic), cuts.span, edit out)
   }
 }

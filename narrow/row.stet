@@ -6,6 +6,8 @@ pub type Ints = [Int; 8]
 pub type Floats = [F64; 8]
 
 pub inline fn row<T: Plain>(item: fn(Lane) -> T) -> [T; 8] {
+  claim every k in 0..8 { identical(result[k], item(k)) }
+
   var items = [item(0); 8]
   for k in 0..8 { items[k] = item(k) }
   items
@@ -41,6 +43,9 @@ pub inline fn pick<T: Plain>(items: [T; 8], lanes: Lanes) -> [T; 8] { row(k => i
 // Returns the eight items from `at` on, with padding for those past the end.
 pub inline fn load(items: [Int], at: Size, padding: Int) -> Ints {
   require items.size >= 8
+  claim every k in 0..8 {
+    result[k] == if at + k < items.size { items[at + k] } else { padding }
+  }
 
   if at <= items.size - 8 { return row(k => items[at + k]) }
   if at >= items.size { return [padding; 8] }
@@ -54,6 +59,9 @@ pub inline fn load(items: [Int], at: Size, padding: Int) -> Ints {
 // Writes a row from `at` on, and leaves out whatever would be past the end.
 pub inline fn store(edit items: [Int], at: Size, values: Ints) {
   require items.size >= 8, at < items.size
+  claim every i in 0..items.size {
+    items[i] == if at <= i < at + 8 { values[i - at] } else { (old items)[i] }
+  }
 
   if at <= items.size - 8 {
     for k in 0..8 { items[at + k] = values[k] }
@@ -122,4 +130,9 @@ inline fn advance(sorted: Ints, values: Ints, found: Lanes, step: Lane) -> Lanes
   ahead: Lanes = row(k => found[k] | step)
   probes = pick(sorted, ahead)
   row(k => if probes[k] <= values[k] { ahead[k] } else { found[k] })
+}
+
+// The lanes after the first `size` are spare, and hold the same as the last of those.
+pub spec fn repeats<T: Plain>(items: [T; 8], size: Int) -> Bool {
+  every k in 0..8 { k < size - 1 or identical(items[k], items[7]) }
 }

@@ -1,9 +1,9 @@
 // What refining and coarsening share: reading the grids a row at a time, adding up the source's
 // amounts, and writing the differences between the totals at the target's boundaries.
 
-import ../pass { Outside }
+import ../grid { is_increasing }
 import ./exact { origin }
-import ./row { Floats, Ints, count, floats, greater, load, minus, plus, row, slide, store }
+import ./row { Floats, Ints, count, floats, greater, load, minus, plus, repeats, row, slide, store }
 
 // Adds up the source a row at a time. Each total is the one eight layers up plus a sum of eight,
 // so that one row only waits on the last for a single addition.
@@ -37,14 +37,23 @@ pub inline fn thicknesses(boundaries: [Int], first: Size) -> Floats {
   minus(floats(load(boundaries, first + 1, bottom)), floats(load(boundaries, first, bottom)))
 }
 
-// Up to eight of the target's boundaries, moved to within the source's depths. Spare lanes repeat
-// the last, so that the next batch always finds the total before its own in lane 7.
-pub data Batch { depths: Ints, deepest: Int, size: Int where 1 <= it <= 8 }
+// From one to eight of the target's boundaries, which stop before `end`. The target's top has a
+// span to itself, since it isn't the bottom of any layer.
+pub type Span { pub readonly first: Size, pub readonly end: Size }
+  claim @first < @end <= @first + 8 and if @first == 0 { @end == 1 }
 
-// Takes boundaries from `next` on, down to `limit`. The target's top has a batch to itself, since
-// it isn't the bottom of any layer.
+pub spec fn Span.size(self) -> Int { @end - @first }
+
+// A span's boundaries, moved to within the source's depths. Spare lanes repeat the last, so that
+// the next batch always finds the total before its own in lane 7.
+pub data Batch { depths: Ints, deepest: Int, span: Span }
+
+// Takes boundaries from `next` on, down to `limit`.
 pub inline fn Batch.new(source: [Int], target: [Int], next: Size, limit: Int) -> Batch {
   require target.size >= 8, next < target.size, target[next] <= limit
+  proved require is_increasing(target)
+  claim result.span.first == next and result.span.end <= target.size
+  claim repeats(result.depths, result.span.size())
 
   depths = load(target, next, Int.max_value())
 
@@ -58,26 +67,45 @@ pub inline fn Batch.new(source: [Int], target: [Int], next: Size, limit: Int) ->
   }
 
   deepest = min(target[next + size - 1], source[source.size - 1])
-  Batch { depths: row(k => max(min(depths[k], deepest), source[0])), deepest, size }
+  span = Span { first: next, end: next + size }
+  Batch { depths: row(k => max(min(depths[k], deepest), source[0])), deepest, span }
 }
 
-// Turns the totals at the target's boundaries into its amounts.
+// Turns the totals at the target's boundaries into its amounts. Those are differences of integers,
+// so they add up whatever the floats were.
 pub type Differences { previous: Ints, above: Int, steepest: Floats }
 
 pub inline fn Differences.new() -> Differences {
+  claim every out: List<Int> { result.has_written(out, 0) }
+
   Differences { previous: [units_in(origin); 8], above: 0, steepest: [0.0; 8] }
 }
 
-// Takes the totals for the batch that starts at this boundary. Its spare lanes write zeros, which
-// later batches replace.
-pub inline fn Differences.write(edit self, totals: Floats, boundary: Size, edit out: [Int]) {
+// What's been written for the boundaries before `next` adds up to the total at the last of those.
+pub spec fn Differences.has_written(self, out: [Int], next: Int) -> Bool {
+  0 <= next <= out.size + 1
+    and @previous[7] - units_in(origin)
+      == if next == 0 { 0 } else { @above + out[..next - 1].sum() }
+}
+
+// Takes the totals for a span's batch. Its spare lanes write zeros, which later batches replace.
+pub inline fn Differences.write(edit self, totals: Floats, span: Span, edit out: [Int]) {
   require out.size >= 8
+  proved require span.end <= out.size + 1 and repeats(totals, span.size())
+  proved require @has_written(out, span.first)
+  claim @has_written(out, span.end)
 
   units = row(k => units_in(totals[k]))
   before = slide(@previous, units, 7)
   amounts = row(k => units[k] - before[k])
+  prove every size in 1..9 { amounts[..size].sum() == units[size - 1] - @previous[7] }
   @previous = units
-  if boundary == 0 { @above = amounts[0] } else { store(edit out, boundary - 1, amounts) }
+  if span.first == 0 {
+    @above = amounts[0]
+  } else {
+    store(edit out, span.first - 1, amounts)
+    prove out[..span.end - 1] == (old out)[..span.first - 1] + amounts[..span.size()]
+  }
 }
 
 pub inline fn Differences.note_tilts(edit self, tilts: Floats) {
@@ -85,10 +113,13 @@ pub inline fn Differences.note_tilts(edit self, tilts: Floats) {
 }
 
 // Returns none if any tilt reached the limit.
-pub inline fn Differences.finish(self, sums: Sums, tilt_limit: F64) -> Outside? {
+pub inline fn Differences.finish(self, tilt_limit: F64) -> Ends? {
   if count(k => @steepest[k] >= tilt_limit) > 0 { return none }
-  Outside { above: @above, below: units_in(sums.totals[7]) - @previous[7] }
+  Ends { top: @above, bottom: @previous[7] - units_in(origin) }
 }
+
+// The totals down to the target's top and bottom.
+pub data Ends { top: Int, bottom: Int }
 
 // Every total has the same exponent, so its mantissa counts whole units.
 inline fn units_in(total: F64) -> Int { Int(total.bits() & ((1 << 52) - 1)) }
