@@ -1,0 +1,113 @@
+// Proves that the model's totals never fall, so that nonnegative amounts never become negative.
+
+import ../grid { Grid }
+import ../model {
+  exact_share, layer_at, scaled_share, share_above, size_of, thickness_of, tilt_in, total_down_to,
+}
+
+pub spec fn is_nonnegative(amounts: [Int]) -> Bool {
+  every amount in amounts { amount >= 0 }
+}
+
+// A deeper total is never less, so no layer of any target gets a negative amount.
+pub proof fn totals_never_fall(grid: Grid, amounts: [Int], upper: Int, lower: Int) {
+  require amounts.size == grid.layer_count(), is_nonnegative(amounts), upper <= lower
+  claim 0 <= total_down_to(grid, amounts, upper) <= total_down_to(grid, amounts, lower)
+  claim total_down_to(grid, amounts, lower) <= amounts.sum()
+
+  unfold total_down_to(grid, amounts, upper)
+  unfold total_down_to(grid, amounts, lower)
+  if grid.top() < upper < grid.bottom() { total_is_in_its_layer(grid, amounts, upper) }
+  if grid.top() < lower < grid.bottom() { total_is_in_its_layer(grid, amounts, lower) }
+  if grid.top() < upper and lower < grid.bottom() {
+    layer = layer_at(grid, upper)
+    top = grid.boundaries[layer]
+    if layer == layer_at(grid, lower) {
+      tilt = tilt_in(grid, amounts, layer)
+      shares_never_fall(upper - top, lower - top, thickness_of(grid, layer), amounts[layer], tilt)
+    } else {
+      prove amounts[..layer + 1].sum() <= amounts[..layer_at(grid, lower)].sum()
+    }
+  }
+}
+
+proof fn total_is_in_its_layer(grid: Grid, amounts: [Int], depth: Int) {
+  require amounts.size == grid.layer_count(), is_nonnegative(amounts)
+  require grid.top() < depth < grid.bottom()
+
+  layer = layer_at(grid, depth)
+  claim 0 <= amounts[..layer].sum() <= total_down_to(grid, amounts, depth)
+  claim total_down_to(grid, amounts, depth) <= amounts[..layer + 1].sum() <= amounts.sum()
+
+  unfold total_down_to(grid, amounts, depth)
+  offset = depth - grid.boundaries[layer]
+  share_is_within(offset, thickness_of(grid, layer), amounts[layer], tilt_in(grid, amounts, layer))
+}
+
+// A share has its layer's sign, and is no larger.
+pub proof fn share_is_within(offset: Int, thickness: Int, amount: Int, tilt: Int) {
+  require 0 <= offset <= thickness, thickness > 0, size_of(tilt) <= size_of(amount)
+  claim min(amount, 0) <= exact_share(offset, thickness, amount, tilt) <= max(amount, 0)
+
+  scaled_is_within(offset, thickness, amount, tilt)
+}
+
+pub proof fn scaled_is_within(offset: Int, thickness: Int, amount: Int, tilt: Int) {
+  require 0 <= offset <= thickness, size_of(tilt) <= size_of(amount)
+
+  scaled = scaled_share(offset, thickness, amount, tilt)
+  claim if amount >= 0 { 0 <= scaled <= amount * thickness * thickness }
+  claim if amount <= 0 { amount * thickness * thickness <= scaled <= 0 }
+
+  if amount >= 0 {
+    scaled_never_falls(0, offset, thickness, amount, tilt)
+    scaled_never_falls(offset, thickness, thickness, amount, tilt)
+  } else {
+    scaled_never_falls(0, offset, thickness, -amount, -tilt)
+    scaled_never_falls(offset, thickness, thickness, -amount, -tilt)
+  }
+}
+
+proof fn shares_never_fall(upper: Int, lower: Int, thickness: Int, amount: Int, tilt: Int) {
+  require 0 <= upper <= lower <= thickness, thickness > 0, size_of(tilt) <= amount
+  claim exact_share(upper, thickness, amount, tilt) <= exact_share(lower, thickness, amount, tilt)
+
+  scaled_never_falls(upper, lower, thickness, amount, tilt)
+}
+
+pub proof fn scaled_never_falls(upper: Int, lower: Int, thickness: Int, amount: Int, tilt: Int) {
+  require 0 <= upper <= lower <= thickness, size_of(tilt) <= amount
+  claim scaled_share(upper, thickness, amount, tilt) <= scaled_share(lower, thickness, amount, tilt)
+
+  // The difference is the distance between the offsets, times the concentration halfway along.
+  halfway = amount * thickness - tilt * (thickness - upper - lower)
+  mul_nonnegative(amount - tilt, 2 * thickness - upper - lower)
+  mul_nonnegative(amount + tilt, upper + lower)
+  mul_nonnegative(lower - upper, halfway)
+}
+
+// A total can be worked out from any layer that reaches its depth, even if that's at one end.
+pub proof fn total_in_layer(grid: Grid, amounts: [Int], layer: Int, depth: Int) {
+  require amounts.size == grid.layer_count(), 0 <= layer < amounts.size
+  require grid.boundaries[layer] <= depth <= grid.boundaries[layer + 1]
+  claim total_down_to(grid, amounts, depth)
+    == amounts[..layer].sum() + share_above(grid, amounts, layer, depth)
+
+  unfold total_down_to(grid, amounts, depth)
+  shares_at_ends(thickness_of(grid, layer), amounts[layer], tilt_in(grid, amounts, layer))
+  if layer + 1 < amounts.size {
+    shares_at_ends(
+      thickness_of(grid, layer + 1),
+      amounts[layer + 1],
+      tilt_in(grid, amounts, layer + 1),
+    )
+  }
+
+  prove amounts[..layer + 1].sum() == amounts[..layer].sum() + amounts[layer]
+}
+
+pub proof fn shares_at_ends(thickness: Int, amount: Int, tilt: Int) {
+  require thickness > 0
+  claim exact_share(0, thickness, amount, tilt) == 0
+  claim exact_share(thickness, thickness, amount, tilt) == amount
+}
