@@ -3,6 +3,14 @@
 
 import ./grid { Grid }
 
+pub spec fn is_exact(source: Grid, target: Grid, amounts: [Int], converted: [Int]) -> Bool {
+  amounts.size == source.layer_count()
+    and converted.size == target.layer_count()
+    and every layer, amount in converted { amount == exact_amount(source, target, amounts, layer) }
+}
+
+pub spec fn fits_in_int(n: Int) -> Bool { Int.min_value() <= n <= Int.max_value() }
+
 // The amount that the target's layer should get.
 pub spec fn exact_amount(source: Grid, target: Grid, amounts: [Int], layer: Int) -> Int {
   require amounts.size == source.layer_count(), 0 <= layer < target.layer_count()
@@ -112,6 +120,13 @@ pub spec fn rounded_down(dividend: Int, divisor: Int) -> Int {
   claim result * divisor <= dividend < (result + 1) * divisor
 
   if dividend >= 0 { dividend / divisor } else { -((divisor - 1 - dividend) / divisor) }
+}
+
+// Compares a rounded quotient with a whole number, without dividing.
+pub proof fn compare_quotient(dividend: Int, divisor: Int, whole: Int) {
+  require divisor > 0
+  claim (rounded_down(dividend, divisor) >= whole) == (dividend >= whole * divisor)
+  claim (rounded_down(dividend, divisor) <= whole) == (dividend < (whole + 1) * divisor)
 }
 
 pub spec fn size_of(n: Int) -> Int { max(n, -n) }

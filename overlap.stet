@@ -14,6 +14,11 @@ import ./slope { Slope, magnitude }
 // than 2^-129 away from one. That error therefore never changes how a sum rounds.
 pub type Overlap { of_flat: Fraction<3>, of_deep_wedge: Fraction<3>, of_shallow_wedge: Fraction<3> }
 
+const zero = Fraction<3> { words: [0; 3] }
+
+// Takes in none of a layer.
+pub const empty = Overlap { of_flat: zero, of_deep_wedge: zero, of_shallow_wedge: zero }
+
 const half = Fraction<3> { words: [0, 0, 1 << 63] }
 
 // This is 2^-129 less, which outweighs the fractions' error at a tie, and changes nothing else.

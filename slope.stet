@@ -11,6 +11,11 @@ import ./fraction { Fraction }
 // (amount + tilt) / thickness at the other. It rises if the greater of those is at the bottom.
 pub data Slope { tilt: u64, rises: Bool }
 
+// The tilt as model.stet has it, which is negative if the concentration falls.
+pub spec fn Slope.signed(self) -> Int {
+  if @rises { @tilt + 0 } else { 0 - @tilt }
+}
+
 pub const flat = Slope { tilt: 0, rises: false }
 
 // All that's needed to fit a slope to one layer, apart from the amounts.

@@ -1,13 +1,13 @@
 // A plan for grids whose layers are thin enough to convert eight at a time, in floats.
 
 import ../grid { Grid }
+import ../model { is_exact, thickness_of }
 import ../pass { ConvertError, Outside }
 import ./coarsen { Coarsener }
 import ./exact { Arithmetic, max_product, max_thickness }
 import ./large
 import ./refine { Refiner }
-import ./row { greater, row }
-import ./stream { Ends, thicknesses }
+import ./stream { Ends }
 
 // Floats hold every depth up to this exactly.
 const max_depth = 1 << 53
@@ -24,10 +24,14 @@ type Rows = refine(Refiner) | coarsen(Coarsener)
 pub spec fn NarrowPlan.fits(self, source: Grid, target: Grid) -> Bool {
   from = source.layer_count()
   to = target.layer_count()
-  from >= 8 and to >= 8 and 0 <= @amount_limit * from <= max_product and match @rows {
-    :refine(refiner) => refiner.fits(from, to)
-    :coarsen(coarsener) => coarsener.fits(from, to)
-  }
+  from >= 8
+    and to >= 8
+    and large.is_thin(source)
+    and 0 <= @amount_limit * from <= max_product
+    and match @rows {
+      :refine(refiner) => refiner.fits(from, to)
+      :coarsen(coarsener) => coarsener.fits(from, to)
+    }
 }
 
 // Returns none if the grids are too small to fill a row, or too large for floats.
@@ -36,7 +40,7 @@ pub fn NarrowPlan.of(source: Grid, target: Grid) -> NarrowPlan? {
 
   if source.layer_count() < 8 or target.layer_count() < 8 { return none }
   if source.top() < -max_depth or source.bottom() > max_depth { return none }
-  thickest = thickest_layer(source.boundaries)
+  thickest = thickest_layer(source)
   if thickest > max_thickness { return none }
 
   rows: Rows = if target.layer_count() >= source.layer_count() {
@@ -54,18 +58,17 @@ pub fn NarrowPlan.of(source: Grid, target: Grid) -> NarrowPlan? {
   }
 }
 
-simd fn thickest_layer(boundaries: [Int]) -> Int {
-  require boundaries.size > 8
+simd fn thickest_layer(grid: Grid) -> Int {
+  proved require -max_depth <= grid.top() and grid.bottom() <= max_depth
+  claim every layer in 0..grid.layer_count() { thickness_of(grid, layer) <= result }
 
-  var thickest = [0.0; 8]
-  for first in 0..boundaries.size - 1 by 8 {
-    thickness = thicknesses(boundaries, first)
-    thickest = row(k => greater(thickest[k], thickness[k]))
-  }
+  tops = grid.boundaries[..grid.layer_count()]
+  bottoms = grid.boundaries[1..]
+  var thickest = 0
 
-  var most = 0.0
-  for k in 0..8 { most = greater(most, thickest[k]) }
-  most.to_int() else panic("depths within max_depth are less than an Int apart")
+  // These never wrap, but a test for that would keep the loop from using vectors.
+  for layer in 0..tops.size { thickest = max(thickest, bottoms[layer] -% tops[layer]) }
+  thickest
 }
 
 // Takes the grids that the plan was made for.
