@@ -5,12 +5,16 @@
 // exact as long as factor * denominator <= 2^(64 * n), and callers choose n to make that so.
 
 import u128 { U128, mul_wide }
+import ./model { cancel, compare_quotient, rounded_down }
 
 // A number from 0 up to 1, as n words after the binary point. The least significant comes first.
 pub data Fraction<n> { words: [u64; n] }
 
 // The fraction, counted in units of its last bit.
 pub spec fn Fraction.value(self) -> Int { value_of(@words, 0, n) }
+
+// The same for just its two leading words.
+pub spec fn Fraction.leading_value(self) -> Int { value_of(@words, n - 2, n) }
 
 // The number that the words from `first` up to `end` make. No fraction has more than four.
 spec fn value_of(words: [u64], first: Int, end: Int) -> Int {
@@ -46,17 +50,9 @@ pub fn Fraction.of(numerator: U128, a: u64, b: u64) -> Fraction<n> {
     (words[at], left_by_b) = left_by_b.div_wide(word, b)
   }
 
-  rounded_down = Fraction { words }
-  proof leaves_room(
-    rounded_down.value(),
-    numerator.value(),
-    a,
-    b,
-    left_by_a,
-    left_by_b,
-    1 << (64 * n),
-  )
-  if left_by_a == 0 and left_by_b == 0 { rounded_down } else { rounded_down.next_up() }
+  truncated = Fraction { words }
+  proof leaves_room(truncated.value(), numerator.value(), a, b, left_by_a, left_by_b, 1 << (64 * n))
+  if left_by_a == 0 and left_by_b == 0 { truncated } else { truncated.next_up() }
 }
 
 // What's left is less than the denominator, and the quotient is far enough below 1 to round it up.
@@ -134,6 +130,30 @@ pub inline fn Fraction.whole_of(self, factor: U128) -> U128 {
 // Like whole_of, but with just the two leading words, so it's exact while factor * denominator is
 // below 2^128. Adding the factor rounds those words up.
 pub inline fn Fraction.whole_of_narrow(self, factor: u64) -> u64 {
+  claim 0 <= (@leading_value() + 1) * factor - result * (1 << 128) < 1 << 128
+
   leading = Fraction { words: [@words[n - 2], @words[n - 1]] }
   leading.mul_add(factor, Fraction { words: [factor, 0] }).0
+}
+
+// This is the argument at the top of this file, for a fraction that's `value` / `one`.
+pub proof fn whole_is_exact(
+  value: Int,
+  one: Int,
+  numerator: Int,
+  denominator: Int,
+  factor: Int,
+  whole: Int,
+) {
+  require denominator > 0, 0 <= value * denominator - numerator * one <= denominator
+  require 0 <= factor, factor * denominator < one, 0 <= value * factor - whole * one < one
+  claim whole == rounded_down(factor * numerator, denominator)
+
+  mul_monotonic(numerator * one, value * denominator, factor)
+  mul_monotonic(value * denominator, numerator * one + denominator, factor)
+  mul_monotonic(whole * one, value * factor, denominator)
+  mul_monotonic(value * factor + 1, (whole + 1) * one, denominator)
+  cancel(whole * denominator, factor * numerator + 1, one)
+  cancel(factor * numerator, (whole + 1) * denominator, one)
+  compare_quotient(factor * numerator, denominator, whole)
 }

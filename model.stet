@@ -129,4 +129,9 @@ pub proof fn compare_quotient(dividend: Int, divisor: Int, whole: Int) {
   claim (rounded_down(dividend, divisor) <= whole) == (dividend < (whole + 1) * divisor)
 }
 
+pub proof fn cancel(a: Int, b: Int, factor: Int) {
+  require factor > 0, a * factor < b * factor
+  claim a < b
+}
+
 pub spec fn size_of(n: Int) -> Int { max(n, -n) }

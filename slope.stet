@@ -5,7 +5,8 @@
 // each other. Steeper limiters such as van Leer's allow that, and a finer grid shows it as a peak.
 
 import u128 { U128 }
-import ./fraction { Fraction }
+import ./fraction { Fraction, whole_is_exact }
+import ./model { exact_tilt, reach, size_of }
 
 // The concentration is (amount - tilt) / thickness at one end of the layer, and
 // (amount + tilt) / thickness at the other. It rises if the greater of those is at the bottom.
@@ -21,24 +22,54 @@ pub const flat = Slope { tilt: 0, rises: false }
 // All that's needed to fit a slope to one layer, apart from the amounts.
 // Amounts whose magnitudes are below `narrow_bound` can be fitted in 64-bit arithmetic.
 pub type Limiter { thickness: u64, above: Neighbor, below: Neighbor, narrow_bound: u64 }
+  claim @above.adjoins(@thickness) and @below.adjoins(@thickness)
+  claim @narrow_bound == 0
+    or (@thickness + max(@above.thickness, @below.thickness) < 1 << 32
+      and @narrow_bound * (@thickness + max(@above.thickness, @below.thickness)) <= 1 << 63)
+
+pub spec fn Limiter.has_thicknesses(self, above: Int, thickness: Int, below: Int) -> Bool {
+  @above.thickness == above and @thickness == thickness and @below.thickness == below
+}
+
+pub spec fn Limiter.exact_tilt(self, above: Int, amount: Int, below: Int) -> Int {
+  exact_tilt(@above.thickness, @thickness, @below.thickness, above, amount, below)
+}
 
 // The reciprocal turns a difference between the two layers into the tilt that would reach this one.
 type Neighbor { thickness: u64, reciprocal: Fraction<4> }
+
+spec fn Neighbor.adjoins(self, middle: u64) -> Bool {
+  @thickness > 0
+    and middle > 0
+    and @thickness + middle <= u64.max_value()
+    and @reciprocal.rounds_up(middle, @thickness * (@thickness + middle))
+}
 
 // Takes the thicknesses of three adjoining layers of one grid.
 pub fn Limiter.new(above: u64, thickness: u64, below: u64) -> Limiter {
   require above > 0, thickness > 0, below > 0
   require above + thickness + below <= u64.max_value()
+  claim result.has_thicknesses(above, thickness, below)
+  claim never panics
 
-  // Below this bound, a rise fits in an Int, and each reciprocal's denominator fits in a word.
-  span = thickness + max(above, below)
-  narrow_bound: u64 = if span.bit_width() <= 32 { 1 << (63 - span.bit_width()) } else { 0 }
+  narrow_bound = narrow_bound_for(thickness + max(above, below))
   Limiter {
     thickness,
     above: Neighbor(above, thickness),
     below: Neighbor(below, thickness),
     narrow_bound,
   }
+}
+
+// Below this bound, a rise fits in an Int, and each reciprocal's denominator fits in a word.
+fn narrow_bound_for(span: u64) -> u64 {
+  claim result == 0 or (span < 1 << 32 and result * span <= 1 << 63)
+
+  width = span.bit_width()
+  if width > 32 { return 0 }
+  prove span < 1 << width
+  prove span < 1 << 32 and (1 << (63 - width)) * span <= 1 << 63 by { cases width }
+  1 << (63 - width)
 }
 
 fn Neighbor.new(thickness: u64, middle: u64) -> Neighbor {
@@ -50,6 +81,8 @@ fn Neighbor.new(thickness: u64, middle: u64) -> Neighbor {
 pub inline fn Limiter.fit(self, above: Int, amount: Int, below: Int) -> Slope {
   // No part of the layer has the opposite sign to the whole.
   claim result.tilt <= max(amount, -amount)
+  claim result.signed() == @exact_tilt(above, amount, below)
+  claim never panics
 
   if (magnitude(above) | magnitude(amount) | magnitude(below)) < @narrow_bound {
     @fit_narrow(above, amount, below)
@@ -60,16 +93,65 @@ pub inline fn Limiter.fit(self, above: Int, amount: Int, below: Int) -> Slope {
 
 // Gives the same tilt as fit_wide. It has no branch on peaks, which noise makes hard to predict.
 inline fn Limiter.fit_narrow(self, above: Int, amount: Int, below: Int) -> Slope {
+  proved require max(size_of(above), max(size_of(amount), size_of(below))) < @narrow_bound
+  claim result.signed() == @exact_tilt(above, amount, below)
+  claim never panics
+
+  proof rise_is_bounded(above, amount, @above.thickness, @thickness, @narrow_bound - 1)
+  proof rise_is_bounded(amount, below, @thickness, @below.thickness, @narrow_bound - 1)
   rise_in = amount * Int(@above.thickness) - above * Int(@thickness)
   rise_out = below * Int(@thickness) - amount * Int(@below.thickness)
-  from_above = @above.reciprocal.whole_of_narrow(magnitude(rise_in))
-  from_below = @below.reciprocal.whole_of_narrow(magnitude(rise_out))
+  from_above = @above.narrow_reach(rise_in, proof_only(@thickness))
+  from_below = @below.narrow_reach(rise_out, proof_only(@thickness))
   tilt = min(min(from_above, from_below), magnitude(amount))
   is_monotonic = (rise_in < 0) == (rise_out < 0)
   Slope { tilt: tilt * u64(is_monotonic), rises: rise_in > 0 }
 }
 
+// Returns the tilt of the line that reaches this neighbor's middle.
+inline fn Neighbor.narrow_reach(self, rise: Int, middle: ProofOnly<u64>) -> u64 {
+  proved require @adjoins(middle) and @thickness + middle < 1 << 32
+  claim result == reach(rise, middle, @thickness)
+
+  whole = @reciprocal.whole_of_narrow(magnitude(rise))
+  spec denominator = @thickness * (@thickness + middle)
+  proof {
+    prove 0 < denominator < 1 << 64
+    leading_words_round_up(@reciprocal.value(), @reciprocal.leading_value(), middle, denominator)
+    whole_is_exact(
+      @reciprocal.leading_value() + 1,
+      1 << 128,
+      middle,
+      denominator,
+      size_of(rise),
+      whole,
+    )
+  }
+
+  whole
+}
+
+proof fn leading_words_round_up(value: Int, leading: Int, numerator: Int, denominator: Int) {
+  require 0 <= value - leading * (1 << 128) < 1 << 128
+  require 0 <= value * denominator - numerator * (1 << 256) < denominator < 1 << 128
+  claim 0 <= (leading + 1) * denominator - numerator * (1 << 128) <= denominator
+
+  mul_monotonic(leading * (1 << 128), value, denominator)
+  mul_monotonic(value, (leading + 1) * (1 << 128), denominator)
+}
+
+proof fn rise_is_bounded(above: Int, below: Int, upper: u64, lower: u64, most: Int) {
+  require size_of(above) <= most, size_of(below) <= most
+  claim size_of(below * upper) <= most * upper and size_of(above * lower) <= most * lower
+}
+
 fn Limiter.fit_wide(self, above: Int, amount: Int, below: Int) -> Slope {
+  claim result.signed() == @exact_tilt(above, amount, below)
+  claim never panics
+
+  proof rise_is_bounded(above, amount, @above.thickness, @thickness, 1 << 63)
+  proof rise_is_bounded(amount, below, @thickness, @below.thickness, 1 << 63)
+
   // Each is a difference of concentrations, times both thicknesses. It fits in an i128 because the
   // two thicknesses add up to less than 2^64.
   rise_in = i128(amount) * @above.thickness - i128(above) * @thickness
@@ -78,13 +160,31 @@ fn Limiter.fit_wide(self, above: Int, amount: Int, below: Int) -> Slope {
   // At a peak or a dip, any slope would overshoot. If either rise is 0, the tilt comes out as 0.
   if (rise_in < 0) != (rise_out < 0) { return flat }
 
-  tilt = @above.limit(@below.limit(magnitude(amount), rise_out), rise_in)
+  limited = @below.limit(magnitude(amount), rise_out, proof_only(@thickness))
+  tilt = @above.limit(limited, rise_in, proof_only(@thickness))
   Slope { tilt, rises: rise_in > 0 }
 }
 
 // Reduces a tilt to that of the line that reaches this neighbor's middle, if it's steeper.
-inline fn Neighbor.limit(self, tilt: u64, rise: i128) -> u64 {
+inline fn Neighbor.limit(self, tilt: u64, rise: i128, middle: ProofOnly<u64>) -> u64 {
+  proved require @adjoins(middle) and size_of(rise) < 1 << 127
+  claim result == min(tilt, reach(rise, middle, @thickness))
+  claim never panics
+
   reaching = @reciprocal.whole_of(u128.wrap(rise.abs()))
+  spec denominator = @thickness * (@thickness + middle)
+  proof {
+    prove 0 < denominator < 1 << 128
+    whole_is_exact(
+      @reciprocal.value(),
+      1 << 256,
+      middle,
+      denominator,
+      size_of(rise),
+      reaching.value(),
+    )
+  }
+
   if reaching.high == 0 { min(tilt, reaching.low) } else { tilt }
 }
 
