@@ -22,8 +22,11 @@ pub data Converted { amounts: List<Int>, report: Report }
 
 // The part of a conversion that depends only on the two grids.
 pub type Plan { pub readonly source: Grid, pub readonly target: Grid, method: Method }
-  claim (@method is :identical) == (@source.boundaries == @target.boundaries)
-  claim if @method is :narrow(narrow) { narrow.fits(@source, @target) }
+  claim match @method {
+    :identical => @source.boundaries == @target.boundaries
+    :narrow(narrow) => @source.boundaries != @target.boundaries and narrow.fits(@source, @target)
+    :wide(wide) => @source.boundaries != @target.boundaries and wide.fits(@source, @target)
+  }
 
 type Method = identical | narrow(NarrowPlan) | wide(WidePlan)
 

@@ -71,7 +71,6 @@ simd fn thickest_layer(grid: Grid) -> Int {
   thickest
 }
 
-// Takes the grids that the plan was made for.
 pub inline fn NarrowPlan.convert(
   self,
   source: Grid,
