@@ -2,9 +2,10 @@
 // then each of the target's boundaries in the tile finds its three amounts from four of the totals.
 
 import ../grid { is_increasing }
-import ./exact { Arithmetic, Fitted, Limiters, Overlaps }
+import ../model { size_of }
+import ./exact { Arithmetic, Fitted, Limiters, Overlaps, max_product }
 import ./row { Floats, floats, load, load_runs, minus, repeats, row, search }
-import ./stream { Batch, Differences, Ends, Span, Sums }
+import ./stream { Batch, Differences, Span, Sums }
 
 // A cut needs the layer below its own, so a tile's cuts run from the layer before its first to the
 // one before its last.
@@ -36,7 +37,7 @@ spec fn follow_on(cuts: [Cuts], last_tile: Int, end: Int) -> Bool {
 }
 
 spec fn reached(cuts: [Cuts], at: Int) -> Int {
-  if 0 < at <= cuts.size { cuts[at - 1].span.end } else { 0 }
+  if 0 < at <= cuts.size { cuts[at - 1].span.end } else { 1 }
 }
 
 // Takes the boundaries of two grids that suit a NarrowPlan.
@@ -49,7 +50,7 @@ pub simd fn Coarsener.new(source: [Int], target: [Int]) -> Coarsener {
   var cuts = List<Cuts>()
   cuts.reserve_exact(min(last_tile + target.size / 8 + 2, target.size))
 
-  var next: Size = 0, searched: Size = 0
+  var next: Size = 1, searched: Size = 0
   for tile in 0..=last_tile {
     invariant follow_on(cuts, tile, next) and next <= target.size
 
@@ -106,24 +107,27 @@ inline fn limiters_and_tops(source: [Int], layers: [Size; 8]) -> (Limiters, Floa
   (limiters, tops)
 }
 
-// Returns none if a tilt reached the limit, and then `out` may be wrong.
+// Takes the total down to the target's top, and returns the one down to its bottom. It returns none
+// if a tilt reached the limit, and then `out` may be wrong.
 pub inline fn Coarsener.convert(
   self,
   amounts: [Int],
+  top: Int,
   edit out: [Int],
   arithmetic: Arithmetic,
   tilt_limit: F64,
-) -> Ends? {
+) -> Int? {
   require amounts.size >= 8, out.size >= 8
-  proved require @fits(amounts.size, out.size)
-  claim if result is some(ends) { ends.top + out.sum() == ends.bottom }
+  proved require @fits(amounts.size, out.size) and size_of(top) <= 2 * max_product
+  claim if result is some(bottom) { top + out.sum() == bottom }
 
   // These are the totals down to the bottoms of a tile's layers, after the eight before them. A
   // cut in the bottom layer reads one that isn't written, but that layer is flat whatever it is.
   var totals = [0.0; 8 + tile_size]
-  var sums = Sums(), differences = Differences(), next: Size = 0
+  var sums = Sums(), differences = Differences(top), next: Size = 0
   for tile in 0..=amounts.size / tile_size {
     invariant next <= @cuts.size and differences.has_written(out, reached(@cuts, next))
+    invariant differences.top == top
     invariant if next < @cuts.size { tile <= @cuts[next].tile }
 
     for k in 0..8 { totals[k] = sums.totals[k] }
@@ -135,6 +139,7 @@ pub inline fn Coarsener.convert(
 
     while next < @cuts.size and @cuts[next].tile == tile {
       invariant next <= @cuts.size and differences.has_written(out, reached(@cuts, next))
+      invariant differences.top == top
       invariant if next < @cuts.size { tile <= @cuts[next].tile }
 
       cuts = @cuts[next]

@@ -1,20 +1,20 @@
 // A plan for grids whose layers are thin enough to convert eight at a time, in floats.
 
 import ../grid { Grid }
-import ../model { is_exact, thickness_of }
+import ../model { thickness_of }
 import ../pass { ConvertError, Outside }
 import ./coarsen { Coarsener }
+import ./ends { End, are_within }
 import ./exact { Arithmetic, max_product, max_thickness }
 import ./large
 import ./refine { Refiner }
-import ./stream { Ends }
 
 // Floats hold every depth up to this exactly.
 const max_depth = 1 << 53
 
 // Floats suit amounts up to `amount_limit`, and the quick arithmetic suits tilts below
 // `tilt_limit`.
-pub type NarrowPlan { rows: Rows, amount_limit: Int, tilt_limit: F64 }
+pub type NarrowPlan { rows: Rows, top: End, bottom: End, amount_limit: Int, tilt_limit: F64 }
 
 // Both suit any grids, so a plan takes the one that fits fewer slopes.
 type Rows = refine(Refiner) | coarsen(Coarsener)
@@ -28,6 +28,8 @@ pub spec fn NarrowPlan.fits(self, source: Grid, target: Grid) -> Bool {
     and to >= 8
     and large.is_thin(source)
     and 0 <= @amount_limit * from <= max_product
+    and @top.is_at(source, target.top())
+    and @bottom.is_at(source, target.bottom())
     and match @rows {
       :refine(refiner) => refiner.fits(from, to)
       :coarsen(coarsener) => coarsener.fits(from, to)
@@ -51,6 +53,8 @@ pub fn NarrowPlan.of(source: Grid, target: Grid) -> NarrowPlan? {
 
   NarrowPlan {
     rows,
+    top: End(source, target.top()),
+    bottom: End(source, target.bottom()),
 
     // The count of layers is here to keep their total near the origin.
     amount_limit: max_product / max(thickest, source.layer_count()),
@@ -81,6 +85,8 @@ pub inline fn NarrowPlan.convert(
   require amounts.size == source.layer_count(), out.size == target.layer_count()
   proved require @fits(source, target)
   claim if succeeds { result.accounts_for(source, target, amounts, out) }
+  claim if succeeds { result.is_exact(source, target, amounts) }
+  claim if fails error { error.is_first_overflow(source, target, amounts) }
 
   @convert_quickly(source, target, amounts, edit out)
     else @convert_carefully(source, target, amounts, edit out)
@@ -97,12 +103,18 @@ simd fn NarrowPlan.convert_quickly(
 ) -> Outside? {
   require amounts.size == source.layer_count(), out.size == target.layer_count()
   proved require @fits(source, target)
-  claim if result is some(outside) { outside.accounts_for(source, target, amounts, out) }
+  claim if result is some(outside) {
+    outside.accounts_for(source, target, amounts, out) and outside.is_exact(source, target, amounts)
+  }
 
   var bits = 0, total = 0
   for at, amount in amounts {
     invariant if 0 <= bits < @amount_limit {
       total == amounts[..at].sum() and 0 <= total <= at * @amount_limit
+    }
+
+    invariant if bits >= 0 {
+      every i in 0..at { 0 <= amounts[i] <= bits }
     }
 
     bits |= amount
@@ -111,8 +123,7 @@ simd fn NarrowPlan.convert_quickly(
 
   if not 0 <= bits < @amount_limit { return none }
 
-  ends = try @convert_rows(amounts, edit out, :quick, @tilt_limit)
-  outside_of(source, target, ends, total)
+  @convert_rows(source, target, amounts, total, edit out, :quick, @tilt_limit)
 }
 
 // Returns none if an amount is too large.
@@ -125,7 +136,9 @@ simd fn NarrowPlan.convert_carefully(
 ) -> Outside? {
   require amounts.size == source.layer_count(), out.size == target.layer_count()
   proved require @fits(source, target)
-  claim if result is some(outside) { outside.accounts_for(source, target, amounts, out) }
+  claim if result is some(outside) {
+    outside.accounts_for(source, target, amounts, out) and outside.is_exact(source, target, amounts)
+  }
 
   var bits = 0, total = 0
   for at, amount in amounts {
@@ -134,32 +147,45 @@ simd fn NarrowPlan.convert_carefully(
       total == amounts[..at].sum() and -at * @amount_limit <= total <= at * @amount_limit
     }
 
+    invariant every i in 0..at { -bits - 1 <= amounts[i] <= bits }
+
     bits |= amount ^ (amount >> 63)
     total +%= amount
   }
 
   if bits >= @amount_limit { return none }
 
-  ends = try @convert_rows(amounts, edit out, :careful, F64.infinity())
-  outside_of(source, target, ends, total)
+  @convert_rows(source, target, amounts, total, edit out, :careful, F64.infinity())
 }
 
+// Takes the amounts' total. The floats' own answers aren't proved, so they're only kept if they add
+// up to what the integers say is between the target's ends.
 inline fn NarrowPlan.convert_rows(
   self,
+  source: Grid,
+  target: Grid,
   amounts: [Int],
+  total: Int,
   edit out: [Int],
   arithmetic: Arithmetic,
   tilt_limit: F64,
-) -> Ends? {
-  match @rows {
-    :refine(refiner) => refiner.convert(amounts, edit out, arithmetic, tilt_limit)
-    :coarsen(coarsener) => coarsener.convert(amounts, edit out, arithmetic, tilt_limit)
+) -> Outside? {
+  require amounts.size == source.layer_count(), out.size == target.layer_count()
+  proved require @fits(source, target)
+    and are_within(amounts, @amount_limit)
+    and total == amounts.sum()
+  claim if result is some(outside) {
+    outside.accounts_for(source, target, amounts, out) and outside.is_exact(source, target, amounts)
   }
-}
 
-// Returns none if the floats left a unit outside at an end that the target covers.
-inline fn outside_of(source: Grid, target: Grid, ends: Ends, total: Int) -> Outside? {
-  if target.top() <= source.top() and ends.top != 0 { return none }
-  if target.bottom() >= source.bottom() and ends.bottom != total { return none }
-  Outside { above: ends.top, below: i128(total) - ends.bottom }
+  above = @top.total_above(source, amounts, proof_only(target.top()), proof_only(@amount_limit))
+  below =
+    @bottom.total_below(source, amounts, proof_only(target.bottom()), proof_only(@amount_limit))
+  bottom = try match @rows {
+    :refine(refiner) => refiner.convert(amounts, above, edit out, arithmetic, tilt_limit)
+    :coarsen(coarsener) => coarsener.convert(amounts, above, edit out, arithmetic, tilt_limit)
+  }
+
+  if bottom + below != total { return none }
+  Outside { above, below }
 }

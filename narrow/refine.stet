@@ -2,9 +2,10 @@
 // target's boundaries among them picks out its own layer's slope.
 
 import ../grid { is_increasing }
-import ./exact { Arithmetic, Fitted, Limiters, Overlaps }
+import ../model { size_of }
+import ./exact { Arithmetic, Fitted, Limiters, Overlaps, max_product }
 import ./row { Lanes, floats, load, minus, pick, repeats, search, slide }
-import ./stream { Batch, Differences, Ends, Span, Sums, thicknesses }
+import ./stream { Batch, Differences, Span, Sums, thicknesses }
 
 pub type Refiner { blocks: List<Block>, cuts: List<Cuts> }
 
@@ -18,9 +19,7 @@ type Cuts { lanes: Lanes, overlaps: Overlaps, span: Span }
 // There's a block for each eight of the source's layers, each of the cuts is in one block, and each
 // of the target's boundaries is in one of the cuts.
 pub spec fn Refiner.fits(self, from: Int, to: Int) -> Bool {
-  @blocks.size == (from + 7) / 8
-    and are_in_order(@blocks, @cuts.size)
-    and follow_on(@cuts, 0, to + 1)
+  @blocks.size == (from + 7) / 8 and are_in_order(@blocks, @cuts.size) and follow_on(@cuts, to + 1)
 }
 
 spec fn are_in_order(blocks: [Block], end: Int) -> Bool {
@@ -32,15 +31,15 @@ spec fn cuts_before(blocks: [Block], at: Int) -> Int {
   if 0 < at <= blocks.size { blocks[at - 1].cuts_end } else { 0 }
 }
 
-// Each span starts where the one before it ended, from the boundary `first` up to `end`.
-spec fn follow_on(cuts: [Cuts], first: Int, end: Int) -> Bool {
-  reached(cuts, first, cuts.size) == end and every at in 0..cuts.size {
-    cuts[at].span.first == reached(cuts, first, at) and cuts[at].span.end <= end
+// Each span starts where the one before it ended, up to the boundary `end`.
+spec fn follow_on(cuts: [Cuts], end: Int) -> Bool {
+  reached(cuts, cuts.size) == end and every at in 0..cuts.size {
+    cuts[at].span.first == reached(cuts, at) and cuts[at].span.end <= end
   }
 }
 
-spec fn reached(cuts: [Cuts], first: Int, at: Int) -> Int {
-  if 0 < at <= cuts.size { cuts[at - 1].span.end } else { first }
+spec fn reached(cuts: [Cuts], at: Int) -> Int {
+  if 0 < at <= cuts.size { cuts[at - 1].span.end } else { 1 }
 }
 
 // Takes the boundaries of two grids that suit a NarrowPlan.
@@ -54,10 +53,10 @@ pub simd fn Refiner.new(source: [Int], target: [Int]) -> Refiner {
   blocks.reserve_exact(layers.ceil_div(8))
   cuts.reserve_exact(layers.ceil_div(8) + target.size / 8 + 1)
 
-  var next: Size = 0, previous = [0.0; 8], thickness = thicknesses(source, 0)
+  var next: Size = 1, previous = [0.0; 8], thickness = thicknesses(source, 0)
   for first in 0..layers by 8 {
     invariant blocks.size * 8 == first and are_in_order(blocks, cuts.size)
-    invariant follow_on(cuts, 0, next) and next <= target.size
+    invariant follow_on(cuts, next) and next <= target.size
 
     following = thicknesses(source, first + 8)
     limiters = Limiters(slide(previous, thickness, 7), thickness, slide(thickness, following, 1))
@@ -66,7 +65,7 @@ pub simd fn Refiner.new(source: [Int], target: [Int]) -> Refiner {
     tops = load(source[..layers], first, Int.max_value())
     limit = if first + 8 < layers { source[first + 8] - 1 } else { Int.max_value() }
     while next < target.size and target[next] <= limit {
-      invariant follow_on(cuts, 0, next) and next <= target.size
+      invariant follow_on(cuts, next) and next <= target.size
       invariant are_in_order(blocks, cuts_before(blocks, blocks.size))
         and cuts_before(blocks, blocks.size) <= cuts.size
 
@@ -90,19 +89,21 @@ pub simd fn Refiner.new(source: [Int], target: [Int]) -> Refiner {
   Refiner { blocks, cuts }
 }
 
-// Returns none if a tilt reached the limit, and then `out` may be wrong.
+// Takes the total down to the target's top, and returns the one down to its bottom. It returns none
+// if a tilt reached the limit, and then `out` may be wrong.
 pub inline fn Refiner.convert(
   self,
   amounts: [Int],
+  top: Int,
   edit out: [Int],
   arithmetic: Arithmetic,
   tilt_limit: F64,
-) -> Ends? {
+) -> Int? {
   require amounts.size >= 8, out.size >= 8
-  proved require @fits(amounts.size, out.size)
-  claim if result is some(ends) { ends.top + out.sum() == ends.bottom }
+  proved require @fits(amounts.size, out.size) and size_of(top) <= 2 * max_product
+  claim if result is some(bottom) { top + out.sum() == bottom }
 
-  var sums = Sums(), differences = Differences()
+  var sums = Sums(), differences = Differences(top)
   var previous = [0.0; 8], current = floats(load(amounts, 0, 0))
 
   // A block's cuts wait until the next block has been fitted, so the processor overlaps the two.
@@ -110,7 +111,7 @@ pub inline fn Refiner.convert(
   var start: Size = 0, end: Size = 0
   for at, block in @blocks {
     invariant start <= end <= @cuts.size and end == cuts_before(@blocks, at)
-    invariant differences.has_written(out, reached(@cuts, 0, start))
+    invariant differences.has_written(out, reached(@cuts, start)) and differences.top == top
 
     following = floats(load(amounts, at * 8 + 8, 0))
     above = slide(previous, current, 7)
@@ -140,12 +141,13 @@ inline fn Refiner.write_cuts(
   edit out: [Int],
 ) {
   require out.size >= 8
-  proved require start <= end <= @cuts.size and follow_on(@cuts, 0, out.size + 1)
-  proved require differences.has_written(out, reached(@cuts, 0, start))
-  claim differences.has_written(out, reached(@cuts, 0, end))
+  proved require start <= end <= @cuts.size and follow_on(@cuts, out.size + 1)
+  proved require differences.has_written(out, reached(@cuts, start))
+  claim differences.has_written(out, reached(@cuts, end)) and differences.top == old differences.top
 
   for at, cuts in @cuts[start..end] {
-    invariant differences.has_written(out, reached(@cuts, 0, start + at))
+    invariant differences.has_written(out, reached(@cuts, start + at))
+      and differences.top == old differences.top
 
     layers = Fitted {
       thickness: pick(block.thickness, cuts.lanes),

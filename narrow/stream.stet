@@ -2,7 +2,8 @@
 // amounts, and writing the differences between the totals at the target's boundaries.
 
 import ../grid { is_increasing }
-import ./exact { origin }
+import ../model { size_of }
+import ./exact { max_product, origin }
 import ./row { Floats, Ints, count, floats, greater, load, minus, plus, repeats, row, slide, store }
 
 // Adds up the source a row at a time. Each total is the one eight layers up plus a sum of eight,
@@ -37,10 +38,10 @@ pub inline fn thicknesses(boundaries: [Int], first: Size) -> Floats {
   minus(floats(load(boundaries, first + 1, bottom)), floats(load(boundaries, first, bottom)))
 }
 
-// From one to eight of the target's boundaries, which stop before `end`. The target's top has a
-// span to itself, since it isn't the bottom of any layer.
-pub type Span { pub readonly first: Size, pub readonly end: Size }
-  claim @first < @end <= @first + 8 and if @first == 0 { @end == 1 }
+// From one to eight of the target's boundaries, which stop before `end`. The target's top isn't in
+// any, since it isn't the bottom of a layer.
+pub type Span { pub readonly first: Size where it > 0, pub readonly end: Size }
+  claim @first < @end <= @first + 8
 
 pub spec fn Span.size(self) -> Int { @end - @first }
 
@@ -50,7 +51,7 @@ pub data Batch { depths: Ints, deepest: Int, span: Span }
 
 // Takes boundaries from `next` on, down to `limit`.
 pub inline fn Batch.new(source: [Int], target: [Int], next: Size, limit: Int) -> Batch {
-  require target.size >= 8, next < target.size, target[next] <= limit
+  require target.size >= 8, 0 < next < target.size, target[next] <= limit
   proved require is_increasing(target)
   claim result.span.first == next and result.span.end <= target.size
   claim repeats(result.depths, result.span.size())
@@ -58,9 +59,7 @@ pub inline fn Batch.new(source: [Int], target: [Int], next: Size, limit: Int) ->
   depths = load(target, next, Int.max_value())
 
   // Most batches are full, and a branch for those saves the next batch from waiting on the count.
-  size = if next == 0 {
-    1
-  } else if next + 8 <= target.size and target[next + 7] <= limit {
+  size = if next + 8 <= target.size and target[next + 7] <= limit {
     8
   } else {
     min(count(k => depths[k] <= limit), target.size - next)
@@ -73,19 +72,24 @@ pub inline fn Batch.new(source: [Int], target: [Int], next: Size, limit: Int) ->
 
 // Turns the totals at the target's boundaries into its amounts. Those are differences of integers,
 // so they add up whatever the floats were.
-pub type Differences { previous: Ints, above: Int, steepest: Floats }
+pub type Differences { previous: [Units; 8], steepest: Floats, pub readonly top: Int }
 
-pub inline fn Differences.new() -> Differences {
-  claim every out: List<Int> { result.has_written(out, 0) }
+// A total as a float's mantissa counts it. With this range, a difference needs no test for
+// overflow.
+type Units = Int where 0 <= it < 1 << 52
 
-  Differences { previous: [units_in(origin); 8], above: 0, steepest: [0.0; 8] }
+// Takes the total down to the target's top.
+pub inline fn Differences.new(top: Int) -> Differences {
+  proved require size_of(top) <= 2 * max_product
+  claim every out: List<Int> { result.has_written(out, 1) }
+  claim result.top == top
+
+  Differences { previous: [origin_units + top; 8], steepest: [0.0; 8], top }
 }
 
 // What's been written for the boundaries before `next` adds up to the total at the last of those.
 pub spec fn Differences.has_written(self, out: [Int], next: Int) -> Bool {
-  0 <= next <= out.size + 1
-    and @previous[7] - units_in(origin)
-      == if next == 0 { 0 } else { @above + out[..next - 1].sum() }
+  0 < next <= out.size + 1 and @top + out[..next - 1].sum() == @previous[7] - origin_units
 }
 
 // Takes the totals for a span's batch. Its spare lanes write zeros, which later batches replace.
@@ -93,33 +97,28 @@ pub inline fn Differences.write(edit self, totals: Floats, span: Span, edit out:
   require out.size >= 8
   proved require span.end <= out.size + 1 and repeats(totals, span.size())
   proved require @has_written(out, span.first)
-  claim @has_written(out, span.end)
+  claim @has_written(out, span.end) and @top == old @top
 
-  units = row(k => units_in(totals[k]))
+  units: [Units; 8] = row(k => units_in(totals[k]))
   before = slide(@previous, units, 7)
   amounts = row(k => units[k] - before[k])
   prove every size in 1..9 { amounts[..size].sum() == units[size - 1] - @previous[7] }
   @previous = units
-  if span.first == 0 {
-    @above = amounts[0]
-  } else {
-    store(edit out, span.first - 1, amounts)
-    prove out[..span.end - 1] == (old out)[..span.first - 1] + amounts[..span.size()]
-  }
+  store(edit out, span.first - 1, amounts)
+  prove out[..span.end - 1] == (old out)[..span.first - 1] + amounts[..span.size()]
 }
 
 pub inline fn Differences.note_tilts(edit self, tilts: Floats) {
   @steepest = row(k => greater(@steepest[k], tilts[k].abs()))
 }
 
-// Returns none if any tilt reached the limit.
-pub inline fn Differences.finish(self, tilt_limit: F64) -> Ends? {
+// Returns the total down to the target's bottom, or none if any tilt reached the limit.
+pub inline fn Differences.finish(self, tilt_limit: F64) -> Int? {
   if count(k => @steepest[k] >= tilt_limit) > 0 { return none }
-  Ends { top: @above, bottom: @previous[7] - units_in(origin) }
+  @previous[7] - origin_units
 }
 
-// The totals down to the target's top and bottom.
-pub data Ends { top: Int, bottom: Int }
-
 // Every total has the same exponent, so its mantissa counts whole units.
-inline fn units_in(total: F64) -> Int { Int(total.bits() & ((1 << 52) - 1)) }
+inline fn units_in(total: F64) -> Units { Int(total.bits() & ((1 << 52) - 1)) }
+
+const origin_units = units_in(origin)
