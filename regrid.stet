@@ -6,9 +6,11 @@
 pub module
 
 import ./grid
+import ./laws/totals { total_at_boundary }
+import ./model { is_exact, total_down_to }
 import ./narrow/plan { NarrowPlan }
 import ./pass { Outside }
-import ./report { report_of }
+import ./report { amount_in, report_of }
 import ./wide { WidePlan }
 
 pub type Grid = grid.Grid
@@ -47,7 +49,13 @@ pub fn Plan.new(take source: Grid, take target: Grid) -> Plan {
 // Takes the amount in each of the source's layers, and returns those in the target's.
 pub fn Plan.convert(self, amounts: [Int]) -> Converted fails ConvertError {
   claim if succeeds { @conserves(amounts, result.amounts, result.report) }
-  claim if succeeds { result.report.names_gaps(@source, @target) }
+  claim if succeeds { @is_reported(amounts, result.amounts, result.report) }
+  claim if succeeds and @method is not :narrow(_) {
+    is_exact(@source, @target, amounts, result.amounts)
+  }
+
+  tested claim if succeeds { is_exact(@source, @target, amounts, result.amounts) }
+  claim if fails error { @deserves(amounts, error) }
   claim if @source.boundaries == @target.boundaries and amounts.size == @source.layer_count() {
     succeeds and result.amounts == amounts
   }
@@ -62,7 +70,10 @@ pub fn Plan.convert(self, amounts: [Int]) -> Converted fails ConvertError {
 pub fn Plan.convert_into(self, amounts: [Int], edit out: [Int]) -> Report fails ConvertError {
   require out.size == @target.layer_count()
   claim if succeeds { @conserves(amounts, out, result) }
-  claim if succeeds { result.names_gaps(@source, @target) }
+  claim if succeeds { @is_reported(amounts, out, result) }
+  claim if succeeds and @method is not :narrow(_) { is_exact(@source, @target, amounts, out) }
+  claim if fails error { @deserves(amounts, error) }
+  claim if amounts.size != @source.layer_count() { fails :wrong_size(_, _) and out == old out }
   claim if @source.boundaries == @target.boundaries and amounts.size == @source.layer_count() {
     succeeds and out == amounts
   }
@@ -74,6 +85,12 @@ pub fn Plan.convert_into(self, amounts: [Int], edit out: [Int]) -> Report fails 
   outside = match @method {
     :identical => {
       out.copy_from(amounts)
+      prove every at in 0..amounts.size + 1 {
+        total_down_to(@source, amounts, @source.boundaries[at]) == amounts[..at].sum()
+      } by {
+        total_at_boundary(@source, amounts, at)
+      }
+
       Outside { above: 0, below: 0 }
     }
 
@@ -94,6 +111,24 @@ pub spec fn Plan.conserves(self, before: [Int], after: [Int], report: Report) ->
     }
 }
 
-spec fn amount_in(gap: Gap?) -> Int {
-  if gap is some(:left_out(_, amount)) { amount } else { 0 }
+// The report names the right depths, each gap has just what the source held there, and its methods
+// tell a caller the truth.
+pub spec fn Plan.is_reported(self, before: [Int], after: [Int], report: Report) -> Bool {
+  before.size == @source.layer_count()
+    and report.names_gaps(@source, @target)
+    and report.has_ends_of(@source, @target)
+    and amount_in(report.above) == total_down_to(@source, before, @target.top())
+    and amount_in(report.below) == before.sum() - total_down_to(@source, before, @target.bottom())
+    and report.is_covered()
+      == (@source.top() == @target.top() and @source.bottom() == @target.bottom())
+    and report.left_out() == before.sum() - after.sum()
+}
+
+// A profile is only refused if it has the wrong size, or no Int could hold a layer's exact amount.
+pub spec fn Plan.deserves(self, amounts: [Int], error: ConvertError) -> Bool {
+  match error {
+    :wrong_size(layers, given) =>
+      layers == @source.layer_count() and given == amounts.size and given != layers
+    :overflow(_) => error.is_first_overflow(@source, @target, amounts)
+  }
 }

@@ -13,7 +13,9 @@ pub data Report { above: Gap?, below: Gap? }
 
 // Takes the amounts that the source has above the target's top and below its bottom.
 pub fn report_of(source: Grid, target: Grid, amount_above: i128, amount_below: i128) -> Report {
-  claim result.names_gaps(source, target)
+  claim result.names_gaps(source, target) and result.has_ends_of(source, target)
+  claim amount_in(result.above) == if source.top() < target.top() { amount_above } else { 0 }
+  claim amount_in(result.below) == if source.bottom() > target.bottom() { amount_below } else { 0 }
 
   above: Gap? = if source.top() < target.top() {
     :left_out(depths_above(source, target), amount_above)
@@ -46,7 +48,11 @@ fn depths_below(grid: Grid, other: Grid) -> Depths {
 pub fn Report.is_covered(self) -> Bool { @above is none and @below is none }
 
 // The amount that the target had no place for. A total of many layers may not fit in an Int.
-pub fn Report.left_out(self) -> i128 { left_out_in(@above) + left_out_in(@below) }
+pub fn Report.left_out(self) -> i128 {
+  claim result == amount_in(@above) + amount_in(@below)
+
+  left_out_in(@above) + left_out_in(@below)
+}
 
 fn left_out_in(gap: Gap?) -> i128 {
   if gap is some(:left_out(_, amount)) { amount } else { 0 }
@@ -85,4 +91,22 @@ spec fn is_left_out(depth: Int, gap: Gap?) -> Bool {
 
 spec fn is_unfilled(depth: Int, gap: Gap?) -> Bool {
   gap is some(:unfilled(depths)) and depths.top <= depth < depths.bottom
+}
+
+pub spec fn amount_in(gap: Gap?) -> Int {
+  if gap is some(:left_out(_, amount)) { amount } else { 0 }
+}
+
+// There's a gap wherever the two grids' ends differ, and it reaches that end of the column.
+pub spec fn Report.has_ends_of(self, source: Grid, target: Grid) -> Bool {
+  (@above is none) == (source.top() == target.top())
+    and (@below is none) == (source.bottom() == target.bottom())
+    and (@above is not some(gap) or depths_of(gap).top == min(source.top(), target.top()))
+    and (@below is not some(gap) or depths_of(gap).bottom == max(source.bottom(), target.bottom()))
+}
+
+spec fn depths_of(gap: Gap) -> Depths {
+  match gap {
+    :left_out(depths, _) | :unfilled(depths) => depths
+  }
 }

@@ -106,6 +106,15 @@ pub proof fn total_in_layer(grid: Grid, amounts: [Int], layer: Int, depth: Int) 
   prove amounts[..layer + 1].sum() == amounts[..layer].sum() + amounts[layer]
 }
 
+pub proof fn total_at_boundary(grid: Grid, amounts: [Int], at: Int) {
+  require amounts.size == grid.layer_count(), 0 <= at <= amounts.size
+  claim total_down_to(grid, amounts, grid.boundaries[at]) == amounts[..at].sum()
+
+  layer = min(at, amounts.size - 1)
+  total_in_layer(grid, amounts, layer, grid.boundaries[at])
+  shares_at_ends(thickness_of(grid, layer), amounts[layer], tilt_in(grid, amounts, layer))
+}
+
 pub proof fn shares_at_ends(thickness: Int, amount: Int, tilt: Int) {
   require thickness > 0
   claim exact_share(0, thickness, amount, tilt) == 0
