@@ -6,7 +6,9 @@
 pub module
 
 import ./grid
-import ./laws/totals { total_at_boundary }
+import ./laws/totals {
+  exact_amounts_are_nonnegative, is_nonnegative, total_at_boundary, totals_never_fall,
+}
 import ./model { is_exact, total_down_to }
 import ./narrow/plan { NarrowPlan }
 import ./pass { Outside }
@@ -50,6 +52,7 @@ pub fn Plan.new(take source: Grid, take target: Grid) -> Plan {
 pub fn Plan.convert(self, amounts: [Int]) -> Converted fails ConvertError {
   claim if succeeds { @conserves(amounts, result.amounts, result.report) }
   claim if succeeds { @is_reported(amounts, result.amounts, result.report) }
+  claim if succeeds { keeps_sign(amounts, result.amounts, result.report) }
   claim if succeeds and @method is not :narrow(_) {
     is_exact(@source, @target, amounts, result.amounts)
   }
@@ -71,6 +74,7 @@ pub fn Plan.convert_into(self, amounts: [Int], edit out: [Int]) -> Report fails 
   require out.size == @target.layer_count()
   claim if succeeds { @conserves(amounts, out, result) }
   claim if succeeds { @is_reported(amounts, out, result) }
+  claim if succeeds { keeps_sign(amounts, out, result) }
   claim if succeeds and @method is not :narrow(_) { is_exact(@source, @target, amounts, out) }
   claim if fails error { @deserves(amounts, error) }
   claim if amounts.size != @source.layer_count() { fails :wrong_size(_, _) and out == old out }
@@ -81,6 +85,13 @@ pub fn Plan.convert_into(self, amounts: [Int], edit out: [Int]) -> Report fails 
   claim never allocates
 
   if amounts.size != @source.layer_count() { fail :wrong_size(@source.layer_count(), amounts.size) }
+
+  proof {
+    exact_amounts_are_nonnegative(@source, @target, amounts)
+    if is_nonnegative(amounts) {
+      totals_never_fall(@source, amounts, @target.top(), @target.bottom())
+    }
+  }
 
   outside = match @method {
     :identical => {
@@ -122,6 +133,12 @@ pub spec fn Plan.is_reported(self, before: [Int], after: [Int], report: Report) 
     and report.is_covered()
       == (@source.top() == @target.top() and @source.bottom() == @target.bottom())
     and report.left_out() == before.sum() - after.sum()
+}
+
+pub spec fn keeps_sign(before: [Int], after: [Int], report: Report) -> Bool {
+  if is_nonnegative(before) {
+    is_nonnegative(after) and amount_in(report.above) >= 0 and amount_in(report.below) >= 0
+  }
 }
 
 // A profile is only refused if it has the wrong size, or no Int could hold a layer's exact amount.

@@ -2,14 +2,30 @@
 
 import ../grid { Grid }
 import ../model {
-  exact_share, layer_at, scaled_share, share_above, size_of, thickness_of, tilt_in, total_down_to,
+  exact_amount, exact_share, layer_at, scaled_share, share_above, size_of, thickness_of, tilt_in,
+  total_down_to,
 }
 
 pub spec fn is_nonnegative(amounts: [Int]) -> Bool {
   every amount in amounts { amount >= 0 }
 }
 
-// A deeper total is never less, so no layer of any target gets a negative amount.
+pub proof fn exact_amounts_are_nonnegative(source: Grid, target: Grid, amounts: [Int]) {
+  require amounts.size == source.layer_count()
+  claim if is_nonnegative(amounts) {
+    every layer in 0..target.layer_count() { exact_amount(source, target, amounts, layer) >= 0 }
+  }
+
+  if is_nonnegative(amounts) {
+    prove every layer in 0..target.layer_count() {
+      exact_amount(source, target, amounts, layer) >= 0
+    } by {
+      totals_never_fall(source, amounts, target.boundaries[layer], target.boundaries[layer + 1])
+    }
+  }
+}
+
+// A deeper total is never less.
 pub proof fn totals_never_fall(grid: Grid, amounts: [Int], upper: Int, lower: Int) {
   require amounts.size == grid.layer_count(), is_nonnegative(amounts), upper <= lower
   claim 0 <= total_down_to(grid, amounts, upper) <= total_down_to(grid, amounts, lower)

@@ -5,7 +5,7 @@ import ../grid { is_increasing }
 import ../model { size_of }
 import ./exact { Arithmetic, Fitted, Limiters, Overlaps, max_product }
 import ./row { Floats, floats, load, load_runs, minus, repeats, row, search }
-import ./stream { Batch, Differences, Span, Sums }
+import ./stream { Batch, Differences, Span, Sums, Written }
 
 // A cut needs the layer below its own, so a tile's cuts run from the layer before its first to the
 // one before its last.
@@ -107,8 +107,8 @@ inline fn limiters_and_tops(source: [Int], layers: [Size; 8]) -> (Limiters, Floa
   (limiters, tops)
 }
 
-// Takes the total down to the target's top, and returns the one down to its bottom. It returns none
-// if a tilt reached the limit, and then `out` may be wrong.
+// Takes the total down to the target's top. Returns none if a tilt reached the limit, and then
+// `out` may be wrong.
 pub inline fn Coarsener.convert(
   self,
   amounts: [Int],
@@ -116,10 +116,10 @@ pub inline fn Coarsener.convert(
   edit out: [Int],
   arithmetic: Arithmetic,
   tilt_limit: F64,
-) -> Int? {
+) -> Written? {
   require amounts.size >= 8, out.size >= 8
   proved require @fits(amounts.size, out.size) and size_of(top) <= 2 * max_product
-  claim if result is some(bottom) { top + out.sum() == bottom }
+  claim if result is some(written) { written.describes(top, out) }
 
   // These are the totals down to the bottoms of a tile's layers, after the eight before them. A
   // cut in the bottom layer reads one that isn't written, but that layer is flat whatever it is.

@@ -1,6 +1,7 @@
 // A plan for grids whose layers are thin enough to convert eight at a time, in floats.
 
 import ../grid { Grid }
+import ../laws/totals { exact_amounts_are_nonnegative, is_nonnegative }
 import ../model { thickness_of }
 import ../pass { ConvertError, Outside }
 import ./coarsen { Coarsener }
@@ -75,6 +76,19 @@ simd fn thickest_layer(grid: Grid) -> Int {
   thickest
 }
 
+// All that's proved of an answer from the floats.
+pub spec fn is_sound(
+  source: Grid,
+  target: Grid,
+  amounts: [Int],
+  out: [Int],
+  outside: Outside,
+) -> Bool {
+  outside.accounts_for(source, target, amounts, out)
+    and outside.is_exact(source, target, amounts)
+    and if is_nonnegative(amounts) { is_nonnegative(out) }
+}
+
 pub inline fn NarrowPlan.convert(
   self,
   source: Grid,
@@ -84,10 +98,10 @@ pub inline fn NarrowPlan.convert(
 ) -> Outside fails ConvertError {
   require amounts.size == source.layer_count(), out.size == target.layer_count()
   proved require @fits(source, target)
-  claim if succeeds { result.accounts_for(source, target, amounts, out) }
-  claim if succeeds { result.is_exact(source, target, amounts) }
+  claim if succeeds { is_sound(source, target, amounts, out, result) }
   claim if fails error { error.is_first_overflow(source, target, amounts) }
 
+  proof exact_amounts_are_nonnegative(source, target, amounts)
   @convert_quickly(source, target, amounts, edit out)
     else @convert_carefully(source, target, amounts, edit out)
     else large.convert(source, target, amounts, edit out)
@@ -103,9 +117,7 @@ simd fn NarrowPlan.convert_quickly(
 ) -> Outside? {
   require amounts.size == source.layer_count(), out.size == target.layer_count()
   proved require @fits(source, target)
-  claim if result is some(outside) {
-    outside.accounts_for(source, target, amounts, out) and outside.is_exact(source, target, amounts)
-  }
+  claim if result is some(outside) { is_sound(source, target, amounts, out, outside) }
 
   var bits = 0, total = 0
   for at, amount in amounts {
@@ -123,7 +135,7 @@ simd fn NarrowPlan.convert_quickly(
 
   if not 0 <= bits < @amount_limit { return none }
 
-  @convert_rows(source, target, amounts, total, edit out, :quick, @tilt_limit)
+  @convert_rows(source, target, amounts, total, false, edit out, :quick, @tilt_limit)
 }
 
 // Returns none if an amount is too large.
@@ -136,13 +148,11 @@ simd fn NarrowPlan.convert_carefully(
 ) -> Outside? {
   require amounts.size == source.layer_count(), out.size == target.layer_count()
   proved require @fits(source, target)
-  claim if result is some(outside) {
-    outside.accounts_for(source, target, amounts, out) and outside.is_exact(source, target, amounts)
-  }
+  claim if result is some(outside) { is_sound(source, target, amounts, out, outside) }
 
-  var bits = 0, total = 0
+  var bits = 0, signs = 0, total = 0
   for at, amount in amounts {
-    invariant bits >= 0
+    invariant bits >= 0 and if is_nonnegative(amounts) { signs >= 0 }
     invariant if bits < @amount_limit {
       total == amounts[..at].sum() and -at * @amount_limit <= total <= at * @amount_limit
     }
@@ -150,22 +160,25 @@ simd fn NarrowPlan.convert_carefully(
     invariant every i in 0..at { -bits - 1 <= amounts[i] <= bits }
 
     bits |= amount ^ (amount >> 63)
+    signs |= amount
     total +%= amount
   }
 
   if bits >= @amount_limit { return none }
 
-  @convert_rows(source, target, amounts, total, edit out, :careful, F64.infinity())
+  @convert_rows(source, target, amounts, total, signs < 0, edit out, :careful, F64.infinity())
 }
 
-// Takes the amounts' total. The floats' own answers aren't proved, so they're only kept if they add
-// up to what the integers say is between the target's ends.
+// Takes the amounts' total, and whether any is negative. The floats' own answers aren't proved, so
+// they're only kept if they add up to what the integers say is between the target's ends, and are
+// only negative if the source was.
 inline fn NarrowPlan.convert_rows(
   self,
   source: Grid,
   target: Grid,
   amounts: [Int],
   total: Int,
+  has_negative: Bool,
   edit out: [Int],
   arithmetic: Arithmetic,
   tilt_limit: F64,
@@ -174,18 +187,17 @@ inline fn NarrowPlan.convert_rows(
   proved require @fits(source, target)
     and are_within(amounts, @amount_limit)
     and total == amounts.sum()
-  claim if result is some(outside) {
-    outside.accounts_for(source, target, amounts, out) and outside.is_exact(source, target, amounts)
-  }
+  proved require if has_negative { not is_nonnegative(amounts) }
+  claim if result is some(outside) { is_sound(source, target, amounts, out, outside) }
 
   above = @top.total_above(source, amounts, proof_only(target.top()), proof_only(@amount_limit))
   below =
     @bottom.total_below(source, amounts, proof_only(target.bottom()), proof_only(@amount_limit))
-  bottom = try match @rows {
+  written = try match @rows {
     :refine(refiner) => refiner.convert(amounts, above, edit out, arithmetic, tilt_limit)
     :coarsen(coarsener) => coarsener.convert(amounts, above, edit out, arithmetic, tilt_limit)
   }
 
-  if bottom + below != total { return none }
+  if written.bottom + below != total or (written.has_negative and not has_negative) { return none }
   Outside { above, below }
 }

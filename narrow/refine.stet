@@ -5,7 +5,7 @@ import ../grid { is_increasing }
 import ../model { size_of }
 import ./exact { Arithmetic, Fitted, Limiters, Overlaps, max_product }
 import ./row { Lanes, floats, load, minus, pick, repeats, search, slide }
-import ./stream { Batch, Differences, Span, Sums, thicknesses }
+import ./stream { Batch, Differences, Span, Sums, Written, thicknesses }
 
 pub type Refiner { blocks: List<Block>, cuts: List<Cuts> }
 
@@ -89,8 +89,8 @@ pub simd fn Refiner.new(source: [Int], target: [Int]) -> Refiner {
   Refiner { blocks, cuts }
 }
 
-// Takes the total down to the target's top, and returns the one down to its bottom. It returns none
-// if a tilt reached the limit, and then `out` may be wrong.
+// Takes the total down to the target's top. Returns none if a tilt reached the limit, and then
+// `out` may be wrong.
 pub inline fn Refiner.convert(
   self,
   amounts: [Int],
@@ -98,10 +98,10 @@ pub inline fn Refiner.convert(
   edit out: [Int],
   arithmetic: Arithmetic,
   tilt_limit: F64,
-) -> Int? {
+) -> Written? {
   require amounts.size >= 8, out.size >= 8
   proved require @fits(amounts.size, out.size) and size_of(top) <= 2 * max_product
-  claim if result is some(bottom) { top + out.sum() == bottom }
+  claim if result is some(written) { written.describes(top, out) }
 
   var sums = Sums(), differences = Differences(top)
   var previous = [0.0; 8], current = floats(load(amounts, 0, 0))

@@ -2,6 +2,7 @@
 // amounts, and writing the differences between the totals at the target's boundaries.
 
 import ../grid { is_increasing }
+import ../laws/totals { is_nonnegative }
 import ../model { size_of }
 import ./exact { max_product, origin }
 import ./row { Floats, Ints, count, floats, greater, load, minus, plus, repeats, row, slide, store }
@@ -72,7 +73,14 @@ pub inline fn Batch.new(source: [Int], target: [Int], next: Size, limit: Int) ->
 
 // Turns the totals at the target's boundaries into its amounts. Those are differences of integers,
 // so they add up whatever the floats were.
-pub type Differences { previous: [Units; 8], steepest: Floats, pub readonly top: Int }
+pub type Differences {
+  previous: [Units; 8],
+  steepest: Floats,
+  pub readonly top: Int,
+
+  // The bits of all the amounts so far, so that a lane is negative if any of its amounts was.
+  signs: Ints,
+}
 
 // A total as a float's mantissa counts it. With this range, a difference needs no test for
 // overflow.
@@ -84,12 +92,14 @@ pub inline fn Differences.new(top: Int) -> Differences {
   claim every out: List<Int> { result.has_written(out, 1) }
   claim result.top == top
 
-  Differences { previous: [origin_units + top; 8], steepest: [0.0; 8], top }
+  Differences { previous: [origin_units + top; 8], steepest: [0.0; 8], top, signs: [0; 8] }
 }
 
 // What's been written for the boundaries before `next` adds up to the total at the last of those.
 pub spec fn Differences.has_written(self, out: [Int], next: Int) -> Bool {
-  0 < next <= out.size + 1 and @top + out[..next - 1].sum() == @previous[7] - origin_units
+  0 < next <= out.size + 1
+    and @top + out[..next - 1].sum() == @previous[7] - origin_units
+    and if is_nonnegative(@signs) { is_nonnegative(out[..next - 1]) }
 }
 
 // Takes the totals for a span's batch. Its spare lanes write zeros, which later batches replace.
@@ -104,6 +114,7 @@ pub inline fn Differences.write(edit self, totals: Floats, span: Span, edit out:
   amounts = row(k => units[k] - before[k])
   prove every size in 1..9 { amounts[..size].sum() == units[size - 1] - @previous[7] }
   @previous = units
+  @signs = row(k => @signs[k] | amounts[k])
   store(edit out, span.first - 1, amounts)
   prove out[..span.end - 1] == (old out)[..span.first - 1] + amounts[..span.size()]
 }
@@ -112,10 +123,23 @@ pub inline fn Differences.note_tilts(edit self, tilts: Floats) {
   @steepest = row(k => greater(@steepest[k], tilts[k].abs()))
 }
 
-// Returns the total down to the target's bottom, or none if any tilt reached the limit.
-pub inline fn Differences.finish(self, tilt_limit: F64) -> Int? {
+// Returns none if any tilt reached the limit.
+pub inline fn Differences.finish(self, tilt_limit: F64) -> Written? {
+  claim if result is some(written) {
+    every out: List<Int> {
+      if @has_written(out, out.size + 1) { written.describes(@top, out) }
+    }
+  }
+
   if count(k => @steepest[k] >= tilt_limit) > 0 { return none }
-  @previous[7] - origin_units
+  Written { bottom: @previous[7] - origin_units, has_negative: count(k => @signs[k] < 0) > 0 }
+}
+
+// The total down to the target's bottom, and whether any of its layers got a negative amount.
+pub data Written { bottom: Int, has_negative: Bool }
+
+pub spec fn Written.describes(self, top: Int, out: [Int]) -> Bool {
+  top + out.sum() == @bottom and (@has_negative or is_nonnegative(out))
 }
 
 // Every total has the same exponent, so its mantissa counts whole units.
