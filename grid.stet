@@ -27,6 +27,7 @@ pub spec fn is_increasing(depths: [Int]) -> Bool {
 pub fn Grid.new(boundaries: [Int]) -> Grid fails GridError {
   claim succeeds == (boundaries.size >= 2 and is_increasing(boundaries))
   claim if succeeds { result.boundaries == boundaries }
+  claim never panics
 
   if boundaries.size < 2 { fail :no_layers }
   for at in 1..boundaries.size {

@@ -1,9 +1,9 @@
 // Converts a profile one boundary at a time. Its caller supplies the arithmetic within a layer.
 
 import ./grid { Grid }
-import ./laws/totals { shares_at_ends, total_in_layer }
+import ./laws/totals { share_is_within, shares_at_ends, total_in_layer }
 import ./model {
-  exact_amount, fits_in_int, is_exact, share_above, thickness_of, tilt_in, total_down_to,
+  exact_amount, fits_in_int, is_exact, share_above, size_of, thickness_of, tilt_in, total_down_to,
 }
 import ./slope { Slope, flat }
 
@@ -125,10 +125,12 @@ pub inline fn convert(
         and previous == total_down_to(source, amounts, target.boundaries[at - 1])
     }
 
+    invariant size_of(passed) <= layer * (1 << 63) and size_of(previous) <= 1 << 120
     invariant every done in 0..at - 1 { out[done] == exact_amount(source, target, amounts, done) }
 
     while layer < amounts.size and source.boundaries[layer + 1] <= depth {
       invariant layer <= amounts.size and passed == amounts[..layer].sum()
+      invariant size_of(passed) <= layer * (1 << 63)
       invariant last_fitted <= layer and (layer == 0 or source.boundaries[layer] <= depth)
 
       passed += amounts[layer]
@@ -142,6 +144,13 @@ pub inline fn convert(
         last_fitted = layer
       }
 
+      proof share_is_within(
+        depth - source.boundaries[layer],
+        thickness_of(source, layer),
+        amounts[layer],
+        fitted.signed(),
+      )
+      prove fitted.tilt <= size_of(amounts[layer])
       total += share(at, layer, fitted)
     }
 
@@ -164,7 +173,7 @@ pub inline fn convert(
   }
 
   for rest in layer..amounts.size {
-    invariant passed == amounts[..rest].sum()
+    invariant passed == amounts[..rest].sum() and size_of(passed) <= rest * (1 << 63)
 
     passed += amounts[rest]
   }

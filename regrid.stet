@@ -36,6 +36,8 @@ type Method = identical | narrow(NarrowPlan) | wide(WidePlan)
 
 pub fn Plan.new(take source: Grid, take target: Grid) -> Plan {
   claim identical(result.source, old source) and identical(result.target, old target)
+  claim never panics
+  claim terminates
 
   method: Method = if source.boundaries == target.boundaries {
     :identical
@@ -63,6 +65,9 @@ pub fn Plan.convert(self, amounts: [Int]) -> Converted fails ConvertError {
     succeeds and result.amounts == amounts
   }
 
+  claim never panics
+  claim terminates
+
   var converted = List.filled(@target.layer_count(), 0)
   report = @convert_into(amounts, edit converted)
   Converted { amounts: converted, report }
@@ -82,6 +87,8 @@ pub fn Plan.convert_into(self, amounts: [Int], edit out: [Int]) -> Report fails 
     succeeds and out == amounts
   }
 
+  claim never panics
+  claim terminates
   claim never allocates
 
   if amounts.size != @source.layer_count() { fail :wrong_size(@source.layer_count(), amounts.size) }

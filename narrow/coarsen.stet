@@ -52,11 +52,11 @@ pub simd fn Coarsener.new(source: [Int], target: [Int]) -> Coarsener {
 
   var next: Size = 1, searched: Size = 0
   for tile in 0..=last_tile {
-    invariant follow_on(cuts, tile, next) and next <= target.size
+    invariant follow_on(cuts, tile, next) and next <= target.size and searched < source.size - 1
 
     limit = if tile < last_tile { source[(tile + 1) * tile_size - 1] - 1 } else { Int.max_value() }
     while next < target.size and target[next] <= limit {
-      invariant follow_on(cuts, tile, next) and next <= target.size
+      invariant follow_on(cuts, tile, next) and next <= target.size and searched < source.size - 1
 
       batch = Batch(source, target, next, limit)
       layers = find_layers(source[..source.size - 1], batch, edit searched)
@@ -75,12 +75,12 @@ pub simd fn Coarsener.new(source: [Int], target: [Int]) -> Coarsener {
 // batch's deepest boundary, which is where the next search starts.
 inline fn find_layers(tops: [Int], batch: Batch, edit first: Size) -> [Size; 8] {
   require tops.size >= 8
-  proved require repeats(batch.depths, batch.span.size())
-  claim repeats(result, batch.span.size())
+  proved require first < tops.size and repeats(batch.depths, batch.span.size())
+  claim first < tops.size and repeats(result, batch.span.size())
 
   var layers: [Size; 8] = [0; 8]
   loop {
-    invariant repeats(layers, batch.span.size())
+    invariant first < tops.size and repeats(layers, batch.span.size())
 
     sorted = load(tops, first, Int.max_value())
     lanes = search(sorted, batch.depths)

@@ -53,7 +53,7 @@ pub data Batch { depths: Ints, deepest: Int, span: Span }
 // Takes boundaries from `next` on, down to `limit`.
 pub inline fn Batch.new(source: [Int], target: [Int], next: Size, limit: Int) -> Batch {
   require target.size >= 8, 0 < next < target.size, target[next] <= limit
-  proved require is_increasing(target)
+  proved require is_increasing(target) and source.size > 0
   claim result.span.first == next and result.span.end <= target.size
   claim repeats(result.depths, result.span.size())
 
