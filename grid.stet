@@ -37,7 +37,11 @@ pub fn Grid.new(boundaries: [Int]) -> Grid fails GridError {
   Grid { boundaries: copy boundaries }
 }
 
-pub fn Grid.layer_count(self) -> Int { @boundaries.size - 1 }
+pub fn Grid.layer_count(self) -> Int {
+  claim result >= 1 and @boundaries.size == result + 1
+
+  @boundaries.size - 1
+}
 
 pub fn Grid.top(self) -> Int {
   claim @boundaries.has(result) and every depth in @boundaries { result <= depth }

@@ -32,6 +32,11 @@ pub type Plan { pub readonly source: Grid, pub readonly target: Grid, method: Me
     :wide(wide) => @source.boundaries != @target.boundaries and wide.fits(@source, @target)
   }
 
+  // `fits` can't say what a narrow plan's floats should be, but they were made for these grids.
+  claim if @method is :narrow(narrow) {
+    NarrowPlan.of(@source, @target) is some(made) and identical(narrow, made)
+  }
+
 type Method = identical | narrow(NarrowPlan) | wide(WidePlan)
 
 pub fn Plan.new(take source: Grid, take target: Grid) -> Plan {
