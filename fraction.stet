@@ -4,6 +4,8 @@
 // that isn't whole is at least 1 / denominator short of the next whole number. So the whole part is
 // exact as long as factor * denominator <= 2^(64 * n), and callers choose n to make that so.
 
+part proofs/fraction
+
 import u128 { U128, mul_wide }
 import ./model { cancel, compare_quotient, rounded_down }
 
@@ -53,30 +55,6 @@ pub fn Fraction.of(numerator: U128, a: u64, b: u64) -> Fraction<n> {
   truncated = Fraction { words }
   proof leaves_room(truncated.value(), numerator.value(), a, b, left_by_a, left_by_b, 1 << (64 * n))
   if left_by_a == 0 and left_by_b == 0 { truncated } else { truncated.next_up() }
-}
-
-// What's left is less than the denominator, and the quotient is far enough below 1 to round it up.
-proof fn leaves_room(
-  quotient: Int,
-  numerator: Int,
-  a: u64,
-  b: u64,
-  left_by_a: u64,
-  left_by_b: u64,
-  one: Int,
-) {
-  require left_by_a < a, left_by_b < b, numerator < a * b, one >= 1 << 128
-
-  left = left_by_b * a + left_by_a
-
-  require quotient * (a * b) + left == numerator * one
-
-  claim 0 <= left < a * b and (left == 0) == (left_by_a == 0 and left_by_b == 0)
-  claim quotient + 1 < one
-
-  mul_monotonic(numerator, a * b - 1, one)
-  prove a * b < one
-  prove (quotient + 1) * (a * b) < one * (a * b)
 }
 
 // Adds one in the last bit.
@@ -134,26 +112,4 @@ pub inline fn Fraction.whole_of_narrow(self, factor: u64) -> u64 {
 
   leading = Fraction { words: [@words[n - 2], @words[n - 1]] }
   leading.mul_add(factor, Fraction { words: [factor, 0] }).0
-}
-
-// This is the argument at the top of this file, for a fraction that's `value` / `one`.
-pub proof fn whole_is_exact(
-  value: Int,
-  one: Int,
-  numerator: Int,
-  denominator: Int,
-  factor: Int,
-  whole: Int,
-) {
-  require denominator > 0, 0 <= value * denominator - numerator * one <= denominator
-  require 0 <= factor, factor * denominator < one, 0 <= value * factor - whole * one < one
-  claim whole == rounded_down(factor * numerator, denominator)
-
-  mul_monotonic(numerator * one, value * denominator, factor)
-  mul_monotonic(value * denominator, numerator * one + denominator, factor)
-  mul_monotonic(whole * one, value * factor, denominator)
-  mul_monotonic(value * factor + 1, (whole + 1) * one, denominator)
-  cancel(whole * denominator, factor * numerator + 1, one)
-  cancel(factor * numerator, (whole + 1) * denominator, one)
-  compare_quotient(factor * numerator, denominator, whole)
 }

@@ -4,6 +4,8 @@
 // layers on both sides of a boundary then stop short of the same value there, so they can't pass
 // each other. Steeper limiters such as van Leer's allow that, and a finer grid shows it as a peak.
 
+part proofs/slope
+
 import u128 { U128 }
 import ./fraction { Fraction, whole_is_exact }
 import ./model { exact_tilt, reach, size_of }
@@ -114,35 +116,8 @@ inline fn Neighbor.narrow_reach(self, rise: Int, middle: ProofOnly<u64>) -> u64 
   claim result == reach(rise, middle, @thickness)
 
   whole = @reciprocal.whole_of_narrow(magnitude(rise))
-  spec denominator = @thickness * (@thickness + middle)
-  proof {
-    prove 0 < denominator < 1 << 64
-    leading_words_round_up(@reciprocal.value(), @reciprocal.leading_value(), middle, denominator)
-    whole_is_exact(
-      @reciprocal.leading_value() + 1,
-      1 << 128,
-      middle,
-      denominator,
-      size_of(rise),
-      whole,
-    )
-  }
-
+  proof narrow_reach_is_exact(self, middle, rise, whole)
   whole
-}
-
-proof fn leading_words_round_up(value: Int, leading: Int, numerator: Int, denominator: Int) {
-  require 0 <= value - leading * (1 << 128) < 1 << 128
-  require 0 <= value * denominator - numerator * (1 << 256) < denominator < 1 << 128
-  claim 0 <= (leading + 1) * denominator - numerator * (1 << 128) <= denominator
-
-  mul_monotonic(leading * (1 << 128), value, denominator)
-  mul_monotonic(value, (leading + 1) * (1 << 128), denominator)
-}
-
-proof fn rise_is_bounded(above: Int, below: Int, upper: u64, lower: u64, most: Int) {
-  require size_of(above) <= most, size_of(below) <= most
-  claim size_of(below * upper) <= most * upper and size_of(above * lower) <= most * lower
 }
 
 fn Limiter.fit_wide(self, above: Int, amount: Int, below: Int) -> Slope {
@@ -172,19 +147,7 @@ inline fn Neighbor.limit(self, tilt: u64, rise: i128, middle: ProofOnly<u64>) ->
   claim never panics
 
   reaching = @reciprocal.whole_of(u128.wrap(rise.abs()))
-  spec denominator = @thickness * (@thickness + middle)
-  proof {
-    prove 0 < denominator < 1 << 128
-    whole_is_exact(
-      @reciprocal.value(),
-      1 << 256,
-      middle,
-      denominator,
-      size_of(rise),
-      reaching.value(),
-    )
-  }
-
+  proof reach_is_exact(self, middle, rise, reaching.value())
   if reaching.high == 0 { min(tilt, reaching.low) } else { tilt }
 }
 
