@@ -7,7 +7,7 @@
 part proofs/fraction
 
 import u128 { U128, mul_wide }
-import ./model { cancel, compare_quotient, rounded_down }
+import ./model { rounded_down }
 
 // A number from 0 up to 1, as n words after the binary point. The least significant comes first.
 pub data Fraction<n> { words: [u64; n] }

@@ -129,9 +129,11 @@ pub proof fn compare_quotient(dividend: Int, divisor: Int, whole: Int) {
   claim (rounded_down(dividend, divisor) <= whole) == (dividend < (whole + 1) * divisor)
 }
 
-pub proof fn cancel(a: Int, b: Int, factor: Int) {
-  require factor > 0, a * factor < b * factor
-  claim a < b
+pub proof fn sum_is_bounded(amounts: [Int]) {
+  require amounts.size <= 1 << 56, every amount in amounts { fits_in_int(amount) }
+  claim size_of(amounts.sum()) <= 1 << 119
+
+  sum_bounds(amounts, amount => amount, Int.min_value(), Int.max_value())
 }
 
 pub spec fn size_of(n: Int) -> Int { max(n, -n) }

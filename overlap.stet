@@ -9,7 +9,7 @@ part proofs/overlap
 
 import u128 { U128, mul_wide }
 import ./fraction { Fraction }
-import ./model { compare_quotient, exact_share, scaled_share, size_of }
+import ./model { exact_share, scaled_share, size_of }
 import ./slope { Slope, magnitude }
 
 // The flat part and the wedge add up to at most 2^63, so with three words the sum is less than

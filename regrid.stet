@@ -9,7 +9,7 @@ import ./grid
 import ./laws/totals {
   exact_amounts_are_nonnegative, is_nonnegative, total_at_boundary, totals_never_fall,
 }
-import ./model { is_exact, total_down_to }
+import ./model { is_exact, sum_is_bounded, total_down_to }
 import ./narrow/plan { NarrowPlan }
 import ./pass { Outside }
 import ./report { amount_in, report_of }
@@ -121,6 +121,9 @@ pub fn Plan.convert_into(self, amounts: [Int], edit out: [Int]) -> Report fails 
     :wide(wide) => wide.convert(@source, @target, amounts, edit out)
   }
 
+  // So the two amounts that were left out add up to an i128.
+  proof sum_is_bounded(amounts)
+  proof sum_is_bounded(out)
   report_of(@source, @target, outside.above, outside.below)
 }
 
@@ -144,6 +147,7 @@ pub spec fn Plan.is_reported(self, before: [Int], after: [Int], report: Report) 
     and amount_in(report.below) == before.sum() - total_down_to(@source, before, @target.bottom())
     and report.is_covered()
       == (@source.top() == @target.top() and @source.bottom() == @target.bottom())
+    and report.left_out() returns _
     and report.left_out() == before.sum() - after.sum()
 }
 

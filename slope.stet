@@ -69,8 +69,6 @@ fn narrow_bound_for(span: u64) -> u64 {
 
   width = span.bit_width()
   if width > 32 { return 0 }
-  prove span < 1 << width
-  prove span < 1 << 32 and (1 << (63 - width)) * span <= 1 << 63 by { cases width }
   1 << (63 - width)
 }
 

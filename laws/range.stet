@@ -34,7 +34,6 @@ pub proof fn bounds_are_kept(
   total_in_layer(grid, amounts, first, upper)
   total_in_layer(grid, amounts, last, lower)
   ends_are_bounded(grid, amounts, bound, scale, first)
-  ends_are_bounded(grid, amounts, bound, scale, last)
   from = upper - grid.boundaries[first]
   to = lower - grid.boundaries[last]
   thickness = thickness_of(grid, first)
@@ -53,7 +52,6 @@ pub proof fn bounds_are_kept(
       bound,
       scale,
     )
-    prove amounts[..first + 1].sum() == amounts[..first].sum() + amounts[first]
     shares_at_ends(thickness, amounts[first], tilt)
     shares_at_ends(thickness_of(grid, last), amounts[last], tilt_in(grid, amounts, last))
     parts_add_up(
@@ -77,49 +75,11 @@ proof fn ends_are_bounded(grid: Grid, amounts: [Int], bound: Int, scale: Int, la
   amount = amounts[layer]
   claim scale * (amount - tilt) >= bound * thickness, scale * (amount + tilt) >= bound * thickness
 
+  // Each end's concentration is between the layer's own and its neighbor's.
   if 0 < layer < amounts.size - 1 {
     slopes_make_no_peak(grid, amounts, layer - 1)
     slopes_make_no_peak(grid, amounts, layer)
-    between_is_bounded(
-      amount,
-      amount - tilt,
-      thickness,
-      amounts[layer - 1],
-      thickness_of(grid, layer - 1),
-      bound,
-      scale,
-    )
-    between_is_bounded(
-      amount,
-      amount + tilt,
-      thickness,
-      amounts[layer + 1],
-      thickness_of(grid, layer + 1),
-      bound,
-      scale,
-    )
   }
-}
-
-// A concentration that's between two bounded ones is bounded too.
-proof fn between_is_bounded(
-  amount: Int,
-  end: Int,
-  thickness: Int,
-  other: Int,
-  neighbor: Int,
-  bound: Int,
-  scale: Int,
-) {
-  require thickness > 0, neighbor > 0
-  require scale * amount >= bound * thickness, scale * other >= bound * neighbor
-  require amount * neighbor <= end * neighbor <= other * thickness
-    or amount * neighbor >= end * neighbor >= other * thickness
-  claim scale * end >= bound * thickness
-
-  mul_monotonic(bound * thickness, scale * amount, neighbor)
-  mul_monotonic(bound * neighbor, scale * other, thickness)
-  prove scale * end * neighbor >= bound * thickness * neighbor by { cases scale >= 0 }
 }
 
 proof fn layers_are_bounded(
@@ -137,8 +97,6 @@ proof fn layers_are_bounded(
 
   if first < end {
     layers_are_bounded(grid, amounts, bound, scale, first, end - 1)
-    prove amounts[..end].sum() == amounts[..end - 1].sum() + amounts[end - 1]
-    prove scale * amounts[end - 1] >= bound * thickness_of(grid, end - 1)
   }
 }
 
@@ -171,12 +129,8 @@ proof fn part_is_bounded(
   square = thickness * thickness
   from = scaled_share(upper, thickness, amount, tilt)
   to = scaled_share(lower, thickness, amount, tilt)
-  prove scale * (to - from) >= bound * (lower - upper) * square
-  prove square > 0
   upper_error = 2 * (exact_share(upper, thickness, amount, tilt) * square - from)
   lower_error = 2 * (exact_share(lower, thickness, amount, tilt) * square - to)
-  prove -square < upper_error <= square and -square < lower_error <= square
-  prove 2 * excess * square >= scale * (lower_error - upper_error)
   error_is_bounded(2 * excess, lower_error - upper_error, square, scale, 2)
   if upper == 0 { error_is_bounded(2 * excess, lower_error, square, scale, 1) }
   if lower == thickness { error_is_bounded(2 * excess, -upper_error, square, scale, 1) }
@@ -187,15 +141,6 @@ proof fn error_is_bounded(excess: Int, error: Int, square: Int, scale: Int, halv
   claim excess >= -halves * size_of(scale)
   claim if scale > 0 and error > -halves * square { excess > -halves * scale }
   claim if scale < 0 and error < halves * square { excess > halves * scale }
-
-  if scale >= 0 {
-    mul_monotonic(-halves * square, error, scale)
-  } else {
-    mul_monotonic(error, halves * square, -scale)
-  }
-
-  if scale > 0 and error > -halves * square { mul_monotonic(1 - halves * square, error, scale) }
-  if scale < 0 and error < halves * square { mul_monotonic(error, halves * square - 1, -scale) }
 }
 
 // Takes the amounts in the end of one layer, some whole layers and the start of another, and then

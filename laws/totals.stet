@@ -31,8 +31,6 @@ pub proof fn totals_never_fall(grid: Grid, amounts: [Int], upper: Int, lower: In
   claim 0 <= total_down_to(grid, amounts, upper) <= total_down_to(grid, amounts, lower)
   claim total_down_to(grid, amounts, lower) <= amounts.sum()
 
-  unfold total_down_to(grid, amounts, upper)
-  unfold total_down_to(grid, amounts, lower)
   if grid.top() < upper < grid.bottom() { total_is_in_its_layer(grid, amounts, upper) }
   if grid.top() < lower < grid.bottom() { total_is_in_its_layer(grid, amounts, lower) }
   if grid.top() < upper and lower < grid.bottom() {
@@ -41,8 +39,6 @@ pub proof fn totals_never_fall(grid: Grid, amounts: [Int], upper: Int, lower: In
     if layer == layer_at(grid, lower) {
       tilt = tilt_in(grid, amounts, layer)
       shares_never_fall(upper - top, lower - top, thickness_of(grid, layer), amounts[layer], tilt)
-    } else {
-      prove amounts[..layer + 1].sum() <= amounts[..layer_at(grid, lower)].sum()
     }
   }
 }
@@ -55,7 +51,6 @@ proof fn total_is_in_its_layer(grid: Grid, amounts: [Int], depth: Int) {
   claim 0 <= amounts[..layer].sum() <= total_down_to(grid, amounts, depth)
   claim total_down_to(grid, amounts, depth) <= amounts[..layer + 1].sum() <= amounts.sum()
 
-  unfold total_down_to(grid, amounts, depth)
   offset = depth - grid.boundaries[layer]
   share_is_within(offset, thickness_of(grid, layer), amounts[layer], tilt_in(grid, amounts, layer))
 }
@@ -75,6 +70,7 @@ pub proof fn scaled_is_within(offset: Int, thickness: Int, amount: Int, tilt: In
   claim if amount >= 0 { 0 <= scaled <= amount * thickness * thickness }
   claim if amount <= 0 { amount * thickness * thickness <= scaled <= 0 }
 
+  // The integral only moves one way, from nothing at the top to the whole amount at the bottom.
   if amount >= 0 {
     scaled_never_falls(0, offset, thickness, amount, tilt)
     scaled_never_falls(offset, thickness, thickness, amount, tilt)
@@ -95,11 +91,10 @@ pub proof fn scaled_never_falls(upper: Int, lower: Int, thickness: Int, amount: 
   require 0 <= upper <= lower <= thickness, size_of(tilt) <= amount
   claim scaled_share(upper, thickness, amount, tilt) <= scaled_share(lower, thickness, amount, tilt)
 
-  // The difference is the distance between the offsets, times the concentration halfway along.
-  halfway = amount * thickness - tilt * (thickness - upper - lower)
+  // The difference is the distance between the offsets times the concentration halfway along, which
+  // is a mix of those at the layer's two ends.
   mul_nonnegative(amount - tilt, 2 * thickness - upper - lower)
   mul_nonnegative(amount + tilt, upper + lower)
-  mul_nonnegative(lower - upper, halfway)
 }
 
 // A total can be worked out from any layer that reaches its depth, even if that's at one end.
@@ -109,7 +104,6 @@ pub proof fn total_in_layer(grid: Grid, amounts: [Int], layer: Int, depth: Int) 
   claim total_down_to(grid, amounts, depth)
     == amounts[..layer].sum() + share_above(grid, amounts, layer, depth)
 
-  unfold total_down_to(grid, amounts, depth)
   shares_at_ends(thickness_of(grid, layer), amounts[layer], tilt_in(grid, amounts, layer))
   if layer + 1 < amounts.size {
     shares_at_ends(
@@ -118,8 +112,6 @@ pub proof fn total_in_layer(grid: Grid, amounts: [Int], layer: Int, depth: Int) 
       tilt_in(grid, amounts, layer + 1),
     )
   }
-
-  prove amounts[..layer + 1].sum() == amounts[..layer].sum() + amounts[layer]
 }
 
 pub proof fn total_at_boundary(grid: Grid, amounts: [Int], at: Int) {
@@ -128,7 +120,6 @@ pub proof fn total_at_boundary(grid: Grid, amounts: [Int], at: Int) {
 
   layer = min(at, amounts.size - 1)
   total_in_layer(grid, amounts, layer, grid.boundaries[at])
-  shares_at_ends(thickness_of(grid, layer), amounts[layer], tilt_in(grid, amounts, layer))
 }
 
 pub proof fn shares_at_ends(thickness: Int, amount: Int, tilt: Int) {

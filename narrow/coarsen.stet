@@ -126,10 +126,6 @@ pub inline fn Coarsener.convert(
   var totals = [0.0; 8 + tile_size]
   var sums = Sums(), differences = Differences(top), next: Size = 0
   for tile in 0..=amounts.size / tile_size {
-    invariant next <= @cuts.size and differences.has_written(out, reached(@cuts, next))
-    invariant differences.top == top
-    invariant if next < @cuts.size { tile <= @cuts[next].tile }
-
     for k in 0..8 { totals[k] = sums.totals[k] }
     first = tile * tile_size
     for at in 0..min(tile_size, amounts.size - first) by 8 {
@@ -139,7 +135,6 @@ pub inline fn Coarsener.convert(
 
     while next < @cuts.size and @cuts[next].tile == tile {
       invariant next <= @cuts.size and differences.has_written(out, reached(@cuts, next))
-      invariant differences.top == top
       invariant if next < @cuts.size { tile <= @cuts[next].tile }
 
       cuts = @cuts[next]

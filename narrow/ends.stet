@@ -2,8 +2,8 @@
 // makes the report exact whatever the floats do, and gives their last total something to match.
 
 import ../grid { Grid }
-import ../laws/totals { share_is_within, shares_at_ends, total_in_layer }
-import ../model { share_above, size_of, thickness_of, tilt_in, total_down_to }
+import ../laws/totals { share_is_within, shares_at_ends }
+import ../model { size_of, thickness_of, tilt_in, total_down_to }
 import ./exact { max_product }
 import ./large
 
@@ -74,12 +74,9 @@ inline fn End.share(
 
   proof {
     if source.top() < depth < source.bottom() {
-      total_in_layer(source, amounts, @layer, depth)
       thickness = thickness_of(source, @layer)
       shares_at_ends(thickness, amounts[@layer], tilt_in(source, amounts, @layer))
       share_is_within(@offset, thickness, amounts[@layer], tilt_in(source, amounts, @layer))
-    } else {
-      unfold total_down_to(source, amounts, depth)
     }
   }
 

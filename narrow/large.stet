@@ -5,8 +5,7 @@ import u128
 import ../grid { Grid }
 import ../laws/totals { scaled_is_within }
 import ../model {
-  compare_quotient, exact_share, exact_tilt, is_exact, thickness_of, reach, scaled_share,
-  share_above, size_of,
+  compare_quotient, exact_share, exact_tilt, is_exact, thickness_of, reach, share_above, size_of,
 }
 import ../pass { ConvertError, Outside }
 import ../slope { Slope, flat, magnitude }
@@ -87,7 +86,6 @@ inline fn limit(tilt: u64, rise: i128, thickness: Thickness, neighbor: Thickness
 
   dividend = u128.wrap(rise.abs() * thickness)
   divisor = neighbor * (neighbor + thickness)
-  prove dividend.value() == size_of(rise) * thickness
   proof compare_quotient(size_of(rise) * thickness, divisor, 1 << 64)
   if dividend.high >= divisor { return tilt }
   (quotient, _) = dividend.high.div_wide(dividend.low, divisor)
@@ -109,7 +107,6 @@ inline fn share(offset: u64, thickness: Thickness, amount: Int, slope: Slope) ->
   // For a negative amount to round a tie up, its magnitude has to round down.
   square = thickness * thickness
   dividend = u128.wrap(scaled.abs() + (square - u64(amount < 0)) / 2)
-  prove scaled == scaled_share(offset, thickness, amount, slope.signed())
   prove size_of(scaled) <= square << 63 by { mul_monotonic(size_of(amount), 1 << 63, square) }
   units = i128(dividend.high.div_wide(dividend.low, square).0)
   if amount < 0 { -units } else { units }

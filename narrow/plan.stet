@@ -157,8 +157,6 @@ simd fn NarrowPlan.convert_carefully(
       total == amounts[..at].sum() and -at * @amount_limit <= total <= at * @amount_limit
     }
 
-    invariant every i in 0..at { -bits - 1 <= amounts[i] <= bits }
-
     bits |= amount ^ (amount >> 63)
     signs |= amount
     total +%= amount

@@ -22,8 +22,6 @@ proof fn leaves_room(
   claim quotient + 1 < one
 
   mul_monotonic(numerator, a * b - 1, one)
-  prove a * b < one
-  prove (quotient + 1) * (a * b) < one * (a * b)
 }
 
 // The fraction is `value` / `one`.
@@ -38,12 +36,4 @@ pub proof fn whole_is_exact(
   require denominator > 0, 0 <= value * denominator - numerator * one <= denominator
   require 0 <= factor, factor * denominator < one, 0 <= value * factor - whole * one < one
   claim whole == rounded_down(factor * numerator, denominator)
-
-  mul_monotonic(numerator * one, value * denominator, factor)
-  mul_monotonic(value * denominator, numerator * one + denominator, factor)
-  mul_monotonic(whole * one, value * factor, denominator)
-  mul_monotonic(value * factor + 1, (whole + 1) * one, denominator)
-  cancel(whole * denominator, factor * numerator + 1, one)
-  cancel(factor * numerator, (whole + 1) * denominator, one)
-  compare_quotient(factor * numerator, denominator, whole)
 }

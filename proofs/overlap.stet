@@ -8,10 +8,6 @@ proof fn leading_word_is_near(fraction: Fraction<3>, factor: Int) {
   leading = fraction.words[2] * factor
   claim 0 <= leading <= u64.max_value() * factor
   claim 0 <= fraction.value() * factor - leading * (1 << 128) <= ((1 << 128) - 1) * factor
-
-  rest = fraction.value() - fraction.words[2] * (1 << 128)
-  mul_monotonic(0, rest, factor)
-  mul_monotonic(rest, (1 << 128) - 1, factor)
 }
 
 proof fn always_rounds_exactly(overlap: Overlap, amount: Int, slope: Slope, units: Int) {
@@ -46,9 +42,7 @@ proof fn rounds_exactly(
   scaled = scaled_share(offset, thickness, amount, slope.signed())
   exact = if amount < 0 { -scaled } else { scaled }
   products_are_near(overlap, offset, thickness, amount, slope)
-  prove 0 < square < 1 << 128
   error_is_harmless(overlap.products(amount, slope), exact, square, amount < 0, units)
-  compare_quotient(2 * scaled + square, 2 * square, if amount < 0 { -units } else { units })
 }
 
 proof fn products_are_near(
@@ -106,12 +100,6 @@ proof fn errors_add_up(
   claim 0
     <= (a * x + b * y) * square - (a_numerator * x + b_numerator * y) * (1 << 192)
     <= (1 << 63) * (square - 1)
-
-  mul_nonnegative(a_error, x)
-  mul_nonnegative(b_error, y)
-  mul_monotonic(a_error, square - 1, x)
-  mul_monotonic(b_error, square - 1, y)
-  mul_monotonic(x + y, 1 << 63, square - 1)
 }
 
 proof fn error_is_harmless(products: Int, exact: Int, square: Int, is_negative: Bool, units: Int) {
@@ -127,5 +115,4 @@ proof fn error_is_harmless(products: Int, exact: Int, square: Int, is_negative: 
   claim if is_negative { -square <= twice_error < square } else { -square < twice_error <= square }
 
   mul_nonnegative(left, square)
-  mul_monotonic(left, (1 << 192) - 1, square)
 }

@@ -8,7 +8,6 @@ proof fn reach_is_exact(neighbor: Neighbor, middle: u64, rise: Int, whole: Int) 
   claim whole == reach(rise, middle, neighbor.thickness)
 
   denominator = neighbor.thickness * (neighbor.thickness + middle)
-  prove 0 < denominator < 1 << 128
   whole_is_exact(neighbor.reciprocal.value(), 1 << 256, middle, denominator, size_of(rise), whole)
 }
 
@@ -21,7 +20,6 @@ proof fn narrow_reach_is_exact(neighbor: Neighbor, middle: u64, rise: Int, whole
   claim whole == reach(rise, middle, neighbor.thickness)
 
   denominator = neighbor.thickness * (neighbor.thickness + middle)
-  prove 0 < denominator < 1 << 64
   leading_words_round_up(neighbor.reciprocal.value(), leading, middle, denominator)
   whole_is_exact(leading + 1, 1 << 128, middle, denominator, size_of(rise), whole)
 }
@@ -30,9 +28,6 @@ proof fn leading_words_round_up(value: Int, leading: Int, numerator: Int, denomi
   require 0 <= value - leading * (1 << 128) < 1 << 128
   require 0 <= value * denominator - numerator * (1 << 256) < denominator < 1 << 128
   claim 0 <= (leading + 1) * denominator - numerator * (1 << 128) <= denominator
-
-  mul_monotonic(leading * (1 << 128), value, denominator)
-  mul_monotonic(value, (leading + 1) * (1 << 128), denominator)
 }
 
 proof fn rise_is_bounded(above: Int, below: Int, upper: u64, lower: u64, most: Int) {
