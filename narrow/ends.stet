@@ -6,23 +6,43 @@ import ../laws/totals { share_is_within, shares_at_ends }
 import ../model { size_of, thickness_of, tilt_in, total_down_to }
 import ./exact { max_product }
 import ./large
+import ./small { Thickness }
 
-// Where a depth falls in the source. One that's outside it counts as the nearer end.
-pub type End { layer: Size, offset: u64 }
+// Where a depth falls in the source. One that's outside it counts as the nearer end. If it divides
+// its layer, this has the thicknesses of that and its neighbors, with 1 for one that's missing.
+pub type End { layer: Size, offset: Int, thicknesses: [Thickness; 3] }
 
 pub spec fn End.is_at(self, source: Grid, depth: Int) -> Bool {
   @layer <= source.layer_count()
     and source.boundaries[@layer] + @offset == max(min(depth, source.bottom()), source.top())
-    and (@offset == 0 or (@layer < source.layer_count() and @offset < thickness_of(source, @layer)))
+    and (@offset == 0
+      or (@layer < source.layer_count() and 0 < @offset < thickness_of(source, @layer)))
+    and every i in 0..3 {
+      if @offset > 0 and 0 <= @layer - 1 + i < source.layer_count() {
+        @thicknesses[i] == thickness_of(source, @layer - 1 + i)
+      }
+    }
 }
 
 pub fn End.new(source: Grid, depth: Int) -> End {
+  proved require large.is_thin(source)
   claim result.is_at(source, depth)
 
-  if depth <= source.top() { return End { layer: 0, offset: 0 } }
-  if depth >= source.bottom() { return End { layer: source.layer_count(), offset: 0 } }
+  if depth <= source.top() { return End { layer: 0, offset: 0, thicknesses: [1; 3] } }
+  if depth >= source.bottom() {
+    return End { layer: source.layer_count(), offset: 0, thicknesses: [1; 3] }
+  }
+
   layer = source.boundaries.partition_point(boundary => boundary <= depth) - 1
-  End { layer, offset: u64(i128(depth) - source.boundaries[layer]) }
+  above = if layer > 0 { Int(source.thickness(layer - 1)) } else { 1 }
+  below = if layer < source.layer_count() - 1 { Int(source.thickness(layer + 1)) } else { 1 }
+  thicknesses: [Thickness; 3] = [above, Int(source.thickness(layer)), below]
+  End { layer, offset: depth - source.boundaries[layer], thicknesses }
+}
+
+// An amount that's within the limit can be multiplied by any of the source's thicknesses.
+pub spec fn suits(source: Grid, limit: Int) -> Bool {
+  every layer in 0..source.layer_count() { limit * thickness_of(source, layer) <= max_product }
 }
 
 // No amount is beyond the limit, and that's low enough for any number of them to be added up.
@@ -37,7 +57,7 @@ pub inline fn End.total_above(
   depth: ProofOnly<Int>,
   limit: ProofOnly<Int>,
 ) -> Int {
-  proved require @is_at(source, depth) and large.is_thin(source)
+  proved require @is_at(source, depth) and suits(source, limit)
   proved require amounts.size == source.layer_count() and are_within(amounts, limit)
   claim result == total_down_to(source, amounts, depth) and size_of(result) <= 2 * max_product
 
@@ -51,7 +71,7 @@ pub inline fn End.total_below(
   depth: ProofOnly<Int>,
   limit: ProofOnly<Int>,
 ) -> Int {
-  proved require @is_at(source, depth) and large.is_thin(source)
+  proved require @is_at(source, depth) and suits(source, limit)
   proved require amounts.size == source.layer_count() and are_within(amounts, limit)
   claim result == amounts.sum() - total_down_to(source, amounts, depth)
     and size_of(result) <= 2 * max_product
@@ -60,14 +80,14 @@ pub inline fn End.total_below(
 }
 
 // The part of the end's own layer that's above it.
-inline fn End.share(
+fn End.share(
   self,
   source: Grid,
   amounts: [Int],
   depth: ProofOnly<Int>,
   limit: ProofOnly<Int>,
 ) -> Int {
-  proved require @is_at(source, depth) and large.is_thin(source)
+  proved require @is_at(source, depth) and suits(source, limit)
   proved require amounts.size == source.layer_count() and are_within(amounts, limit)
   claim amounts[..@layer].sum() + result == total_down_to(source, amounts, depth)
   claim size_of(result) <= max_product
@@ -80,7 +100,14 @@ inline fn End.share(
     }
   }
 
-  if @offset == 0 { 0 } else { Int(large.share_in(source, amounts, @layer, @offset)) }
+  if @offset == 0 { return 0 }
+  tilt = if 0 < @layer < amounts.size - 1 {
+    small.fit(@thicknesses, [amounts[@layer - 1], amounts[@layer], amounts[@layer + 1]])
+  } else {
+    0
+  }
+
+  small.share(@offset, @thicknesses[1], amounts[@layer], tilt)
 }
 
 inline fn small_sum(amounts: [Int], limit: ProofOnly<Int>) -> Int {

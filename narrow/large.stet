@@ -5,7 +5,7 @@ import u128
 import ../grid { Grid }
 import ../laws/totals { scaled_is_within }
 import ../model {
-  compare_quotient, exact_share, exact_tilt, is_exact, thickness_of, reach, share_above, size_of,
+  compare_quotient, exact_share, exact_tilt, is_exact, thickness_of, reach, size_of,
 }
 import ../pass { ConvertError, Outside }
 import ../slope { Slope, flat, magnitude }
@@ -33,28 +33,14 @@ pub fn convert(source: Grid, target: Grid, amounts: [Int], edit out: [Int]) -> O
     target,
     amounts,
     edit out,
-    (_, layer) => fit_in(source, amounts, layer),
+    (_, layer) => fit(
+      [source.thickness(layer - 1), source.thickness(layer), source.thickness(layer + 1)],
+      [amounts[layer - 1], amounts[layer], amounts[layer + 1]],
+    ),
     (boundary, layer, slope) => {
       offset = u64(target.boundaries[boundary] - source.boundaries[layer])
       share(offset, source.thickness(layer), amounts[layer], slope)
     },
-  )
-}
-
-// Returns the part of one layer that's within `offset` of its top.
-pub fn share_in(source: Grid, amounts: [Int], layer: Size, offset: u64) -> i128 {
-  proved require is_thin(source) and layer < amounts.size and amounts.size == source.layer_count()
-  proved require offset < thickness_of(source, layer)
-  claim result == share_above(source, amounts, layer, source.boundaries[layer] + offset)
-
-  slope = if 0 < layer < amounts.size - 1 { fit_in(source, amounts, layer) } else { flat }
-  share(offset, source.thickness(layer), amounts[layer], slope)
-}
-
-inline fn fit_in(source: Grid, amounts: [Int], layer: Size) -> Slope {
-  fit(
-    [source.thickness(layer - 1), source.thickness(layer), source.thickness(layer + 1)],
-    [amounts[layer - 1], amounts[layer], amounts[layer + 1]],
   )
 }
 

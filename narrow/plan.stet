@@ -5,7 +5,7 @@ import ../laws/totals { exact_amounts_are_nonnegative, is_nonnegative }
 import ../model { thickness_of }
 import ../pass { ConvertError, Outside }
 import ./coarsen { Coarsener }
-import ./ends { End, are_within }
+import ./ends { End, are_within, suits }
 import ./exact { Arithmetic, max_product, max_thickness }
 import ./large
 import ./refine { Refiner }
@@ -20,8 +20,8 @@ pub type NarrowPlan { rows: Rows, top: End, bottom: End, amount_limit: Int, tilt
 // Both suit any grids, so a plan takes the one that fits fewer slopes.
 type Rows = refine(Refiner) | coarsen(Coarsener)
 
-// The plan has the right shape for these grids, and its amounts can't add up to more than floats
-// hold.
+// The plan has the right shape for these grids, and its limit keeps the amounts' sums and products
+// within what floats hold.
 pub spec fn NarrowPlan.fits(self, source: Grid, target: Grid) -> Bool {
   from = source.layer_count()
   to = target.layer_count()
@@ -29,6 +29,7 @@ pub spec fn NarrowPlan.fits(self, source: Grid, target: Grid) -> Bool {
     and to >= 8
     and large.is_thin(source)
     and 0 <= @amount_limit * from <= max_product
+    and suits(source, @amount_limit)
     and @top.is_at(source, target.top())
     and @bottom.is_at(source, target.bottom())
     and match @rows {
@@ -156,6 +157,9 @@ simd fn NarrowPlan.convert_carefully(
     invariant if bits < @amount_limit {
       total == amounts[..at].sum() and -at * @amount_limit <= total <= at * @amount_limit
     }
+
+    // So the bits bound every amount, as the ends need.
+    invariant every i in 0..at { -bits - 1 <= amounts[i] <= bits }
 
     bits |= amount ^ (amount >> 63)
     signs |= amount
