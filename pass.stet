@@ -79,8 +79,8 @@ pub inline fn convert(
   require amounts.size == source.layer_count(), out.size == target.layer_count()
   proved require every boundary in 0..target.boundaries.size {
     every layer in 1..amounts.size - 1 {
-      if divides(source, target, boundary, layer) {
-        fit(boundary, layer).signed() == tilt_in(source, amounts, layer)
+      if divides(source, target, boundary, layer) and fit(boundary, layer) returns slope {
+        slope.signed() == tilt_in(source, amounts, layer)
       }
     }
   }
@@ -89,9 +89,9 @@ pub inline fn convert(
     every layer in 0..amounts.size {
       every slope: Slope {
         if divides(source, target, boundary, layer)
-            and slope.signed() == tilt_in(source, amounts, layer) {
-          share(boundary, layer, slope)
-            == share_above(source, amounts, layer, target.boundaries[boundary])
+            and slope.signed() == tilt_in(source, amounts, layer)
+            and share(boundary, layer, slope) returns part {
+          part == share_above(source, amounts, layer, target.boundaries[boundary])
         }
       }
     }
