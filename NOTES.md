@@ -4,7 +4,7 @@
 - **May amounts be negative?** SPEC.md only promises that nonnegative ones stay so. They're accepted, for anomalies and heat. No part of a layer takes the opposite sign to the whole, even if that flattens a straight profile where it crosses zero.
 - **Does a ripple of one unit count as a new peak?** It's taken not to, since 10 units can't fill three equal layers evenly. The rule on peaks holds exactly before rounding, and rounding moves each layer by less than one unit.
 - **May a layer have no thickness?** It's refused, since it has no concentration and no overlap fraction. A model whose layers vanish has to drop those first.
-- **Must every conversion use 256-bit products, in strictly one pass?** It's taken that the answers must be those of that method. A narrow plan gets them from shorter exact arithmetic. It scans a profile's range before its pass, and repeats the pass with more care if a slope turns out to be very steep.
+- **Must every conversion use 256-bit products, in strictly one pass?** It's taken that the answers must be those of that method. A narrow plan gets them from shorter exact arithmetic. It scans a profile's range before its pass, and repeats the pass with more care if a slope turns out to be very steep. It would also repeat it in integers if its floats' answers didn't add up.
 
 ## Rules that must always hold
 1. No salt is lost or made. Grids that cover the same depths hold exactly the same total, however often a profile is converted.
@@ -13,6 +13,7 @@
 4. Converting to an identical grid changes nothing.
 5. A slope never creates a new peak or dip.
 6. Each total down to a new boundary is the exact one, rounded once. Nothing wraps or loses precision, however large the depths and amounts are.
+7. A profile is only refused if it has the wrong size, or a new layer's exact amount doesn't fit in an Int.
 
 ## Other rules
 - A total that lies halfway between two units rounds up. Rounding to even would turn a steady 1, 1, 1, 1 into 0, 2, 0, 2 on a staggered grid.

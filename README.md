@@ -35,23 +35,37 @@ Depths and amounts may be any Ints, in any units. demo/main.stet is a longer exa
 
 The total is kept, but detail isn't: each conversion between mismatched grids blurs a profile a little, and thousands of round trips can mix it completely. Choose a unit that's small beside your amounts, since rounding can leave a ripple of one unit.
 
-A plan picks one of three methods, which all give the same answers:
+model.stet states those steps in integers of any size. A plan picks one of three methods to get its answers:
 - **Identical** grids are copied.
 - A **narrow** plan (narrow/) works on eight layers at a time, in floats, within ranges where those are exact. It takes grids that both have at least 8 layers, if the source's depths are within ±2^53 and none of its layers is thicker than 2^24. If an amount times the thickest layer, or times the number of layers, nears 2^49, that profile is converted in 128-bit integers instead.
 - A **wide** plan (wide.stet) takes all other grids, and uses the 256-bit products.
 
 ## What's proved
-For all grids and amounts, whenever a conversion returns:
-- The new amounts, plus those in the report, add up to the old ones. If the grids cover the same depths, the new amounts alone do.
-- The report names a depth exactly when one grid covers it and the other doesn't, and says which.
-- An identical grid gives back the same amounts. Given one amount for each layer, that conversion is never refused.
+These hold for all grids and amounts, with every kind of plan, and for both `convert` and `convert_into`, whatever the buffer held before. The claims are in regrid.stet.
+- **No unit is lost or made.** The new amounts, plus those in the report, add up to the old ones. If the grids cover the same depths, the new amounts alone do.
+- **Nonnegative amounts never become negative,** in a layer or in the report.
+- **The report is right.** It names a depth exactly when one grid covers it and the other doesn't, and says which, at the right end. Each amount that's left out is the model's, so no unit moves between the layers and either gap. `is_covered()` is true just when both ends match, and `left_out()` is just what the new layers lack.
+- **An identical grid gives back the same amounts.**
+- **A refusal is deserved.** `:wrong_size` has the true counts, and they differ. `:overflow` names the first layer whose exact amount doesn't fit in an Int. Every other profile is converted.
+- **Nothing panics or runs forever** in making a plan or converting, unless memory runs out. The exception is a buffer of the wrong size, which is checked at run time, and panics.
 - `convert_into` allocates no memory.
 
+These are proved unless the plan is narrow. Most real grids get a narrow plan.
+- **Each total down to a new boundary is the model's:** the exact one, rounded once. That covers the slopes and all of the 256-bit arithmetic.
+- **No slope makes a peak or a dip.** From one layer's middle to the next one's, the sloped profile only moves the way that the source does (laws/peaks.stet).
+- **No concentration leaves the source's range,** by as much as one unit of amount, in a new layer that the source covers (laws/range.stet).
+
+### Where the proofs stop
+The prover can't follow a float's exact products or its bits, so nothing is proved about the values that a narrow plan's floats work out. What's proved is the code around them. It works out the profile's total and the report in integers, and takes each layer as a difference of two integer totals. Two things are checked on every call: that the last total is the exact one, and that no amount is negative unless one of the source's was. If either failed, the profile would be converted in 128-bit integers, which is proved to give the model's answers. So a fault in the floats could put units in the wrong layer, but couldn't lose one or make an amount negative.
+
+`stet prove` assumes the claims of std, and that the `proved require` of `pass.convert` can be evaluated.
+
 ## What's only tested
-- The slopes and the arithmetic, which decide the layer that each unit lands in, and when an overflow is reported. They're compared unit for unit with a plain version in exact rationals (tests/plain.tests), up to the largest Ints. The scripts in test/ compare the built vector code with the wide plan, on up to a million layers.
-- Nonnegative amounts never become negative.
-- No peak or dip appears, beyond that ripple of a unit, between grids that cover the same depths.
-- A conversion doesn't panic. Some of its indexes and sums are checked at run time.
+- That a narrow plan's floats put each unit in the model's layer, and so make no peak or dip and keep the range. That's a `tested claim` on `Plan.convert`. They're also compared unit for unit with the wide plan, and with a plain version in exact rationals (tests/plain.tests), and tests/rules.tests tries the rules directly on long grids.
+- That the floats answer ordinary profiles themselves, and don't leave them to the slower integers.
+- The built vector code, with AVX-512 and without. The scripts in test/ compare it with the wide plan on up to a million layers, and at the floats' limits on thickness, depth, amount and tilt.
+- That the new amounts, once rounded, have no more peaks and dips than the source, beyond that ripple of a unit, between grids that cover the same depths.
+- The text of a report or an error, and the index in `:not_increasing`.
 
 ## Speed
 These were measured on one core of an AMD EPYC with AVX-512. bench/station.stet converts three years of a station's profiles, one a minute, from 200 layers to 80 and back, with new plans after every ten. It takes 0.47 s and 0.7 MB, or 0.42 s with `convert_into`. With only AVX2 it takes 1.1 s.
@@ -71,4 +85,4 @@ bench/main.stet gave these:
 | The same, with 40-bit thicknesses (a wide plan) | 11 µs | 1.6 µs |
 | A million to a million | 9 ms | 3.6 ms |
 
-Besides its grids, a narrow plan takes up to about 90 bytes for each layer of the coarser grid, and 40 for each of the finer. A wide one takes about 170 for each target layer.
+Besides its grids, a narrow plan takes up to about 90 bytes for each layer of the coarser grid, and 40 for each of the finer. A wide one takes about 180 for each target layer.
