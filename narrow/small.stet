@@ -56,7 +56,6 @@ pub inline fn share(offset: Thickness, thickness: Thickness, amount: Int, tilt: 
   claim never panics
 
   square = thickness * thickness
-  proof mul_monotonic(size_of(tilt), size_of(amount), thickness)
   twice_scaled = i128(amount * thickness - tilt * (thickness - offset)) * (2 * offset)
   proof scaled_is_within(offset, thickness, amount, tilt)
 
