@@ -71,6 +71,22 @@ test "each profile gets the quickest arithmetic that's exact for it" {
     is none
 }
 
+// Past the limit, a quick answer is so seldom wrong that comparing answers can't be relied on.
+test "one tilt at the limit stops the quick arithmetic, whether it rises or falls" {
+  source = even_grid(20, 1 << 16)
+  target = each(even_grid(19, 68_000), even_grid(40, 33_000))  // Both divide every inner layer.
+  plan = NarrowPlan.of(source, target) else panic("they're narrow")
+  var out = List.filled(target.layer_count(), 0)
+  limit = max_product >> 32
+  direction = each(1, -1)
+  for sloping in 1..19 {
+    for tilt in [limit - 1, limit] {
+      amounts = List.filled_by(20, i => 1_000_000 + 2 * tilt * direction * (i - sloping).sign())
+      expect (plan.convert_quickly(source, target, amounts, edit out) is none) == (tilt == limit)
+    }
+  }
+}
+
 test "short grids and thick layers aren't narrow" {
   expect NarrowPlan.of(even_grid(7, 10), even_grid(20, 3)) is none
   expect NarrowPlan.of(even_grid(20, 3), even_grid(7, 10)) is none
