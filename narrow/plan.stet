@@ -109,7 +109,7 @@ pub inline fn NarrowPlan.convert(
 }
 
 // Returns none if an amount is negative or too large, or a tilt is too steep.
-simd fn NarrowPlan.convert_quickly(
+pub simd fn NarrowPlan.convert_quickly(
   self,
   source: Grid,
   target: Grid,
@@ -140,7 +140,7 @@ simd fn NarrowPlan.convert_quickly(
 }
 
 // Returns none if an amount is too large.
-simd fn NarrowPlan.convert_carefully(
+pub simd fn NarrowPlan.convert_carefully(
   self,
   source: Grid,
   target: Grid,

@@ -29,14 +29,33 @@ fn profiles(edit rng: Rng, grid: Grid, thickest: Int) -> List<List<Int>> {
   ]
 }
 
-fn compare(source: Grid, target: Grid, profiles: [List<Int>]) {
+fn compare(source: Grid, target: Grid, thickest: Int, profiles: [List<Int>]) {
   narrow = NarrowPlan.of(source, target) else panic("the grids are narrow")
   wide = WidePlan(source, target)
+  half_limit = max_product / max(thickest, source.layer_count()) / 2
+
+  // No tilt is larger than its layer's amount.
+  quick_limit = min(half_limit, max_product / (thickest * thickest))
   var out = List.filled(target.layer_count(), -1), expected = copy out
   for amounts in profiles {
-    outside = narrow.convert(source, target, amounts, edit out)
-    if outside != wide.convert(source, target, amounts, edit expected) or out != expected {
+    outside = wide.convert(source, target, amounts, edit expected)
+    if narrow.convert(source, target, amounts, edit out) != outside or out != expected {
       panic("{amounts.size} layers from depth {source.top()} convert to {out.size} differently")
+    }
+
+    // A wrong answer from the floats may be caught and replaced, so they're asked directly too.
+    if amounts.all(amount => -half_limit <= amount < half_limit) {
+      out.fill(-1)
+      if narrow.convert_carefully(source, target, amounts, edit out) != outside or out != expected {
+        panic("the careful floats fail on {amounts.size} layers from depth {source.top()}")
+      }
+    }
+
+    if amounts.all(amount => 0 <= amount < quick_limit) {
+      out.fill(-1)
+      if narrow.convert_quickly(source, target, amounts, edit out) != outside or out != expected {
+        panic("the quick floats fail on {amounts.size} layers from depth {source.top()}")
+      }
     }
   }
 }
@@ -45,7 +64,7 @@ fn compare_uneven(edit rng: Rng, from: Size, to: Size) {
   thickest = 1 << rng.below(24)
   source = uneven_grid(edit rng, 0, from, thickest)
   target = uneven_grid(edit rng, rng.between(-thickest, thickest), to, thickest * from / to)
-  compare(source, target, profiles(edit rng, source, thickest))
+  compare(source, target, thickest + 1, profiles(edit rng, source, thickest))
 }
 
 // One layer is `thickest`, and the others are that, a little less, or as thin as can be. The grid
@@ -100,7 +119,7 @@ fn profiles_at_limits(edit rng: Rng, grid: Grid, thickest: Int) -> List<List<Int
 fn compare_at_limits(edit rng: Rng, thickest: Int) {
   source = source_at_limits(edit rng, rng.between(8, [20, 600][rng.below(2)]), thickest)
   target = target_at_limits(edit rng, source, rng.between(8, 2 * source.layer_count()))
-  compare(source, target, profiles_at_limits(edit rng, source, thickest))
+  compare(source, target, thickest, profiles_at_limits(edit rng, source, thickest))
 }
 
 fn main() {
