@@ -41,13 +41,13 @@ model.stet states those steps in integers of any size. A plan picks one of three
 - A **wide** plan (wide.stet) takes all other grids, and uses the 256-bit products.
 
 ## What's proved
-These hold for all grids and amounts, with every kind of plan, and for both `convert` and `convert_into`, whatever the buffer held before. The claims are in regrid.stet.
+These hold for all grids and amounts, with every kind of plan, and for both `convert` and `convert_into`, whatever the buffer held before. The claims are in regrid.stet and grid.stet.
 - **No unit is lost or made.** The new amounts, plus those in the report, add up to the old ones. If the grids cover the same depths, the new amounts alone do.
 - **Nonnegative amounts never become negative,** in a layer or in the report.
 - **The report is right.** It names a depth exactly when one grid covers it and the other doesn't, and says which, at the right end. Each amount that's left out is the model's, so no unit moves between the layers and either gap. `is_covered()` is true just when both ends match, and `left_out()` is just what the new layers lack.
 - **An identical grid gives back the same amounts.**
-- **A refusal is deserved.** `:wrong_size` has the true counts, and they differ. `:overflow` names the first layer whose exact amount doesn't fit in an Int. Every other profile is converted.
-- **Nothing panics or runs forever** in making a plan or converting, unless memory runs out. The exception is a buffer of the wrong size, which is checked at run time, and panics.
+- **A refusal is deserved.** `:wrong_size` has the true counts, and they differ. `:overflow` names the first layer whose exact amount doesn't fit in an Int. Every other profile is converted. A grid is refused only if it has no layers, or at the first boundary that's out of order.
+- **Nothing panics or runs forever** in making a grid or a plan, or in converting, unless memory runs out. The exception is a buffer of the wrong size, which is checked at run time, and panics.
 - `convert_into` allocates no memory.
 
 These are proved unless the plan is narrow. Most real grids get a narrow plan.
@@ -65,7 +65,7 @@ The prover can't follow a float's exact products or its bits, so nothing is prov
 - That the floats answer ordinary profiles themselves, and don't leave them to the slower integers.
 - The built vector code, with AVX-512 and without. The scripts in test/ compare it with the wide plan on up to a million layers, and at the floats' limits on thickness, depth, amount and tilt.
 - That the new amounts, once rounded, have no more peaks and dips than the source, beyond that ripple of a unit, between grids that cover the same depths.
-- The text of a report or an error, and the index in `:not_increasing`.
+- The text of a report or an error.
 
 ## Speed
 These were measured on one core of an AMD EPYC with AVX-512. bench/station.stet converts three years of a station's profiles, one a minute, from 200 layers to 80 and back, with new plans after every ten. It takes 0.47 s and 0.7 MB, or 0.42 s with `convert_into`. With only AVX2 it takes 1.1 s.

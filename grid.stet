@@ -22,12 +22,23 @@ pub spec fn is_increasing(depths: [Int]) -> Bool {
   }
 }
 
+spec fn GridError.is_first_fault(self, boundaries: [Int]) -> Bool {
+  match self {
+    :no_layers => boundaries.size < 2
+    :not_increasing(at) => 0 < at < boundaries.size
+      and boundaries[at] <= boundaries[at - 1]
+      and is_increasing(boundaries[..at])
+  }
+}
+
 // Makes a grid from its boundaries, shallowest first. A layer with no thickness is refused, since
 // an amount in it would have no concentration.
 pub fn Grid.new(boundaries: [Int]) -> Grid fails GridError {
   claim succeeds == (boundaries.size >= 2 and is_increasing(boundaries))
   claim if succeeds { result.boundaries == boundaries }
+  claim if fails error { error.is_first_fault(boundaries) }
   claim never panics
+  claim terminates
 
   if boundaries.size < 2 { fail :no_layers }
   for at in 1..boundaries.size {
