@@ -33,7 +33,9 @@ Depths and amounts may be any Ints, in any units. demo/main.stet is a longer exa
 2. The total down to each new boundary is integrated exactly, using 256-bit products where shorter ones can't settle it, and rounded to the nearest unit.
 3. Each new layer gets the difference between two of those totals, which is less than one unit from its exact share.
 
-The total is kept, but detail isn't: each conversion between mismatched grids blurs a profile a little, and thousands of round trips can mix it completely. Choose a unit that's small beside your amounts, since rounding can leave a ripple of one unit.
+The total is kept, but detail isn't: each conversion between mismatched grids blurs a profile a little, and thousands of round trips can mix it completely.
+
+Rounding moves a layer by less than one unit in each conversion, but **those ripples can add up** to a peak or a dip if you keep converting the result. That's worst where the boundaries barely move, since little is blurred. In trials, layers drifted by up to a quarter of a unit for each unit of their thickness. So choose a unit of amount that's small beside what one unit of depth holds, and convert from the original profile where you can.
 
 model.stet states those steps in integers of any size. A plan picks one of three methods to get its answers:
 - **Identical** grids are copied.
@@ -50,13 +52,13 @@ These hold for all grids and amounts, with every kind of plan, and for both `con
 - **Nothing panics or runs forever** in making a grid or a plan, or in converting, unless memory runs out. The exception is a buffer of the wrong size, which is checked at run time, and panics.
 - `convert_into` allocates no memory.
 
-These are proved unless the plan is narrow. Most real grids get a narrow plan.
+These are proved of each conversion by itself, unless the plan is narrow. Most real grids get a narrow plan.
 - **Each total down to a new boundary is the model's:** the exact one, rounded once. That covers the slopes and all of the 256-bit arithmetic.
-- **No slope makes a peak or a dip.** From one layer's middle to the next one's, the sloped profile only moves the way that the source does (laws/peaks.stet).
+- **No slope makes a peak or a dip,** before rounding. From one layer's middle to the next one's, the sloped profile only moves the way that the source does (laws/peaks.stet).
 - **No concentration leaves the source's range,** by as much as one unit of amount, in a new layer that the source covers (laws/range.stet).
 
 ### Where the proofs stop
-The prover can't follow a float's exact products or its bits, so nothing is proved about the values that a narrow plan's floats work out. What's proved is the code around them. It works out the profile's total and the report in integers, and takes each layer as a difference of two integer totals. Two things are checked on every call: that the last total is the exact one, and that no amount is negative unless one of the source's was. If either failed, the profile would be converted in 128-bit integers, which is proved to give the model's answers. So a fault in the floats could put units in the wrong layer, but couldn't lose one or make an amount negative.
+The prover can't follow a float's exact products or its bits, so nothing is proved about the values that a narrow plan's floats work out. What's proved is the code around them. It works out the profile's total and the report in integers, and takes each layer as a difference of two integer totals. Two things are checked on every call: that the last total is the exact one, and that no amount is negative unless one of the source's was. If either failed, the profile would be converted in 128-bit integers, which is proved to give the model's answers. So a fault in the floats could put units in the wrong layer, even one that the source doesn't reach, but couldn't lose one or make an amount negative.
 
 `stet prove` assumes the claims of std, and that the `proved require` of `pass.convert` can be evaluated.
 
@@ -64,7 +66,7 @@ The prover can't follow a float's exact products or its bits, so nothing is prov
 - That a narrow plan's floats put each unit in the model's layer, and so make no peak or dip and keep the range. That's a `tested claim` on `Plan.convert`. They're also compared unit for unit with the wide plan, and with a plain version in exact rationals (tests/plain.tests), and tests/rules.tests tries the rules directly on long grids.
 - That the floats answer ordinary profiles themselves, and don't leave them to the slower integers.
 - The built vector code, with AVX-512 and without. The scripts in test/ compare it with the wide plan on up to a million layers, and at the floats' limits on thickness, depth, amount and tilt.
-- That the new amounts, once rounded, have no more peaks and dips than the source, beyond that ripple of a unit, between grids that cover the same depths.
+- That one conversion's rounded amounts have no more peaks and dips than its source, beyond a ripple of one unit, between grids that cover the same depths.
 - The text of a report or an error.
 
 ## Speed

@@ -175,6 +175,19 @@ test "no concentration leaves the range that the source had" (seed: u64) {
   }
 }
 
+// This is the example in NOTES.md. The middle boundary passes 35.4 units on each step down, which
+// rounds to 35, and 70.8 on its step back, which rounds to 71. So each cycle moves a unit down.
+test "the ripples of many conversions can add up, though the total is kept" {
+  grids = [20_000, 20_001, 20_002].map(middle => [0, 10_000, middle, 30_000, 40_000])
+  var amounts = List.filled(4, 354_000)
+  for step in 0..3000 {
+    check_range(grids[step % 3], grids[(step + 1) % 3], amounts)
+    amounts = convert(grids[step % 3], grids[(step + 1) % 3], amounts)
+  }
+
+  expect amounts == [354_000, 353_000, 355_000, 354_000]
+}
+
 type Direction = coarser | finer
 
 // The longer sources have more than one of the coarsener's tiles.
