@@ -1,0 +1,52 @@
+// Cuts the source's layers at the target's boundaries.
+
+import ./grid { Grid }
+import ./overlap { Overlap }
+import ./slope { flat }
+import ./wide { limiter_for }
+
+// A part of this layer of the source. `start` is what a conversion would give it.
+pub data Piece { layer: Size, thickness: u64, start: Int }
+
+// The thickness of one target layer's pieces together, which is 0 if it has none.
+pub fn covered_thickness(source: Grid, target: Grid, layer: Int) -> u64 {
+  require 0 <= layer < target.layer_count()
+
+  top = max(target.boundaries[layer], source.top())
+  bottom = min(target.boundaries[layer + 1], source.bottom())
+  if top < bottom { u64(i128(bottom) - top) } else { 0 }
+}
+
+// Returns the pieces between two of the source's depths, from the top down.
+pub fn pieces_between(source: Grid, amounts: [Int], top: Int, bottom: Int) -> List<Piece> {
+  require amounts.size == source.layer_count(), source.top() <= top < bottom <= source.bottom()
+
+  first = source.boundaries.partition_point(depth => depth <= top) - 1
+  end = source.boundaries.partition_point(depth => depth < bottom)
+  var pieces = List<Piece>()
+  for layer in first..end {
+    upper = max(top, source.boundaries[layer])
+    lower = min(bottom, source.boundaries[layer + 1])
+    start = part_above(source, amounts, layer, lower) - part_above(source, amounts, layer, upper)
+    pieces.push(Piece { layer, thickness: u64(i128(lower) - upper), start: Int(start) })
+  }
+
+  pieces
+}
+
+// How much of a layer's amount a conversion puts above one of its depths.
+fn part_above(source: Grid, amounts: [Int], layer: Int, depth: Int) -> i128 {
+  require amounts.size == source.layer_count(), 0 <= layer < amounts.size
+  require source.boundaries[layer] <= depth <= source.boundaries[layer + 1]
+
+  if depth == source.boundaries[layer] { return 0 }
+  if depth == source.boundaries[layer + 1] { return amounts[layer] }
+  slope = if 0 < layer < amounts.size - 1 {
+    limiter_for(source, layer).fit(amounts[layer - 1], amounts[layer], amounts[layer + 1])
+  } else {
+    flat
+  }
+
+  offset = u64(i128(depth) - source.boundaries[layer])
+  Overlap(offset, source.thickness(layer)).share(amounts[layer], slope)
+}
