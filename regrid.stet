@@ -5,6 +5,7 @@
 
 pub module
 
+import ./change
 import ./grid
 import ./laws/totals {
   exact_amounts_are_nonnegative, is_nonnegative, total_at_boundary, totals_never_fall,
@@ -18,6 +19,7 @@ import ./wide { WidePlan }
 pub type Grid = grid.Grid
 pub type GridError = grid.GridError
 pub type ConvertError = pass.ConvertError
+pub type BringBackError = change.BringBackError
 pub type Report = report.Report
 pub type Gap = report.Gap
 pub type Depths = report.Depths
@@ -125,6 +127,21 @@ pub fn Plan.convert_into(self, amounts: [Int], edit out: [Int]) -> Report fails 
   proof sum_is_bounded(amounts)
   proof sum_is_bounded(out)
   report_of(@source, @target, outside.above, outside.below)
+}
+
+// Takes the source's original amounts, and the target's after a model has revised them. Returns new
+// amounts for the source, which differ from the original by just the model's change.
+pub fn Plan.bring_back(self, original: [Int], revised: [Int]) -> Converted fails BringBackError {
+  if original.size != @source.layer_count() {
+    fail :wrong_size(@source.layer_count(), original.size)
+  }
+
+  if revised.size != @target.layer_count() { fail :wrong_size(@target.layer_count(), revised.size) }
+
+  changed = change.apply(@source, @target, original, revised)
+  var amounts = List<Int>()
+  for layer, amount in changed.amounts { amounts.push(Int.of(amount) else fail :overflow(layer)) }
+  Converted { amounts, report: report_of(@target, @source, changed.above, changed.below) }
 }
 
 // Every unit is either in the target or in the report, and between grids that cover the same depths

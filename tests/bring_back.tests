@@ -1,0 +1,114 @@
+// Examples of bringing back a model's change.
+
+import regrid { BringBackError, Converted, Depths, Grid, Plan, Report }
+
+const least = Int.min_value()
+const most = Int.max_value()
+
+fn bring_back(source: [Int], target: [Int], original: [Int], revised: [Int]) -> Converted {
+  Plan(Grid(source), Grid(target)).bring_back(original, revised)
+}
+
+// The original converts to [188, 412], and the pieces start with 100, 88, 112 and 300.
+fn from_halves(revised: [Int]) -> List<Int> {
+  back = bring_back([0, 10, 20, 30], [0, 15, 30], [100, 200, 300], revised)
+  expect back.report.is_covered()
+  back.amounts
+}
+
+test "no change brings back the original, which a plain conversion blurs" {
+  expect from_halves([188, 412]) == [100, 200, 300]
+  expect Plan(Grid([0, 15, 30]), Grid([0, 10, 20, 30])).convert([188, 412]).amounts
+    == [125, 200, 275]
+}
+
+test "a change is shared by thickness" { expect from_halves([218, 382]) == [120, 200, 280] }
+
+test "a gain stops at a piece's ceiling, which a revised layer may raise" {
+  expect from_halves([188, 442]) == [100, 230, 300]
+  expect from_halves([188, 480]) == [100, 248, 320]
+}
+
+test "a loss stops at a piece's floor, which a revised layer may lower" {
+  expect from_halves([158, 412]) == [100, 170, 300]
+  expect from_halves([0, 412]) == [0, 112, 300]
+  expect from_halves([-15, 412]) == [-10, 107, 300]
+}
+
+test "half a unit of change rounds away from zero" {
+  plan = Plan(Grid([0, 1, 2, 3, 4]), Grid([0, 1, 3, 4]))
+  expect plan.bring_back([10, 20, 30, 40], [10, 51, 40]).amounts == [10, 21, 30, 40]
+  expect plan.bring_back([10, 20, 30, 40], [10, 49, 40]).amounts == [10, 19, 30, 40]
+}
+
+test "a partly covered layer's whole change comes back, and an uncovered layer is left out" {
+  plan = Plan(Grid([0, 10, 20, 30]), Grid([5, 25, 40, 50]))
+  report = Report {
+    above: :unfilled(Depths { top: 0, bottom: 5 }),
+    below: :left_out(Depths { top: 30, bottom: 50 }, 7),
+  }
+
+  expect plan.convert([100, 200, 300]).amounts == [400, 150, 0]
+  expect plan.bring_back([100, 200, 300], [420, 150, 7])
+    == Converted { amounts: [107, 213, 300], report }
+  expect plan.bring_back([100, 200, 300], [420, 160, 7])
+    == Converted { amounts: [105, 210, 315], report }
+}
+
+test "a gap that holds no whole layer leaves nothing out" {
+  back = bring_back([0, 10], [-5, 15], [100], [130])
+  expect back.amounts == [130]
+  expect back.report.above == :left_out(Depths { top: -5, bottom: 0 }, 0)
+  expect back.report.below == :left_out(Depths { top: 10, bottom: 15 }, 0)
+}
+
+test "if the grids only touch, or don't meet, all that was revised is left out" {
+  target = each([10, 15, 20], [11, 15, 20], [-9, -5, 0], [-9, -5, -1])
+  back = bring_back([0, 4, 10], target, [3, 4], [most, most])
+  expect back.amounts == [3, 4]
+  end = if target[0] < 0 { back.report.above } else { back.report.below }
+  expect end == :left_out(Depths { top: target[0], bottom: target[2] }, 2 * i128(most))
+}
+
+test "an identical grid brings back the revised amounts" {
+  expect bring_back([0, 10, 30], [0, 10, 30], [5, 6], [-7, 900]).amounts == [-7, 900]
+}
+
+test "both profiles have to fit their grids, and the original is checked first" {
+  expect bring_back([0, 10, 30], [0, 10, 30], [5, 6, 7], [1]) fails :wrong_size(2, 3)
+  expect bring_back([0, 10, 30], [0, 10, 30], [5, 6], [1]) fails :wrong_size(2, 1)
+  expect bring_back([0, 10, 30], [0, 30], [5, 6], []) fails :wrong_size(1, 0)
+}
+
+test "the first source layer that would overflow is refused" {
+  expect bring_back([0, 2], [0, 1, 2], [most], [most, 1]) fails :overflow(0)
+  expect bring_back(
+    [0, 1, 3, 5],
+    [0, 1, 2, 3, 4, 5],
+    [0, 0, 0],
+    [0, least, -1, most, 1],
+  ) fails :overflow(1)
+}
+
+test "an overflow along the way is no reason to refuse" {
+  expect Plan(Grid([0, 1, 2]), Grid([0, 2])).convert([most, most]) fails :overflow(0)
+  expect bring_back([0, 1, 2], [0, 2], [most, most], [1]).amounts == [0, 1]
+  expect bring_back([0, 3], [0, 1, 2, 3], [0], [most, most, least]).amounts == [most - 1]
+}
+
+test "a layer may span every depth, and go from one end of the Ints to the other" {
+  expect bring_back([least, most], [least, most], [least], [most]).amounts == [most]
+  expect bring_back([least, least + 1, most], [least, most], [least, most], [least]).amounts
+    == [least, 0]
+}
+
+test "detail within a target layer survives, and may not convert to what was revised" {
+  plan = Plan(Grid([0, 10, 20, 30]), Grid([0, 15, 30]))
+  expect from_halves([300, 300]) == [175, 200, 225]
+  expect plan.convert([175, 200, 225]).amounts == [272, 328]
+}
+
+expect "{BringBackError.wrong_size(1, 3)}" == "the grid has 1 layer, but the profile has 3"
+
+expect "{BringBackError.overflow(4)}"
+  == "the amount for layer 4 of the source doesn't fit in 64 bits"
