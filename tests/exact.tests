@@ -96,3 +96,58 @@ test "a station's profile converts exactly, to a model's layers and back" {
   compare(instruments, model, measured)
   compare(model, instruments, Plan(Grid(instruments), Grid(model)).convert(measured).amounts)
 }
+
+fn compare_back(source: [Int], target: [Int], original: [Int], revised: [Int]) {
+  expected = plain.bring_back(source, target, original, revised)
+  plan = Plan(Grid(source), Grid(target))
+  if expected.amounts.find_where(amount => Int.of(amount) is none) is some(layer) {
+    expect plan.bring_back(original, revised) fails :overflow(found) and found == layer
+    return
+  }
+
+  back = plan.bring_back(original, revised)
+  expect back.amounts.map(amount => i128(amount)) == expected.amounts
+  expect amount_in(back.report.above) == expected.above
+  expect amount_in(back.report.below) == expected.below
+}
+
+fn compare_revision(edit rng: random.Rng, source: [Int], target: [Int], original: [Int]) {
+  converted = plain.convert(source, target, original).amounts
+  compare_back(source, target, original, samples.revision(edit rng, converted))
+}
+
+test "a change of any size comes back exactly" (seed: u64) {
+  var rng = random.new(seed)
+  for _ in 0..8 {
+    depth_bits = min(4 + rng.below(70), 64)
+    source = samples.boundaries(edit rng, depth_bits)
+    target = samples.boundaries(edit rng, depth_bits)
+    original = samples.amounts(edit rng, source.size - 1, min(1 + rng.below(70), 64))
+    compare_revision(edit rng, source, target, original)
+  }
+}
+
+test "an extreme change comes back exactly" (from: [(Int, Int); 5], to: [(Int, Int); 4]) {
+  source = Set.of(from.map(layer => layer.0)).keys().sorted()
+  target = Set.of(to.map(layer => layer.0)).keys().sorted()
+  if source.size < 2 or target.size < 2 { return }
+  original = from[..source.size - 1].map(layer => layer.1)
+  compare_back(source, target, original, to[..target.size - 1].map(layer => layer.1))
+}
+
+// Thin layers with few units make many ties, and many pieces that just reach their limits.
+test "every small change comes back exactly" {
+  source = [0, 1, 3, 4, 7, 9]
+  target = each([0, 9], [0, 2, 9], [-1, 5, 8], [2, 6, 12])
+  sign = each(1, -1)
+  original = [2, 1, 3, 4, 5].map(amount => sign * amount)
+  for amount in -6..30 {
+    compare_back(source, target, original, [sign * amount, sign * 9][..target.size - 1])
+  }
+}
+
+test "a change comes back exactly between long grids" (seed: u64) {
+  var rng = random.new(seed)
+  (source, target, original) = samples.long_case(edit rng, rng.between(7, 26), rng.between(1, 12))
+  compare_revision(edit rng, source, target, original)
+}

@@ -1,4 +1,4 @@
-// A slow conversion in exact rational numbers, which calls none of the package's code.
+// A slow version in exact rational numbers, which calls none of the package's code.
 
 import big { Integer }
 
@@ -106,3 +106,84 @@ pub fn convert(source: [Int], target: [Int], amounts: [Int]) -> Answer {
 
 expect convert([0, 4, 8, 12], [2, 5, 6, 7, 10], [64, 128, 192])
   == Answer { above: 32, amounts: [58, 30, 34, 134], below: 96 }
+
+// Brings back a change, by the seven steps in README.md. The new amounts are the source's.
+pub fn bring_back(source: [Int], target: [Int], original: [Int], revised: [Int]) -> Answer {
+  converted = convert(source, target, original).amounts
+  cuts = Set.of(source + target).keys().sorted().filter(depth => spans(source, depth, depth))
+  starts = convert(source, cuts, original).amounts
+  pieces = List.filled_by(starts.size, i => Layer {
+    top: cuts[i],
+    bottom: cuts[i + 1],
+    amount: Int(starts[i]),
+  })
+
+  var concentrations = List.filled_by(original.size, i => {
+    Layer { top: source[i], bottom: source[i + 1], amount: original[i] }.concentration()
+  })
+
+  for layer, amount in revised {
+    own = pieces_in(pieces, target, layer)
+    if not own.is_empty() { concentrations.push(whole(amount).over(thickness_of(own))) }
+  }
+
+  concentrations.sort_with((a, b) => a.minus(b).sign() < 0)
+  var answer = Answer { above: 0, amounts: original.map(amount => i128(amount)), below: 0 }
+  for layer, amount in revised {
+    own = pieces_in(pieces, target, layer)
+    if own.is_empty() {
+      if target[layer] < source[0] { answer.above += amount } else { answer.below += amount }
+      continue
+    }
+
+    change = amount - converted[layer]
+    limit = if change > 0 { concentrations[concentrations.size - 1] } else { concentrations[0] }
+    var total = whole(0)
+    for at, share in exact_shares(own, change, limit) {
+      home = source.find_last_where(depth => depth <= own[at].top) else panic("it's in the source")
+      answer.amounts[home] += total.plus(share).nearest() - total.nearest()
+      total = total.plus(share)
+    }
+  }
+
+  answer
+}
+
+fn spans(boundaries: [Int], top: Int, bottom: Int) -> Bool {
+  boundaries[0] <= top and bottom <= boundaries[boundaries.size - 1]
+}
+
+fn pieces_in(pieces: [Layer], target: [Int], layer: Int) -> List<Layer> {
+  pieces.filter(piece => spans(target[layer..layer + 2], piece.top, piece.bottom))
+}
+
+fn thickness_of(pieces: [Layer]) -> Ratio {
+  whole(pieces.sum(piece => i128(piece.bottom) - piece.top))
+}
+
+fn Ratio.ceiling(self) -> i128 { -@times(whole(-1)).floor() }
+
+// A half rounds away from zero.
+fn Ratio.nearest(self) -> i128 { @sign() * @abs().plus(whole(1).over(whole(2))).floor() }
+
+// Stops one piece at a time, and shares the rest again, until none would pass its limit.
+fn exact_shares(pieces: [Layer], change: i128, limit: Ratio) -> List<Ratio> {
+  shares = pieces.map(piece => whole(change).times(piece.thickness()).over(thickness_of(pieces)))
+  for at, piece in pieces {
+    at_limit = limit.times(piece.thickness())
+    stop = (if change > 0 { at_limit.ceiling() } else { at_limit.floor() }) - piece.amount
+    if shares[at].minus(whole(stop)).sign() * change.sign() > 0 {
+      var others = exact_shares(pieces[..at] + pieces[at + 1..], change - stop, limit)
+      others.insert(at, whole(stop))
+      return others
+    }
+  }
+
+  shares
+}
+
+expect bring_back([0, 10, 20, 30], [5, 25, 40, 50], [100, 200, 300], [420, 160, 7])
+  == Answer { above: 0, amounts: [105, 210, 315], below: 7 }
+
+expect bring_back([0, 10, 20, 30], [0, 15, 30], [100, 200, 300], [158, 442]).amounts
+  == [100, 200, 300]

@@ -115,3 +115,19 @@ pub fn narrow_profile(edit rng: Rng, depths: [Int]) -> List<Int> {
     level * (depths[i + 1] - depths[i])
   })
 }
+
+// What a model might make of these amounts. It leaves some alone, moves some a little or by up to
+// their own size, and may replace some outright.
+pub fn revision(edit rng: Rng, converted: [i128]) -> List<Int> {
+  kinds = rng.between(2, 4)
+  converted.map(amount => {
+    revised = match rng.below(kinds) {
+      0 => amount
+      1 => amount + rng.between(-4, 4)
+      2 => amount + amount / 64 * (rng.between(-64, 64) >> rng.below(6))
+      else => i128(number(edit rng, rng.between(1, 64)))
+    }
+
+    Int(revised.clamp(Int.min_value(), Int.max_value()))
+  })
+}

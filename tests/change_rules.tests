@@ -1,0 +1,62 @@
+// Tries the rules in NOTES.md on bringing back a change, without saying how a change is shared.
+
+import random { Rng }
+import regrid { Grid, Plan }
+import ./samples
+
+// Most of these get a narrow plan, whose conversions come from floats. Even the total of the
+// amounts fits in an Int many times over, so nothing overflows.
+fn long_case(edit rng: Rng) -> (Plan, List<Int>) {
+  (source, target, drawn) = samples.long_case(edit rng, rng.between(1, 100), rng.between(1, 100))
+  (Plan(Grid(source), Grid(target)), drawn.map(amount => amount >> 12))
+}
+
+// Changes about a third of the layers, by up to twice their amount and a few units.
+fn revise(edit rng: Rng, converted: [Int]) -> List<Int> {
+  converted.map(amount => {
+    reach = ((2 * amount.abs()) >> rng.below(8)) + 3
+    if rng.below(3) == 0 { amount + rng.between(-reach, reach) } else { amount }
+  })
+}
+
+test "if the model changes nothing, nothing changes" (seed: u64) {
+  var rng = random.new(seed)
+  (plan, original) = long_case(edit rng)
+  back = plan.bring_back(original, plan.convert(original).amounts)
+  expect back.amounts == original and back.report.left_out() == 0
+}
+
+test "a layer that overlaps no changed layer comes back as it was" (seed: u64) {
+  var rng = random.new(seed)
+  (plan, original) = long_case(edit rng)
+  converted = plan.convert(original).amounts
+  revised = revise(edit rng, converted)
+  (source, target) = (plan.source.boundaries, plan.target.boundaries)
+  for at, amount in plan.bring_back(original, revised).amounts {
+    if amount == original[at] { continue }
+    expect any i in 0..revised.size {
+      revised[i] != converted[i] and target[i] < source[at + 1] and source[at] < target[i + 1]
+    }
+  }
+}
+
+test "all of the changes come back, or are reported" (seed: u64) {
+  var rng = random.new(seed)
+  (plan, original) = long_case(edit rng)
+  converted = plan.convert(original).amounts
+  revised = revise(edit rng, converted)
+  back = plan.bring_back(original, revised)
+  expect back.amounts.sum() + back.report.left_out()
+    == original.sum() + revised.sum() - converted.sum()
+}
+
+test "no loss makes an amount negative" (seed: u64) {
+  var rng = random.new(seed)
+  (plan, drawn) = long_case(edit rng)
+  var amounts = drawn.map(amount => amount.abs() >> rng.below(50))
+  for _ in 0..5 {
+    revised = plan.convert(amounts).amounts.map(amount => amount >> (rng.below(3) * rng.below(30)))
+    amounts = plan.bring_back(amounts, revised).amounts
+    expect every amount in amounts { amount >= 0 }
+  }
+}
