@@ -1,9 +1,10 @@
 // Cuts the source's layers at the target's boundaries.
 
 import ./grid { Grid }
+import ./narrow/exact { max_thickness }
+import ./narrow/large
 import ./overlap { Overlap }
-import ./slope { flat }
-import ./wide { limiter_for }
+import ./slope { Limiter, Slope, flat }
 
 // A part of this layer of the source. `start` is what a conversion would give it.
 pub data Piece { layer: Size, thickness: u64, start: Int }
@@ -34,19 +35,32 @@ pub fn pieces_between(source: Grid, amounts: [Int], top: Int, bottom: Int) -> Li
   pieces
 }
 
-// How much of a layer's amount a conversion puts above one of its depths.
+// How much of a layer's amount a conversion puts above one of its depths. The wide fractions take
+// long to make, so thin layers are divided directly.
 fn part_above(source: Grid, amounts: [Int], layer: Int, depth: Int) -> i128 {
   require amounts.size == source.layer_count(), 0 <= layer < amounts.size
   require source.boundaries[layer] <= depth <= source.boundaries[layer + 1]
 
   if depth == source.boundaries[layer] { return 0 }
   if depth == source.boundaries[layer + 1] { return amounts[layer] }
-  slope = if 0 < layer < amounts.size - 1 {
-    limiter_for(source, layer).fit(amounts[layer - 1], amounts[layer], amounts[layer + 1])
-  } else {
-    flat
-  }
-
   offset = u64(i128(depth) - source.boundaries[layer])
-  Overlap(offset, source.thickness(layer)).share(amounts[layer], slope)
+  thickness = source.thickness(layer)
+  slope = slope_in(source, amounts, layer)
+  if thickness <= max_thickness { return large.share(offset, thickness, amounts[layer], slope) }
+  Overlap(offset, thickness).share(amounts[layer], slope)
+}
+
+fn slope_in(source: Grid, amounts: [Int], layer: Int) -> Slope {
+  require amounts.size == source.layer_count(), 0 <= layer < amounts.size
+
+  if layer == 0 or layer == amounts.size - 1 { return flat }
+  (above, amount, below) = (amounts[layer - 1], amounts[layer], amounts[layer + 1])
+  upper = source.thickness(layer - 1)
+  thickness = source.thickness(layer)
+  lower = source.thickness(layer + 1)
+  if max(upper, max(thickness, lower)) <= max_thickness {
+    large.fit([upper, thickness, lower], [above, amount, below])
+  } else {
+    Limiter(upper, thickness, lower).fit(above, amount, below)
+  }
 }

@@ -76,7 +76,7 @@ pub fn WidePlan.new(source: Grid, target: Grid) -> WidePlan {
   WidePlan { cuts, limiters }
 }
 
-pub fn limiter_for(source: Grid, layer: Int) -> Limiter {
+fn limiter_for(source: Grid, layer: Int) -> Limiter {
   Limiter(source.thickness(layer - 1), source.thickness(layer), source.thickness(layer + 1))
 }
 

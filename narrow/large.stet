@@ -11,7 +11,7 @@ import ../pass { ConvertError, Outside }
 import ../slope { Slope, flat, magnitude }
 import ./exact { max_thickness }
 
-type Thickness = u64 where 0 < it <= max_thickness
+pub type Thickness = u64 where 0 < it <= max_thickness
 
 pub spec fn is_thin(grid: Grid) -> Bool {
   every layer in 0..grid.layer_count() { thickness_of(grid, layer) <= max_thickness }
@@ -45,7 +45,7 @@ pub fn convert(source: Grid, target: Grid, amounts: [Int], edit out: [Int]) -> O
 }
 
 // Fits the middle one of three layers, as Limiter.fit does.
-inline fn fit(thicknesses: [Thickness; 3], amounts: [Int; 3]) -> Slope {
+pub inline fn fit(thicknesses: [Thickness; 3], amounts: [Int; 3]) -> Slope {
   claim result.signed() == exact_tilt(
     thicknesses[0],
     thicknesses[1],
@@ -80,7 +80,7 @@ inline fn limit(tilt: u64, rise: i128, thickness: Thickness, neighbor: Thickness
 }
 
 // Returns how much of a layer's amount is within `offset` of its top, as Overlap.share does.
-inline fn share(offset: u64, thickness: Thickness, amount: Int, slope: Slope) -> i128 {
+pub inline fn share(offset: u64, thickness: Thickness, amount: Int, slope: Slope) -> i128 {
   require offset < thickness
   proved require slope.tilt <= size_of(amount)
   claim result == exact_share(offset, thickness, amount, slope.signed())
