@@ -1,6 +1,8 @@
 // Cuts the source's layers at the target's boundaries.
 
 import ./grid { Grid }
+import ./laws/totals { part_fits, shares_at_ends, total_in_layer }
+import ./model { share_above, thickness_of, tilt_in, total_down_to }
 import ./narrow/exact { max_thickness }
 import ./narrow/large
 import ./overlap { Overlap }
@@ -8,6 +10,23 @@ import ./slope { Limiter, Slope, flat }
 
 // A part of this layer of the source. `start` is what a conversion would give it.
 pub data Piece { layer: Size, thickness: u64, start: Int }
+
+// What a conversion puts between two depths.
+pub spec fn held_between(source: Grid, amounts: [Int], top: Int, bottom: Int) -> Int {
+  require amounts.size == source.layer_count()
+
+  total_down_to(source, amounts, bottom) - total_down_to(source, amounts, top)
+}
+
+// It's all of its layer that's between these depths.
+pub spec fn Piece.is_between(self, source: Grid, amounts: [Int], top: Int, bottom: Int) -> Bool {
+  if amounts.size != source.layer_count() or @layer >= amounts.size { return false }
+  upper = max(top, source.boundaries[@layer])
+  lower = min(bottom, source.boundaries[@layer + 1])
+  @thickness > 0
+    and @thickness == lower - upper
+    and @start == held_between(source, amounts, upper, lower)
+}
 
 // The thickness of one target layer's pieces together, which is 0 if it has none.
 pub fn covered_thickness(source: Grid, target: Grid, layer: Int) -> u64 {
@@ -21,13 +40,29 @@ pub fn covered_thickness(source: Grid, target: Grid, layer: Int) -> u64 {
 // Returns the pieces between two of the source's depths, from the top down.
 pub fn pieces_between(source: Grid, amounts: [Int], top: Int, bottom: Int) -> List<Piece> {
   require amounts.size == source.layer_count(), source.top() <= top < bottom <= source.bottom()
+  claim every piece in result { piece.is_between(source, amounts, top, bottom) }
+  claim every at, piece in result { piece.layer == result[0].layer + at }
+  claim result.sum(piece => piece.thickness) == bottom - top
+  claim result.sum(piece => piece.start) == held_between(source, amounts, top, bottom)
+  claim never panics
 
   first = source.boundaries.partition_point(depth => depth <= top) - 1
   end = source.boundaries.partition_point(depth => depth < bottom)
   var pieces = List<Piece>()
   for layer in first..end {
+    spec reached = max(top, min(bottom, source.boundaries[layer]))
+
+    invariant pieces.size == layer - first
+    invariant every piece in pieces { piece.is_between(source, amounts, top, bottom) }
+    invariant every at, piece in pieces { piece.layer == first + at }
+    invariant pieces.sum(piece => piece.thickness) == reached - top
+    invariant pieces.sum(piece => piece.start) == held_between(source, amounts, top, reached)
+
     upper = max(top, source.boundaries[layer])
     lower = min(bottom, source.boundaries[layer + 1])
+    proof total_in_layer(source, amounts, layer, upper)
+    proof total_in_layer(source, amounts, layer, lower)
+    proof part_fits(source, amounts, layer, upper, lower)
     start = part_above(source, amounts, layer, lower) - part_above(source, amounts, layer, upper)
     pieces.push(Piece { layer, thickness: u64(i128(lower) - upper), start: Int(start) })
   }
@@ -40,7 +75,10 @@ pub fn pieces_between(source: Grid, amounts: [Int], top: Int, bottom: Int) -> Li
 fn part_above(source: Grid, amounts: [Int], layer: Int, depth: Int) -> i128 {
   require amounts.size == source.layer_count(), 0 <= layer < amounts.size
   require source.boundaries[layer] <= depth <= source.boundaries[layer + 1]
+  claim result == share_above(source, amounts, layer, depth)
+  claim never panics
 
+  proof shares_at_ends(thickness_of(source, layer), amounts[layer], tilt_in(source, amounts, layer))
   if depth == source.boundaries[layer] { return 0 }
   if depth == source.boundaries[layer + 1] { return amounts[layer] }
   offset = u64(i128(depth) - source.boundaries[layer])
@@ -52,6 +90,8 @@ fn part_above(source: Grid, amounts: [Int], layer: Int, depth: Int) -> i128 {
 
 fn slope_in(source: Grid, amounts: [Int], layer: Int) -> Slope {
   require amounts.size == source.layer_count(), 0 <= layer < amounts.size
+  claim result.signed() == tilt_in(source, amounts, layer)
+  claim never panics
 
   if layer == 0 or layer == amounts.size - 1 { return flat }
   (above, amount, below) = (amounts[layer - 1], amounts[layer], amounts[layer + 1])

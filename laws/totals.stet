@@ -97,6 +97,30 @@ pub proof fn scaled_never_falls(upper: Int, lower: Int, thickness: Int, amount: 
   mul_nonnegative(amount + tilt, upper + lower)
 }
 
+// Any part of a layer has that layer's sign, and is no larger.
+pub proof fn part_fits(grid: Grid, amounts: [Int], layer: Int, upper: Int, lower: Int) {
+  require amounts.size == grid.layer_count(), 0 <= layer < amounts.size
+  require grid.boundaries[layer] <= upper <= lower <= grid.boundaries[layer + 1]
+
+  amount = amounts[layer]
+  part = total_down_to(grid, amounts, lower) - total_down_to(grid, amounts, upper)
+  claim min(amount, 0) <= part <= max(amount, 0)
+
+  total_in_layer(grid, amounts, layer, upper)
+  total_in_layer(grid, amounts, layer, lower)
+  from = upper - grid.boundaries[layer]
+  to = lower - grid.boundaries[layer]
+  thickness = thickness_of(grid, layer)
+  tilt = tilt_in(grid, amounts, layer)
+  share_is_within(from, thickness, amount, tilt)
+  share_is_within(to, thickness, amount, tilt)
+  if amount >= 0 {
+    shares_never_fall(from, to, thickness, amount, tilt)
+  } else {
+    scaled_never_falls(from, to, thickness, -amount, -tilt)
+  }
+}
+
 // A total can be worked out from any layer that reaches its depth, even if that's at one end.
 pub proof fn total_in_layer(grid: Grid, amounts: [Int], layer: Int, depth: Int) {
   require amounts.size == grid.layer_count(), 0 <= layer < amounts.size
