@@ -1,10 +1,15 @@
 // Brings a change that was made on the target grid back to the source's layers.
 
+part proofs/change
+
 import ./grid { Grid }
+import ./laws/range { bounds_are_kept }
+import ./laws/totals { is_nonnegative, part_fits, total_at_boundary, totals_never_fall }
 import ./limits { Limits, limits_of }
+import ./model { exact_amount, fits_in_int, size_of, total_down_to }
 import ./pass { ConvertError }
-import ./pieces { Piece, pieces_between }
-import ./sharing { Space, share_out }
+import ./pieces { Piece, covered_thickness, held_between, pieces_between }
+import ./sharing { Space, can_take, share_out }
 
 pub type BringBackError =
   | wrong_size(Int, Int)  // The number of layers, and the number of amounts that were given.
@@ -23,19 +28,122 @@ BringBackError is Shown {
 // below it. They're wide, since a gain in one of a layer's pieces may be undone in the next.
 pub data Changed { amounts: List<i128>, above: i128, below: i128 }
 
+// Every one of the target's layers that overlaps this layer of the source is as it was converted.
+pub spec fn is_untouched(
+  source: Grid,
+  target: Grid,
+  original: [Int],
+  revised: [Int],
+  layer: Int,
+) -> Bool {
+  require original.size == source.layer_count(), revised.size <= target.layer_count()
+  require 0 <= layer < original.size
+
+  every at, amount in revised {
+    if overlaps(source, layer, target.boundaries[at], target.boundaries[at + 1]) {
+      amount == exact_amount(source, target, original, at)
+    }
+  }
+}
+
+spec fn overlaps(grid: Grid, layer: Int, top: Int, bottom: Int) -> Bool {
+  require 0 <= layer < grid.layer_count()
+
+  top < grid.boundaries[layer + 1] and grid.boundaries[layer] < bottom
+}
+
+// Just this many of the grid's layers are wholly above a depth.
+pub spec fn has_above(grid: Grid, count: Int, depth: Int) -> Bool {
+  0 <= count <= grid.layer_count()
+    and (count == 0 or grid.boundaries[count] <= depth)
+    and (count == grid.layer_count() or grid.boundaries[count + 1] > depth)
+}
+
+// Just the grid's layers from `first` on are wholly below a depth.
+pub spec fn has_below(grid: Grid, first: Int, depth: Int) -> Bool {
+  0 <= first <= grid.layer_count()
+    and (first == grid.layer_count() or grid.boundaries[first] >= depth)
+    and (first == 0 or grid.boundaries[first - 1] < depth)
+}
+
+// These are the revised totals of the layers at each end that have no pieces.
+pub spec fn are_left_out(
+  source: Grid,
+  target: Grid,
+  revised: [Int],
+  above: Int,
+  below: Int,
+) -> Bool {
+  every at in 0..revised.size + 1 {
+    (not has_above(target, at, source.top()) or above == revised[..at].sum())
+      and (not has_below(target, at, source.bottom()) or below == revised[at..].sum())
+  }
+}
+
 pub fn apply(source: Grid, target: Grid, original: [Int], revised: [Int]) -> Changed {
   require original.size == source.layer_count(), revised.size == target.layer_count()
+  claim result.amounts.size == original.size
+  claim every layer, amount in result.amounts {
+    if is_untouched(source, target, original, revised, layer) { amount == original[layer] }
+  }
 
+  claim result.amounts.sum() + result.above + result.below
+    == original.sum()
+      + revised.sum()
+      - held_between(source, original, target.top(), target.bottom())
+  claim if is_nonnegative(original) and is_nonnegative(revised) {
+    result.amounts.all(amount => amount >= 0) and result.above >= 0 and result.below >= 0
+  }
+
+  claim are_left_out(source, target, revised, result.above, result.below)
+  claim target.top() < source.top() or result.above == 0
+  claim target.bottom() > source.bottom() or result.below == 0
+  claim size_of(result.above) + size_of(result.below) <= 1 << 119
+  claim never panics
+  claim terminates
+
+  spec is_positive = is_nonnegative(original) and is_nonnegative(revised)
   limits = limits_of(source, target, original, revised)
   var amounts = original.map(amount => i128(amount)), above: i128 = 0, below: i128 = 0
+  proof starts_whole(source, original, amounts, target.top())
   for layer, amount in revised {
+    spec reached = target.boundaries[layer]
+
+    invariant amounts.size == original.size and are_bounded(source, amounts, reached, layer)
+    invariant every i in 0..original.size {
+      if is_untouched(source, target, original, revised[..layer], i) { amounts[i] == original[i] }
+    }
+
+    invariant amounts.sum() + above + below
+      == original.sum()
+        + revised[..layer].sum()
+        - held_between(source, original, target.top(), reached)
+    invariant if is_positive {
+      keeps_all_below(source, original, amounts, reached) and above >= 0 and below >= 0
+    }
+
+    invariant every at in 0..revised.size + 1 {
+      if has_above(target, at, source.top()) { above == revised[..min(at, layer)].sum() }
+    }
+
+    invariant every at in 0..revised.size + 1 {
+      if has_below(target, at, source.bottom()) {
+        below == revised[..layer].sum() - revised[..min(at, layer)].sum()
+      }
+    }
+
+    invariant target.top() < source.top() or above == 0
+    invariant target.bottom() > source.bottom() or below == 0
+    invariant size_of(above) + size_of(below) <= layer * (1 << 63)
+
     top = max(target.boundaries[layer], source.top())
     bottom = min(target.boundaries[layer + 1], source.bottom())
+    proof only_overlap_counts(source, original, reached, target.boundaries[layer + 1])
     if top < bottom {
-      pieces = pieces_between(source, original, top, bottom)
-      for at, share in shares_of_change(pieces, amount, limits) {
-        amounts[pieces[at].layer] += share
-      }
+      prove covered_thickness(source, target, layer) == bottom - top
+      spec before = amounts
+      add_change(source, original, top, bottom, amount, limits, edit amounts)
+      prove are_bounded(source, amounts, target.boundaries[layer + 1], layer + 1)
     } else if bottom <= source.top() {
       above += amount
     } else {
@@ -43,22 +151,122 @@ pub fn apply(source: Grid, target: Grid, original: [Int], revised: [Int]) -> Cha
     }
   }
 
+  proof ends_nonnegative(source, original, amounts, target.bottom())
   Changed { amounts, above, below }
+}
+
+// Adds the change in one target layer, whose pieces run from `top` to `bottom`.
+fn add_change(
+  source: Grid,
+  original: [Int],
+  top: Int,
+  bottom: Int,
+  revised: Int,
+  limits: Limits,
+  edit amounts: [i128],
+) {
+  require original.size == source.layer_count(), amounts.size == original.size
+  require source.top() <= top < bottom <= source.bottom()
+  proved require limits.admits_all(source, original) and limits.admits(revised, bottom - top)
+  proved require every amount in amounts { size_of(amount) <= 1 << 124 }
+
+  spec change = revised - held_between(source, original, top, bottom)
+  claim amounts.sum() == (old amounts).sum() + change
+  claim every i, amount in amounts {
+    size_of(amount - (old amounts)[i])
+      <= if overlaps(source, i, top, bottom) { size_of(change) } else { 0 }
+  }
+
+  claim every i, amount in amounts {
+    size_of(amount - (old amounts)[i]) <= largest_share(source, i, top, bottom)
+  }
+
+  claim if is_nonnegative(original)
+      and limits.lowest.amount >= 0
+      and keeps_all_below(source, original, old amounts, top) {
+    keeps_all_below(source, original, amounts, bottom)
+  }
+
+  pieces = pieces_between(source, original, top, bottom)
+  proof pieces_are_within(source, original, top, bottom, pieces, limits)
+  shares = shares_of_change(pieces, revised, limits)
+  proof change_is_bounded(source, original, top, bottom, pieces)
+  for at, share in shares {
+    invariant amounts.sum() == (old amounts).sum() + shares[..at].sum()
+    invariant every i, amount in amounts {
+      amount
+        == (old amounts)[i]
+          + if 0 <= i - pieces[0].layer < at { shares[i - pieces[0].layer] } else { 0 }
+    }
+
+    amounts[pieces[at].layer] += share
+  }
+
+  prove if is_nonnegative(original)
+      and limits.lowest.amount >= 0
+      and keeps_all_below(source, original, old amounts, top) {
+    every i, amount in amounts { amount >= held_below(source, original, i, bottom) }
+  } by {
+    prove every i, amount in amounts { amount >= held_below(source, original, i, bottom) } by {
+      less_is_below(source, original, i, top, bottom)
+      prove (old amounts)[i] >= held_below(source, original, i, top)
+    }
+  }
 }
 
 // Takes one target layer's pieces, and its revised amount. A loss is shared as a gain of the same
 // size would be, so its halves round away from zero too.
 fn shares_of_change(pieces: [Piece], revised: Int, limits: Limits) -> List<i128> {
-  change = revised - pieces.sum(piece => i128(piece.start))
-  spaces = pieces.map(piece => {
-    room = if change > 0 {
-      limits.ceiling(piece.thickness) - piece.start
-    } else {
-      piece.start - limits.floor(piece.thickness)
+  proved require 0 < pieces.sum(piece => piece.thickness) <= u64.max_value()
+  proved require limits.admits(revised, pieces.sum(piece => piece.thickness))
+  proved require every piece in pieces { starts_within(piece, limits) }
+
+  spec whole = revised - pieces.sum(piece => piece.start)
+  claim result.size == pieces.size and result.sum() == whole
+  claim every share in result { size_of(share) <= size_of(whole) }
+  claim if limits.lowest.amount >= 0 {
+    every at, share in result { pieces[at].start + share >= 0 }
+  }
+
+  var change = i128(revised)
+  for at, piece in pieces {
+    invariant change == revised - pieces[..at].sum(each => each.start)
+    invariant size_of(change) <= (at + 1) * (1 << 63)
+
+    change -= piece.start
+  }
+
+  spaces = pieces.map(piece => space_in(piece, limits, change > 0))
+  proof have_room(pieces, spaces, limits, change > 0)
+  proof room_suffices(pieces, spaces, limits, revised)
+  var shares = share_out(change.abs(), spaces)
+  spec sizes = shares
+  prove every size in sizes { 0 <= size <= size_of(change) }
+  if change < 0 {
+    for at in 0..shares.size {
+      invariant shares.size == sizes.size
+      invariant every i, share in shares {
+        share == if i < at { -sizes[i] } else { sizes[i] }
+      }
+
+      invariant shares.sum() == sizes.sum() - 2 * sizes[..at].sum()
+
+      shares[at] = -shares[at]
     }
+  }
 
-    Space { thickness: piece.thickness, room }
-  })
+  shares
+}
 
-  share_out(change.abs(), spaces).map(share => if change > 0 { share } else { -share })
+fn space_in(piece: Piece, limits: Limits, is_gain: Bool) -> Space {
+  proved require starts_within(piece, limits)
+  claim is_space_in(result, piece, limits, is_gain)
+
+  room = if is_gain {
+    limits.ceiling(piece.thickness) - piece.start
+  } else {
+    piece.start - limits.floor(piece.thickness)
+  }
+
+  Space { thickness: piece.thickness, room }
 }

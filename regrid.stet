@@ -5,14 +5,15 @@
 
 pub module
 
-import ./change
+import ./change { are_left_out, is_untouched }
 import ./grid
 import ./laws/totals {
   exact_amounts_are_nonnegative, is_nonnegative, total_at_boundary, totals_never_fall,
 }
-import ./model { is_exact, sum_is_bounded, total_down_to }
+import ./model { fits_in_int, is_exact, sum_is_bounded, total_down_to }
 import ./narrow/plan { NarrowPlan }
 import ./pass { Outside }
+import ./pieces { held_between }
 import ./report { amount_in, report_of }
 import ./wide { WidePlan }
 
@@ -132,6 +133,21 @@ pub fn Plan.convert_into(self, amounts: [Int], edit out: [Int]) -> Report fails 
 // Takes the source's original amounts, and the target's after a model has revised them. Returns new
 // amounts for the source, which differ from the original by just the model's change.
 pub fn Plan.bring_back(self, original: [Int], revised: [Int]) -> Converted fails BringBackError {
+  claim if succeeds { @keeps_untouched(original, revised, result.amounts) }
+  claim if is_exact(@source, @target, original, revised) { succeeds and result.amounts == original }
+  claim if succeeds {
+    @conserves_change(original, revised, result.amounts, result.report)
+  }
+
+  claim if succeeds { @reports_change(revised, result.report) }
+  claim if succeeds and is_nonnegative(revised) {
+    keeps_sign(original, result.amounts, result.report)
+  }
+
+  claim if fails error { @deserves_back(original, revised, error) }
+  claim never panics
+  claim terminates
+
   if original.size != @source.layer_count() {
     fail :wrong_size(@source.layer_count(), original.size)
   }
@@ -140,7 +156,13 @@ pub fn Plan.bring_back(self, original: [Int], revised: [Int]) -> Converted fails
 
   changed = change.apply(@source, @target, original, revised)
   var amounts = List<Int>()
-  for layer, amount in changed.amounts { amounts.push(Int.of(amount) else fail :overflow(layer)) }
+  for layer, amount in changed.amounts {
+    invariant amounts.size == layer and every i in 0..layer { amounts[i] == changed.amounts[i] }
+    invariant amounts.sum() == changed.amounts[..layer].sum()
+
+    amounts.push(Int.of(amount) else fail :overflow(layer))
+  }
+
   Converted { amounts, report: report_of(@target, @source, changed.above, changed.below) }
 }
 
@@ -181,4 +203,54 @@ pub spec fn Plan.deserves(self, amounts: [Int], error: ConvertError) -> Bool {
       layers == @source.layer_count() and given == amounts.size and given != layers
     :overflow(_) => error.is_first_overflow(@source, @target, amounts)
   }
+}
+
+// A source layer that overlaps no changed target layer comes back as it was.
+pub spec fn Plan.keeps_untouched(self, original: [Int], revised: [Int], after: [Int]) -> Bool {
+  original.size == @source.layer_count()
+    and revised.size == @target.layer_count()
+    and after.size == original.size
+    and every layer, amount in after {
+      if is_untouched(@source, @target, original, revised, layer) { amount == original[layer] }
+    }
+}
+
+// The new total, plus what's left out, is the original total plus all of the changes.
+pub spec fn Plan.conserves_change(
+  self,
+  original: [Int],
+  revised: [Int],
+  after: [Int],
+  report: Report,
+) -> Bool {
+  if original.size != @source.layer_count() { return false }
+  changes = revised.sum() - held_between(@source, original, @target.top(), @target.bottom())
+  report.left_out() returns _ and after.sum() + report.left_out() == original.sum() + changes
+}
+
+// The report has the depths of a conversion from target to source, and leaves out whole layers.
+pub spec fn Plan.reports_change(self, revised: [Int], report: Report) -> Bool {
+  report.names_gaps(@target, @source)
+    and report.has_ends_of(@target, @source)
+    and are_left_out(@source, @target, revised, amount_in(report.above), amount_in(report.below))
+}
+
+// A change is only refused if a profile has the wrong size, or no Int could hold a new amount.
+pub spec fn Plan.deserves_back(
+  self,
+  original: [Int],
+  revised: [Int],
+  error: BringBackError,
+) -> Bool {
+  (from, to) = (@source.layer_count(), @target.layer_count())
+  if original.size != from {
+    return error is :wrong_size(layers, given) and layers == from and given == original.size
+  }
+
+  if revised.size != to {
+    return error is :wrong_size(layers, given) and layers == to and given == revised.size
+  }
+
+  amounts = change.apply(@source, @target, original, revised).amounts
+  error is :overflow(layer) and amounts.find_where(amount => not fits_in_int(amount)) == layer
 }

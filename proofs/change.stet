@@ -1,0 +1,200 @@
+// Why a layer's pieces have room for its change, no amount becomes negative, and nothing overflows.
+
+part of change
+
+// The piece's start is less than one unit outside the limits, so it's within them once they're
+// rounded outward.
+spec fn starts_within(piece: Piece, limits: Limits) -> Bool {
+  piece.thickness > 0
+    and (piece.start + 1) * limits.lowest.thickness > limits.lowest.amount * piece.thickness
+    and (piece.start - 1) * limits.highest.thickness < limits.highest.amount * piece.thickness
+}
+
+proof fn pieces_are_within(
+  source: Grid,
+  original: [Int],
+  top: Int,
+  bottom: Int,
+  pieces: [Piece],
+  limits: Limits,
+) {
+  require limits.admits_all(source, original)
+  require every piece in pieces { piece.is_between(source, original, top, bottom) }
+  claim every piece in pieces { starts_within(piece, limits) }
+
+  prove every piece in pieces { starts_within(piece, limits) } by {
+    upper = max(top, source.boundaries[piece.layer])
+    lower = min(bottom, source.boundaries[piece.layer + 1])
+    bounds_are_kept(source, original, limits.lowest.amount, limits.lowest.thickness, upper, lower)
+    bounds_are_kept(
+      source,
+      original,
+      -limits.highest.amount,
+      0 - limits.highest.thickness,
+      upper,
+      lower,
+    )
+  }
+}
+
+// Filling the space takes the piece at least as far as the limit, but not below a floor of zero.
+spec fn is_space_in(space: Space, piece: Piece, limits: Limits, is_gain: Bool) -> Bool {
+  space.thickness == piece.thickness
+    and reaches_limit(piece.start, space.room, piece.thickness, limits, is_gain)
+    and (is_gain or limits.lowest.amount < 0 or space.room <= piece.start)
+}
+
+spec fn reaches_limit(
+  start: Int,
+  room: Int,
+  thickness: Int,
+  limits: Limits,
+  is_gain: Bool,
+) -> Bool {
+  if is_gain {
+    (start + room) * limits.highest.thickness >= limits.highest.amount * thickness
+  } else {
+    (start - room) * limits.lowest.thickness <= limits.lowest.amount * thickness
+  }
+}
+
+spec fn reach_limit(pieces: [Piece], spaces: [Space], limits: Limits, is_gain: Bool) -> Bool {
+  thickness = pieces.sum(piece => piece.thickness)
+  start = pieces.sum(piece => piece.start)
+  spaces.sum(space => space.thickness) == thickness
+    and reaches_limit(start, spaces.sum(space => space.room), thickness, limits, is_gain)
+}
+
+proof fn have_room(pieces: [Piece], spaces: [Space], limits: Limits, is_gain: Bool) {
+  require spaces.size == pieces.size
+  require every at, piece in pieces { is_space_in(spaces[at], piece, limits, is_gain) }
+  decreases pieces.size
+  claim reach_limit(pieces, spaces, limits, is_gain)
+
+  last = pieces.size - 1
+  if last >= 0 { have_room(pieces[..last], spaces[..last], limits, is_gain) }
+}
+
+// The revised amount is within the limits, so pieces that can reach those can take the change.
+proof fn room_suffices(pieces: [Piece], spaces: [Space], limits: Limits, revised: Int) {
+  change = revised - pieces.sum(piece => piece.start)
+
+  require reach_limit(pieces, spaces, limits, change > 0)
+  require limits.admits(revised, pieces.sum(piece => piece.thickness))
+
+  claim size_of(change) <= spaces.sum(space => space.room)
+}
+
+// What one layer originally held below a depth.
+spec fn held_below(source: Grid, original: [Int], layer: Int, depth: Int) -> Int {
+  require original.size == source.layer_count(), 0 <= layer < original.size
+
+  top = max(depth, source.boundaries[layer])
+  bottom = source.boundaries[layer + 1]
+  if top < bottom { held_between(source, original, top, bottom) } else { 0 }
+}
+
+// No piece ends below zero, so each layer has at least what its unchanged pieces started with.
+spec fn keeps_all_below(source: Grid, original: [Int], amounts: [i128], depth: Int) -> Bool {
+  original.size == source.layer_count()
+    and amounts.size == original.size
+    and every layer, amount in amounts { amount >= held_below(source, original, layer, depth) }
+}
+
+proof fn less_is_below(source: Grid, original: [Int], layer: Int, upper: Int, lower: Int) {
+  require original.size == source.layer_count(), 0 <= layer < original.size
+  require is_nonnegative(original), upper <= lower
+  claim 0
+    <= held_below(source, original, layer, lower)
+    <= held_below(source, original, layer, upper)
+  claim held_below(source, original, layer, upper) <= original[layer]
+
+  top = source.boundaries[layer]
+  bottom = source.boundaries[layer + 1]
+  from = min(max(upper, top), bottom)
+  to = min(max(lower, top), bottom)
+  part_fits(source, original, layer, from, to)
+  part_fits(source, original, layer, from, bottom)
+  part_fits(source, original, layer, to, bottom)
+}
+
+proof fn starts_whole(source: Grid, original: [Int], amounts: [i128], depth: Int) {
+  require original.size == source.layer_count(), amounts.size == original.size
+  require every layer, amount in amounts { amount == original[layer] }
+  claim if is_nonnegative(original) { keeps_all_below(source, original, amounts, depth) }
+
+  prove if is_nonnegative(original) {
+    every layer, amount in amounts { amount >= held_below(source, original, layer, depth) }
+  } by {
+    prove every layer, amount in amounts {
+      amount >= held_below(source, original, layer, depth)
+    } by {
+      less_is_below(source, original, layer, depth, depth)
+    }
+  }
+}
+
+proof fn ends_nonnegative(source: Grid, original: [Int], amounts: [i128], depth: Int) {
+  claim if is_nonnegative(original) and keeps_all_below(source, original, amounts, depth) {
+    every amount in amounts { amount >= 0 }
+  }
+
+  if is_nonnegative(original) and keeps_all_below(source, original, amounts, depth) {
+    prove every layer in 0..amounts.size { amounts[layer] >= 0 } by {
+      less_is_below(source, original, layer, depth, depth)
+    }
+  }
+}
+
+proof fn only_overlap_counts(source: Grid, original: [Int], upper: Int, lower: Int) {
+  require original.size == source.layer_count(), upper < lower
+
+  top = max(upper, source.top())
+  bottom = min(lower, source.bottom())
+  claim held_between(source, original, upper, lower)
+    == if top < bottom { held_between(source, original, top, bottom) } else { 0 }
+
+  unfold total_down_to(source, original, upper)
+  unfold total_down_to(source, original, lower)
+}
+
+// A change may be huge if its layer has many pieces, but only two such layers reach a source layer:
+// one across its top, and one across its bottom.
+spec fn largest_share(source: Grid, layer: Int, top: Int, bottom: Int) -> Int {
+  require 0 <= layer < source.layer_count()
+
+  crosses = top < source.boundaries[layer] < bottom or top < source.boundaries[layer + 1] < bottom
+  if crosses { 1 << 120 } else { 1 << 64 }
+}
+
+// Takes the depth that the changes have reached, and how many there have been.
+spec fn are_bounded(source: Grid, amounts: [i128], depth: Int, count: Int) -> Bool {
+  amounts.size == source.layer_count() and every layer, amount in amounts {
+    size_of(amount)
+      <= (count + 1) * (1 << 64)
+        + (if source.boundaries[layer] < depth { 1 << 120 } else { 0 })
+        + (if source.boundaries[layer + 1] < depth { 1 << 120 } else { 0 })
+  }
+}
+
+proof fn change_is_bounded(source: Grid, original: [Int], top: Int, bottom: Int, pieces: [Piece]) {
+  require original.size == source.layer_count(), top < bottom, pieces.size <= 1 << 56
+  require every amount in original { fits_in_int(amount) }
+  claim size_of(pieces.sum(piece => piece.start)) <= 1 << 119
+  claim every layer in 0..original.size {
+    if source.boundaries[layer] <= top and bottom <= source.boundaries[layer + 1] {
+      fits_in_int(held_between(source, original, top, bottom))
+    }
+  }
+
+  sum_bounds(pieces, piece => piece.start, Int.min_value(), Int.max_value())
+  prove every layer in 0..original.size {
+    if source.boundaries[layer] <= top and bottom <= source.boundaries[layer + 1] {
+      fits_in_int(held_between(source, original, top, bottom))
+    }
+  } by {
+    if source.boundaries[layer] <= top and bottom <= source.boundaries[layer + 1] {
+      part_fits(source, original, layer, top, bottom)
+    }
+  }
+}
