@@ -4,11 +4,11 @@ part proofs/change
 
 import ./grid { Grid }
 import ./laws/range { bounds_are_kept }
-import ./laws/totals { is_nonnegative, part_fits, total_at_boundary, totals_never_fall }
+import ./laws/totals { is_nonnegative, part_fits }
 import ./limits { Limits, limits_of }
-import ./model { exact_amount, fits_in_int, size_of, total_down_to }
+import ./model { exact_amount, fits_in_int, size_of }
 import ./pass { ConvertError }
-import ./pieces { Piece, covered_thickness, held_between, pieces_between }
+import ./pieces { Piece, held_between, pieces_between }
 import ./sharing { Space, can_take, share_out }
 
 pub type BringBackError =
@@ -53,14 +53,14 @@ spec fn overlaps(grid: Grid, layer: Int, top: Int, bottom: Int) -> Bool {
 }
 
 // Just this many of the grid's layers are wholly above a depth.
-pub spec fn has_above(grid: Grid, count: Int, depth: Int) -> Bool {
+spec fn has_above(grid: Grid, count: Int, depth: Int) -> Bool {
   0 <= count <= grid.layer_count()
     and (count == 0 or grid.boundaries[count] <= depth)
     and (count == grid.layer_count() or grid.boundaries[count + 1] > depth)
 }
 
 // Just the grid's layers from `first` on are wholly below a depth.
-pub spec fn has_below(grid: Grid, first: Int, depth: Int) -> Bool {
+spec fn has_below(grid: Grid, first: Int, depth: Int) -> Bool {
   0 <= first <= grid.layer_count()
     and (first == grid.layer_count() or grid.boundaries[first] >= depth)
     and (first == 0 or grid.boundaries[first - 1] < depth)
@@ -80,6 +80,7 @@ pub spec fn are_left_out(
   }
 }
 
+// Adds each target layer's change to the layers that its pieces are part of.
 pub fn apply(source: Grid, target: Grid, original: [Int], revised: [Int]) -> Changed {
   require original.size == source.layer_count(), revised.size == target.layer_count()
   claim result.amounts.size == original.size
@@ -102,7 +103,7 @@ pub fn apply(source: Grid, target: Grid, original: [Int], revised: [Int]) -> Cha
   claim never panics
   claim terminates
 
-  spec is_positive = is_nonnegative(original) and is_nonnegative(revised)
+  spec has_no_negative = is_nonnegative(original) and is_nonnegative(revised)
   limits = limits_of(source, target, original, revised)
   var amounts = original.map(amount => i128(amount)), above: i128 = 0, below: i128 = 0
   proof starts_whole(source, original, amounts, target.top())
@@ -110,6 +111,8 @@ pub fn apply(source: Grid, target: Grid, original: [Int], revised: [Int]) -> Cha
     spec reached = target.boundaries[layer]
 
     invariant amounts.size == original.size and are_bounded(source, amounts, reached, layer)
+
+    // A layer is only ever touched by a change that overlaps it.
     invariant every i in 0..original.size {
       if is_untouched(source, target, original, revised[..layer], i) { amounts[i] == original[i] }
     }
@@ -118,7 +121,7 @@ pub fn apply(source: Grid, target: Grid, original: [Int], revised: [Int]) -> Cha
       == original.sum()
         + revised[..layer].sum()
         - held_between(source, original, target.top(), reached)
-    invariant if is_positive {
+    invariant if has_no_negative {
       keeps_all_below(source, original, amounts, reached) and above >= 0 and below >= 0
     }
 
@@ -132,18 +135,13 @@ pub fn apply(source: Grid, target: Grid, original: [Int], revised: [Int]) -> Cha
       }
     }
 
-    invariant target.top() < source.top() or above == 0
-    invariant target.bottom() > source.bottom() or below == 0
     invariant size_of(above) + size_of(below) <= layer * (1 << 63)
 
     top = max(target.boundaries[layer], source.top())
     bottom = min(target.boundaries[layer + 1], source.bottom())
     proof only_overlap_counts(source, original, reached, target.boundaries[layer + 1])
     if top < bottom {
-      prove covered_thickness(source, target, layer) == bottom - top
-      spec before = amounts
       add_change(source, original, top, bottom, amount, limits, edit amounts)
-      prove are_bounded(source, amounts, target.boundaries[layer + 1], layer + 1)
     } else if bottom <= source.top() {
       above += amount
     } else {
@@ -228,34 +226,13 @@ fn shares_of_change(pieces: [Piece], revised: Int, limits: Limits) -> List<i128>
     every at, share in result { pieces[at].start + share >= 0 }
   }
 
-  var change = i128(revised)
-  for at, piece in pieces {
-    invariant change == revised - pieces[..at].sum(each => each.start)
-    invariant size_of(change) <= (at + 1) * (1 << 63)
-
-    change -= piece.start
-  }
-
+  change = revised - pieces.sum(piece => i128(piece.start))
   spaces = pieces.map(piece => space_in(piece, limits, change > 0))
   proof have_room(pieces, spaces, limits, change > 0)
   proof room_suffices(pieces, spaces, limits, revised)
-  var shares = share_out(change.abs(), spaces)
-  spec sizes = shares
+  sizes = share_out(change.abs(), spaces)
   prove every size in sizes { 0 <= size <= size_of(change) }
-  if change < 0 {
-    for at in 0..shares.size {
-      invariant shares.size == sizes.size
-      invariant every i, share in shares {
-        share == if i < at { -sizes[i] } else { sizes[i] }
-      }
-
-      invariant shares.sum() == sizes.sum() - 2 * sizes[..at].sum()
-
-      shares[at] = -shares[at]
-    }
-  }
-
-  shares
+  if change > 0 { sizes } else { sizes.map(size => -size) }
 }
 
 fn space_in(piece: Piece, limits: Limits, is_gain: Bool) -> Space {

@@ -35,7 +35,6 @@ pub fn limits_of(source: Grid, target: Grid, original: [Int], revised: [Int]) ->
   first = Concentration { amount: original[0], thickness: source.thickness(0) }
   var limits = Limits { lowest: first, highest: first }
   for layer, amount in original {
-    invariant every i in 0..layer { limits.admits(original[i], thickness_of(source, i)) }
     invariant if is_nonnegative(original) { limits.lowest.amount >= 0 }
 
     limits.include(Concentration { amount, thickness: source.thickness(layer) })
@@ -47,8 +46,6 @@ pub fn limits_of(source: Grid, target: Grid, original: [Int], revised: [Int]) ->
       covered = covered_thickness(source, target, i)
       covered == 0 or limits.admits(revised[i], covered)
     }
-
-    invariant if is_nonnegative(original) and is_nonnegative(revised) { limits.lowest.amount >= 0 }
 
     thickness = covered_thickness(source, target, layer)
     if thickness > 0 { limits.include(Concentration { amount, thickness }) }

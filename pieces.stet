@@ -1,8 +1,8 @@
 // Cuts the source's layers at the target's boundaries.
 
 import ./grid { Grid }
-import ./laws/totals { part_fits, shares_at_ends, total_in_layer }
-import ./model { share_above, thickness_of, tilt_in, total_down_to }
+import ./laws/totals { part_fits, total_in_layer }
+import ./model { share_above, tilt_in, total_down_to }
 import ./narrow/exact { max_thickness }
 import ./narrow/large
 import ./overlap { Overlap }
@@ -53,7 +53,6 @@ pub fn pieces_between(source: Grid, amounts: [Int], top: Int, bottom: Int) -> Li
     spec reached = max(top, min(bottom, source.boundaries[layer]))
 
     invariant pieces.size == layer - first
-    invariant every piece in pieces { piece.is_between(source, amounts, top, bottom) }
     invariant every at, piece in pieces { piece.layer == first + at }
     invariant pieces.sum(piece => piece.thickness) == reached - top
     invariant pieces.sum(piece => piece.start) == held_between(source, amounts, top, reached)
@@ -78,7 +77,6 @@ fn part_above(source: Grid, amounts: [Int], layer: Int, depth: Int) -> i128 {
   claim result == share_above(source, amounts, layer, depth)
   claim never panics
 
-  proof shares_at_ends(thickness_of(source, layer), amounts[layer], tilt_in(source, amounts, layer))
   if depth == source.boundaries[layer] { return 0 }
   if depth == source.boundaries[layer + 1] { return amounts[layer] }
   offset = u64(i128(depth) - source.boundaries[layer])

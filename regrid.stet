@@ -158,7 +158,6 @@ pub fn Plan.bring_back(self, original: [Int], revised: [Int]) -> Converted fails
   var amounts = List<Int>()
   for layer, amount in changed.amounts {
     invariant amounts.size == layer and every i in 0..layer { amounts[i] == changed.amounts[i] }
-    invariant amounts.sum() == changed.amounts[..layer].sum()
 
     amounts.push(Int.of(amount) else fail :overflow(layer))
   }

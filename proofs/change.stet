@@ -153,9 +153,6 @@ proof fn only_overlap_counts(source: Grid, original: [Int], upper: Int, lower: I
   bottom = min(lower, source.bottom())
   claim held_between(source, original, upper, lower)
     == if top < bottom { held_between(source, original, top, bottom) } else { 0 }
-
-  unfold total_down_to(source, original, upper)
-  unfold total_down_to(source, original, lower)
 }
 
 // A change may be huge if its layer has many pieces, but only two such layers reach a source layer:

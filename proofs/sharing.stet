@@ -69,15 +69,7 @@ proof fn more_fill_up(lower: Level, higher: Level, pieces: [Space]) {
   claim higher.open(pieces) >= 0
   claim if higher.open(pieces) == 0 { higher.filled(pieces) == pieces.sum(piece => piece.room) }
 
-  if pieces.size > 0 {
-    more_fill_up(lower, higher, pieces[..pieces.size - 1])
-    stays_full(lower, higher, pieces[pieces.size - 1])
-  }
-}
-
-proof fn stays_full(lower: Level, higher: Level, piece: Space) {
-  require lower.is_within(higher)
-  claim if lower.is_past(piece) { higher.is_past(piece) }
+  if pieces.size > 0 { more_fill_up(lower, higher, pieces[..pieces.size - 1]) }
 }
 
 // A room is a whole number, so a share that's within it still is once its totals are rounded.
