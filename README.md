@@ -23,6 +23,7 @@ fn main() {
 | `Plan(source, target)` | Works out the overlaps and reciprocals for one direction. |
 | `plan.convert(amounts)` | Returns the target's `amounts` and a `report`. It fails with `:wrong_size(layers, given)`, or with `:overflow(layer)` if a new layer's amount doesn't fit in an Int. |
 | `plan.convert_into(amounts, edit out)` | The same, into your own buffer, which must have a place for each target layer. It returns the report. An overflow leaves the buffer partly written. |
+| `plan.bring_back(original, revised)` | Takes the source's original amounts and the target's revised ones, and returns the source's new `amounts` and a `report`. It fails with a `BringBackError`: `:wrong_size(layers, given)`, for the original first, or `:overflow(layer)` for the first new source layer that doesn't fit in an Int. |
 | `report.above`, `report.below` | The gap at each end: `none`, `:left_out(depths, amount)` where only the source reaches, or `:unfilled(depths)` where only the target does. Unfilled depths get nothing. |
 | `report.is_covered()`, `report.left_out()` | Whether there are no gaps, and the total that was left out, as an i128. |
 
@@ -35,12 +36,54 @@ Depths and amounts may be any Ints, in any units. demo/main.stet is a longer exa
 
 The total is kept, but detail isn't: each conversion between mismatched grids blurs a profile a little, and thousands of round trips can mix it completely.
 
-Rounding moves a layer by less than one unit in each conversion, but **those ripples can add up** to a peak or a dip if you keep converting the result. That's worst where the boundaries barely move, since little is blurred. In trials, layers drifted by up to a quarter of a unit for each unit of their thickness. So choose a unit of amount that's small beside what one unit of depth holds, and convert from the original profile where you can.
+Rounding moves a layer by less than one unit in each conversion, but **those ripples can add up** to a peak or a dip if you keep converting the result. That's worst where the boundaries barely move, since little is blurred. In trials, layers drifted by up to a quarter of a unit for each unit of their thickness. So choose a unit of amount that's small beside what one unit of depth holds, and convert from the original profile where you can, or use `bring_back`.
 
 model.stet states those steps in integers of any size. A plan picks one of three methods to get its answers:
 - **Identical** grids are copied.
 - A **narrow** plan (narrow/) works on eight layers at a time, in floats, within ranges where those are exact. It takes grids that both have at least 8 layers, if the source's depths are within ±2^53 and none of its layers is thicker than 2^24. If an amount times the thickest layer, or times the number of layers, nears 2^49, that profile is converted in 128-bit integers instead.
 - A **wide** plan (wide.stet) takes all other grids, and uses the 256-bit products.
+
+## Bringing back a model's change
+Converting a profile to a model's grid and back blurs it, even if the model does nothing. `bring_back` returns just what the model changed, so a station can keep its profile on the instruments' grid:
+
+```stet
+import fjord/regrid { Grid, Plan }
+
+fn main() {
+  // The one plan serves both directions.
+  to_model = Plan(Grid([0, 10, 20, 30]), Grid([0, 15, 30]))
+  var profile: List<Int> = [100, 200, 300]
+  for step in 0..100 {
+    var in_model = to_model.convert(profile).amounts
+
+    // This model moves 30 units up a layer in its first step, and then does nothing.
+    if step == 0 {
+      in_model[0] += 30
+      in_model[1] -= 30
+    }
+
+    back = to_model.bring_back(profile, in_model)
+    if not back.report.is_covered() { Console.print("{back.report}") }
+    profile = back.amounts
+  }
+
+  Console.print("{profile}")  // [120, 200, 280]
+}
+```
+
+**Detail within a target layer survives, even if the model mixes that water.** The model only sees each layer's total, and only a change in that comes back.
+
+**Converting the result needn't give exactly the revised amounts,** since its slopes are fitted afresh. With the grids and first profile above, revised amounts of [300, 300] come back as [175, 200, 225], which converts to [272, 328].
+
+1. A target layer's *change* is its revised amount, less what converting the original gives it.
+2. The target's boundaries cut the source's layers into *pieces*. Each starts with what converting the original to a grid of all the pieces gives it.
+3. The *range* runs from the lowest to the highest concentration, among all original layers and the revised layers that have pieces. A revised layer counts as only as thick as its pieces.
+4. A piece's *ceiling* is its thickness times the highest concentration, rounded up. Its *floor* is its thickness times the lowest, rounded down.
+5. Each target layer's whole change is shared among its pieces by thickness. A piece stops at its ceiling or its floor, and the others share the rest in the same way.
+6. The shares' running totals, from that layer's top, are rounded to the nearest unit, halves away from zero. The rounded shares are their differences.
+7. Each source layer gets its original amount, plus its pieces' shares.
+
+If the grids cover different depths, a partly covered target layer's whole change goes to its pieces, and depths that only the source covers keep what they held. The report is that of a conversion from target to source, except that the amount left out at each end is the revised total of the layers there that have no pieces.
 
 ## What's proved
 These hold for all grids and amounts, with every kind of plan, and for both `convert` and `convert_into`, whatever the buffer held before. The claims are in regrid.stet and grid.stet.
@@ -57,6 +100,13 @@ These are proved of each conversion by itself, unless the plan is narrow. Most r
 - **No slope makes a peak or a dip,** before rounding. From one layer's middle to the next one's, the sloped profile only moves the way that the source does (laws/peaks.stet).
 - **No concentration leaves the source's range,** by as much as one unit of amount, in a new layer that the source covers (laws/range.stet).
 
+These hold of `bring_back`, for all grids and amounts, with every kind of plan. They measure a change from model.stet's exact conversion. That a narrow plan's `convert` gives just that is only tested.
+- **A source layer that overlaps no changed target layer comes back as it was.** If nothing changed, the call succeeds and returns the original.
+- **The new total, plus what's left out, is the original total plus all of the changes.**
+- **If no original or revised amount is negative, no new amount is,** in a layer or in the report.
+- **The report is right.** It names the depths that a conversion from target to source would, and leaves out just the revised totals of the layers that have no pieces.
+- **There are only two refusals.** `:wrong_size` has the true counts, of the original if both are wrong. `:overflow` names the first new amount that doesn't fit in an Int, as worked out in 128 bits. Nothing wraps, panics or runs forever, unless memory runs out.
+
 ### Where the proofs stop
 The prover can't follow a float's exact products or its bits, so nothing is proved about the values that a narrow plan's floats work out. What's proved is the code around them. It works out the profile's total and the report in integers, and takes each layer as a difference of two integer totals. Two things are checked on every call: that the last total is the exact one, and that no amount is negative unless one of the source's was. If either failed, the profile would be converted in 128-bit integers, which is proved to give the model's answers. So a fault in the floats could put units in the wrong layer, even one that the source doesn't reach, but couldn't lose one or make an amount negative.
 
@@ -67,6 +117,8 @@ The prover can't follow a float's exact products or its bits, so nothing is prov
 - That the floats answer ordinary profiles themselves, and don't leave them to the slower integers.
 - The built vector code, with AVX-512 and without. The scripts in test/ compare it with the wide plan on up to a million layers, and at the floats' limits on thickness, depth, amount and tilt.
 - That one conversion's rounded amounts have no more peaks and dips than its source, beyond a ripple of one unit, between grids that cover the same depths.
+- That `bring_back` gives each source layer just the amount that the seven steps do. It's compared unit for unit with a plain version in exact rationals (tests/plain.tests).
+- That `bring_back` takes seconds at most for a million layers (test/million.stet).
 - The text of a report or an error.
 
 ## Speed
@@ -88,3 +140,5 @@ bench/main.stet gave these:
 | A million to a million | 9 ms | 3.6 ms |
 
 Besides its grids, a narrow plan takes up to about 90 bytes for each layer of the coarser grid, and 40 for each of the finer. A wide one takes about 180 for each target layer.
+
+`bring_back` works in integers, and cuts its pieces on each call, so it adds nothing to making a plan. It takes about 15 µs for 200 source layers and 80 target ones. A million source layers take about 0.2 s under one target layer, even if most reach their limits, and about 0.5 s under a million.

@@ -108,6 +108,22 @@ test "detail within a target layer survives, and may not convert to what was rev
   expect plan.convert([175, 200, 225]).amounts == [272, 328]
 }
 
+// This is the example in README.md.
+test "a station's loop keeps the model's one change, and blurs nothing" {
+  to_model = Plan(Grid([0, 10, 20, 30]), Grid([0, 15, 30]))
+  var profile: List<Int> = [100, 200, 300]
+  for step in 0..100 {
+    var in_model = to_model.convert(profile).amounts
+    if step == 0 {
+      in_model[0] += 30
+      in_model[1] -= 30
+    }
+
+    profile = to_model.bring_back(profile, in_model).amounts
+    expect profile == [120, 200, 280]
+  }
+}
+
 expect "{BringBackError.wrong_size(1, 3)}" == "the grid has 1 layer, but the profile has 3"
 
 expect "{BringBackError.overflow(4)}"
