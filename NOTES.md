@@ -1,7 +1,7 @@
 # Notes
 
 ## Open questions
-None.
+1. **Where should a change go when holding leaves no room for it?** All of a target layer's pieces may be held, or the others may all stop at their ceilings or floors. For now the rest is left out, and the report lists it as *unplaced*, by target layer, with a loss as a negative amount. In the README's example, with layer 1 held, revised [188, 442] gives [100, 200, 300] and leaves 30 unplaced. So the new profile alone may lack salt that the model added, or keep salt that it took, even if the grids cover the same depths. Refusing the call would break rule 11, giving it to a held layer rule 12, and giving it to another target layer's pieces rule 14. Passing the ceilings and floors isn't what was asked, could break rule 10, and is no help if every piece is held.
 
 ## Rules that must always hold
 1. No salt is lost or made. Grids that cover the same depths hold exactly the same total, however often a profile is converted.
@@ -15,14 +15,17 @@ None.
 When a model's change is brought back to the source grid:
 
 8. A source layer that overlaps no changed target layer comes back exactly as it was. So if the model changes nothing, nothing changes, however often a station goes round.
-9. The new total, plus what's left out, is the original total plus all of the changes.
+9. The new total, plus what's left out, is the original total plus all of the changes. What's unplaced counts as left out.
 10. If no original or revised amount is negative, no new amount is.
-11. It's only refused if a profile has the wrong size, or a new source layer's amount doesn't fit in an Int. Nothing along the way wraps or causes a refusal, even if a plain conversion of the original would overflow.
+11. It's only refused if a profile or the list of what's held has the wrong size, or a new source layer's amount doesn't fit in an Int. Nothing along the way wraps or causes a refusal, even if a plain conversion of the original would overflow.
+12. A held layer comes back as it was.
+13. With no layer held, the amounts and the report are those of a call that can't hold any.
+14. Holding a layer makes no difference to another source layer, unless some target layer overlaps them both.
 
 ## Other rules
 - In a conversion, a total that lies halfway between two units rounds up. Rounding to even would turn a steady 1, 1, 1, 1 into 0, 2, 0, 2 on a staggered grid.
 - A target layer that the source only partly covers gets just that part's amount. Nothing is extrapolated.
-- Bringing back a million layers takes seconds at most, even when one target layer spans them all and most pieces reach their ceilings.
+- Bringing back a million layers takes seconds at most, even when one target layer spans them all and most pieces reach their ceilings, and whether or not some are held.
 
 The owner has settled these:
 - Rounding may add up over many conversions, and no fractions are carried between them. Take four layers that are 10,000 thick and hold 354,000 each, and move the middle boundary down by 1, down by 1 again, and back. After 1,000 such cycles they hold 354,000, 353,000, 355,000 and 354,000.
