@@ -74,6 +74,31 @@ Report is Shown {
   }
 }
 
+// A part of the change in this layer of the target, which its pieces had no room for. A loss is
+// negative.
+pub data Unplaced { layer: Size, amount: i128 }
+
+// What didn't come back while layers were held. `unplaced` is in order, from the top.
+pub data HeldReport { gaps: Report, unplaced: List<Unplaced> }
+
+// Whether there are no gaps, and nothing is unplaced.
+pub fn HeldReport.is_complete(self) -> Bool { @gaps.is_covered() and @unplaced.is_empty() }
+
+// All that the source had no place for. An unplaced gain and loss may cancel here.
+pub fn HeldReport.left_out(self) -> i128 { @gaps.left_out() + @unplaced.sum(part => part.amount) }
+
+Unplaced is Shown {
+  fn text(self) -> Text {
+    "had no room for a change of {@amount} in layer {@layer} of the target"
+  }
+}
+
+HeldReport is Shown {
+  fn text(self) -> Text {
+    (["{@gaps}"] + @unplaced.map(part => "{part}")).join(", and ")
+  }
+}
+
 // A depth is reported exactly when one grid covers it and the other doesn't.
 pub spec fn Report.names_gaps(self, source: Grid, target: Grid) -> Bool {
   every depth: Int {

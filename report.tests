@@ -24,3 +24,30 @@ test "the depths between grids that don't meet belong to neither" {
   expect "{report_of(deep, shallow, 0, 5)}"
     == "had nothing for depths 0 to 10, and left out 5 from depths 20 to 30"
 }
+
+test "a report of held layers adds what's unplaced to its gaps" {
+  report = HeldReport {
+    gaps: report_of(Grid([0, 10]), Grid([0, 7]), 0, 30),
+    unplaced: [Unplaced { layer: 1, amount: -4 }],
+  }
+
+  expect not report.is_complete() and report.left_out() == 26
+  expect "{report}"
+    == "left out 30 from depths 7 to 10, and had no room for a change of -4 in layer 1 of the target"
+}
+
+test "with nothing unplaced, it says just what its gaps do" {
+  gaps = report_of(Grid([0, 10]), Grid([0, each(7, 10, 12)]), 0, 30)
+  report = HeldReport { gaps, unplaced: [] }
+  expect report.is_complete() == gaps.is_covered() and report.left_out() == gaps.left_out()
+  expect "{report}" == "{gaps}"
+}
+
+test "an unplaced gain and loss don't hide each other" {
+  report = HeldReport {
+    gaps: report_of(Grid([0, 10]), Grid([0, 10]), 0, 0),
+    unplaced: [Unplaced { layer: 0, amount: 5 }, Unplaced { layer: 2, amount: -5 }],
+  }
+
+  expect not report.is_complete() and report.left_out() == 0
+}
