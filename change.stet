@@ -9,7 +9,8 @@ import ./limits { Limits, limits_of }
 import ./model { exact_amount, fits_in_int, size_of }
 import ./pass { ConvertError }
 import ./pieces { Piece, held_between, pieces_between }
-import ./sharing { Space, can_take, share_out }
+import ./report { Unplaced }
+import ./sharing { Space, can_take, excess, share_out }
 
 pub type BringBackError =
   | wrong_size(Int, Int)  // The number of layers, and the number of amounts that were given.
@@ -24,9 +25,10 @@ BringBackError is Shown {
   }
 }
 
-// The source's new amounts, and the revised totals of the target's layers that are wholly above and
-// below it. They're wide, since a gain in one of a layer's pieces may be undone in the next.
-pub data Changed { amounts: List<i128>, above: i128, below: i128 }
+// The source's new amounts, the revised totals of the target's layers that are wholly above and
+// below it, and the changes that had no room. The amounts are wide, since a gain in one of a
+// layer's pieces may be undone in the next.
+pub data Changed { amounts: List<i128>, above: i128, below: i128, unplaced: List<Unplaced> }
 
 // Every one of the target's layers that overlaps this layer of the source is as it was converted.
 pub spec fn is_untouched(
@@ -80,15 +82,19 @@ pub spec fn are_left_out(
   }
 }
 
-// Adds each target layer's change to the layers that its pieces are part of.
-pub fn apply(source: Grid, target: Grid, original: [Int], revised: [Int]) -> Changed {
+// Adds each target layer's change to the layers that its pieces are part of, unless they're held.
+pub fn apply(source: Grid, target: Grid, original: [Int], revised: [Int], held: [Bool]) -> Changed {
   require original.size == source.layer_count(), revised.size == target.layer_count()
+  require held.size == original.size
   claim result.amounts.size == original.size
   claim every layer, amount in result.amounts {
     if is_untouched(source, target, original, revised, layer) { amount == original[layer] }
   }
 
-  claim result.amounts.sum() + result.above + result.below
+  claim result.amounts.sum()
+      + result.above
+      + result.below
+      + result.unplaced.sum(part => part.amount)
     == original.sum()
       + revised.sum()
       - held_between(source, original, target.top(), target.bottom())
@@ -106,6 +112,7 @@ pub fn apply(source: Grid, target: Grid, original: [Int], revised: [Int]) -> Cha
   spec has_no_negative = is_nonnegative(original) and is_nonnegative(revised)
   limits = limits_of(source, target, original, revised)
   var amounts = original.map(amount => i128(amount)), above: i128 = 0, below: i128 = 0
+  var unplaced = List<Unplaced>()
   proof starts_whole(source, original, amounts, target.top())
   for layer, amount in revised {
     spec reached = target.boundaries[layer]
@@ -117,7 +124,7 @@ pub fn apply(source: Grid, target: Grid, original: [Int], revised: [Int]) -> Cha
       if is_untouched(source, target, original, revised[..layer], i) { amounts[i] == original[i] }
     }
 
-    invariant amounts.sum() + above + below
+    invariant amounts.sum() + above + below + unplaced.sum(part => part.amount)
       == original.sum()
         + revised[..layer].sum()
         - held_between(source, original, target.top(), reached)
@@ -141,7 +148,8 @@ pub fn apply(source: Grid, target: Grid, original: [Int], revised: [Int]) -> Cha
     bottom = min(target.boundaries[layer + 1], source.bottom())
     proof only_overlap_counts(source, original, reached, target.boundaries[layer + 1])
     if top < bottom {
-      add_change(source, original, top, bottom, amount, limits, edit amounts)
+      rest = add_change(source, original, held, top, bottom, amount, limits, edit amounts)
+      if rest != 0 { unplaced.push(Unplaced { layer, amount: rest }) }
     } else if bottom <= source.top() {
       above += amount
     } else {
@@ -150,26 +158,29 @@ pub fn apply(source: Grid, target: Grid, original: [Int], revised: [Int]) -> Cha
   }
 
   proof ends_nonnegative(source, original, amounts, target.bottom())
-  Changed { amounts, above, below }
+  Changed { amounts, above, below, unplaced }
 }
 
-// Adds the change in one target layer, whose pieces run from `top` to `bottom`.
+// Adds the change in one target layer, whose pieces run from `top` to `bottom`. Returns the part
+// that they have no room for.
 fn add_change(
   source: Grid,
   original: [Int],
+  held: [Bool],
   top: Int,
   bottom: Int,
   revised: Int,
   limits: Limits,
   edit amounts: [i128],
-) {
+) -> i128 {
   require original.size == source.layer_count(), amounts.size == original.size
+  require held.size == original.size
   require source.top() <= top < bottom <= source.bottom()
   proved require limits.admits_all(source, original) and limits.admits(revised, bottom - top)
   proved require every amount in amounts { size_of(amount) <= 1 << 124 }
 
   spec change = revised - held_between(source, original, top, bottom)
-  claim amounts.sum() == (old amounts).sum() + change
+  claim amounts.sum() + result == (old amounts).sum() + change
   claim every i, amount in amounts {
     size_of(amount - (old amounts)[i])
       <= if overlaps(source, i, top, bottom) { size_of(change) } else { 0 }
@@ -187,7 +198,7 @@ fn add_change(
 
   pieces = pieces_between(source, original, top, bottom)
   proof pieces_are_within(source, original, top, bottom, pieces, limits)
-  shares = shares_of_change(pieces, revised, limits)
+  (shares, rest) = shares_of_change(pieces, held, revised, limits)
   proof change_is_bounded(source, original, top, bottom, pieces)
   for at, share in shares {
     invariant amounts.sum() == (old amounts).sum() + shares[..at].sum()
@@ -210,36 +221,52 @@ fn add_change(
       prove (old amounts)[i] >= held_below(source, original, i, top)
     }
   }
+
+  rest
 }
 
-// Takes one target layer's pieces, and its revised amount. A loss is shared as a gain of the same
-// size would be, so its halves round away from zero too.
-fn shares_of_change(pieces: [Piece], revised: Int, limits: Limits) -> List<i128> {
+// Takes one target layer's pieces, and its revised amount. Returns their shares, and the rest of
+// the change. A loss is shared as a gain of the same size would be, so its halves round away from
+// zero too.
+fn shares_of_change(
+  pieces: [Piece],
+  held: [Bool],
+  revised: Int,
+  limits: Limits,
+) -> (List<i128>, i128) {
   proved require 0 < pieces.sum(piece => piece.thickness) <= u64.max_value()
   proved require limits.admits(revised, pieces.sum(piece => piece.thickness))
-  proved require every piece in pieces { starts_within(piece, limits) }
+  proved require every piece in pieces { piece.layer < held.size and starts_within(piece, limits) }
 
   spec whole = revised - pieces.sum(piece => piece.start)
-  claim result.size == pieces.size and result.sum() == whole
-  claim every share in result { size_of(share) <= size_of(whole) }
+  claim result.0.size == pieces.size and result.0.sum() + result.1 == whole
+  claim every share in result.0 { size_of(share) <= size_of(whole) }
   claim if limits.lowest.amount >= 0 {
-    every at, share in result { pieces[at].start + share >= 0 }
+    every at, share in result.0 { pieces[at].start + share >= 0 }
   }
 
   change = revised - pieces.sum(piece => i128(piece.start))
-  spaces = pieces.map(piece => space_in(piece, limits, change > 0))
-  proof have_room(pieces, spaces, limits, change > 0)
-  proof room_suffices(pieces, spaces, limits, revised)
-  sizes = share_out(change.abs(), spaces)
+  spaces = pieces.map(piece => space_in(piece, held[piece.layer], limits, change > 0))
+  proof if pieces.all(piece => not held[piece.layer]) {
+    have_room(pieces, spaces, limits, change > 0)
+    room_suffices(pieces, spaces, limits, revised)
+  }
+
+  rest = excess(change.abs(), spaces)
+  sizes = share_out(change.abs() - rest, spaces)
   prove every size in sizes { 0 <= size <= size_of(change) }
-  if change > 0 { sizes } else { sizes.map(size => -size) }
+  if change > 0 { (sizes, rest) } else { (sizes.map(size => -size), -rest) }
 }
 
-fn space_in(piece: Piece, limits: Limits, is_gain: Bool) -> Space {
+// A held piece has no room, so it's full from the start and the others share the change.
+fn space_in(piece: Piece, is_held: Bool, limits: Limits, is_gain: Bool) -> Space {
   proved require starts_within(piece, limits)
-  claim is_space_in(result, piece, limits, is_gain)
+  claim result.thickness == piece.thickness
+  claim if is_held { result.room == 0 } else { is_space_in(result, piece, limits, is_gain) }
 
-  room = if is_gain {
+  room = if is_held {
+    0
+  } else if is_gain {
     limits.ceiling(piece.thickness) - piece.start
   } else {
     piece.start - limits.floor(piece.thickness)

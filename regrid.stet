@@ -22,10 +22,13 @@ pub type GridError = grid.GridError
 pub type ConvertError = pass.ConvertError
 pub type BringBackError = change.BringBackError
 pub type Report = report.Report
+pub type HeldReport = report.HeldReport
+pub type Unplaced = report.Unplaced
 pub type Gap = report.Gap
 pub type Depths = report.Depths
 
 pub data Converted { amounts: List<Int>, report: Report }
+pub data BroughtBack { amounts: List<Int>, report: HeldReport }
 
 // The part of a conversion that depends only on the two grids.
 pub type Plan { pub readonly source: Grid, pub readonly target: Grid, method: Method }
@@ -148,13 +151,22 @@ pub fn Plan.bring_back(self, original: [Int], revised: [Int]) -> Converted fails
   claim never panics
   claim terminates
 
+  back = @bring_back_holding(original, revised, List.filled(@source.layer_count(), false))
+  Converted { amounts: back.amounts, report: back.report.gaps }
+}
+
+// Like bring_back, but each of the source's layers that's `held` comes back as it was. A change
+// that the others have no room for is left out, and is in the report.
+pub fn Plan.bring_back_holding(self, original: [Int], revised: [Int], held: [Bool]) -> BroughtBack
+    fails BringBackError {
   if original.size != @source.layer_count() {
     fail :wrong_size(@source.layer_count(), original.size)
   }
 
   if revised.size != @target.layer_count() { fail :wrong_size(@target.layer_count(), revised.size) }
+  if held.size != @source.layer_count() { fail :wrong_size(@source.layer_count(), held.size) }
 
-  changed = change.apply(@source, @target, original, revised)
+  changed = change.apply(@source, @target, original, revised, held)
   var amounts = List<Int>()
   for layer, amount in changed.amounts {
     invariant amounts.size == layer and every i in 0..layer { amounts[i] == changed.amounts[i] }
@@ -162,7 +174,8 @@ pub fn Plan.bring_back(self, original: [Int], revised: [Int]) -> Converted fails
     amounts.push(Int.of(amount) else fail :overflow(layer))
   }
 
-  Converted { amounts, report: report_of(@target, @source, changed.above, changed.below) }
+  gaps = report_of(@target, @source, changed.above, changed.below)
+  BroughtBack { amounts, report: HeldReport { gaps, unplaced: changed.unplaced } }
 }
 
 // Every unit is either in the target or in the report, and between grids that cover the same depths
@@ -250,6 +263,6 @@ pub spec fn Plan.deserves_back(
     return error is :wrong_size(layers, given) and layers == to and given == revised.size
   }
 
-  amounts = change.apply(@source, @target, original, revised).amounts
+  amounts = change.apply(@source, @target, original, revised, List.filled(from, false)).amounts
   error is :overflow(layer) and amounts.find_where(amount => not fits_in_int(amount)) == layer
 }

@@ -15,6 +15,20 @@ pub spec fn can_take(pieces: [Space], amount: Int) -> Bool {
     and 0 <= amount <= pieces.sum(piece => piece.room)
 }
 
+// Returns what's left of an amount once all of the pieces are full. Their rooms may not add up to
+// an i128.
+pub fn excess(amount: i128, pieces: [Space]) -> i128 {
+  require amount >= 0
+
+  var rest = amount
+  for piece in pieces {
+    if rest <= piece.room { return 0 }
+    rest -= piece.room
+  }
+
+  rest
+}
+
 // Returns each piece's share.
 pub fn share_out(amount: i128, pieces: [Space]) -> List<i128> {
   proved require can_take(pieces, amount)

@@ -27,3 +27,9 @@ test "products may be wider than 128 bits" {
   expect shares(3 * large, [(thick, i128.max_value()), (thick, large - 1), (thick, large)])
     == [large + 1, large - 1, large]
 }
+
+test "the excess is what no piece has room for" {
+  pieces = [Space { thickness: 1, room: 4 }, Space { thickness: 9, room: 0 }]
+  expect [0, 3, 4, 5, 9].map(amount => excess(amount, pieces)) == [0, 0, 0, 1, 5]
+  expect excess(i128.max_value(), [Space { thickness: 1, room: i128.max_value() - 1 }; 3]) == 0
+}

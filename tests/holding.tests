@@ -1,0 +1,110 @@
+// Examples of bringing back a change while some layers are held.
+
+import regrid { BroughtBack, Depths, Grid, HeldReport, Plan, Report, Unplaced }
+
+const least = Int.min_value()
+const most = Int.max_value()
+
+// Takes the numbers of the layers to hold.
+fn hold(layers: [Int], plan: Plan, original: [Int], revised: [Int]) -> BroughtBack {
+  plan.bring_back_holding(original, revised, List.filled_by(original.size, i => layers.has(i)))
+}
+
+// [100, 200, 300] converts to [188, 412], and its pieces start with 100, 88, 112 and 300.
+fn halves() -> Plan { Plan(Grid([0, 10, 20, 30]), Grid([0, 15, 30])) }
+
+fn from_halves(layers: [Int], revised: [Int]) -> BroughtBack {
+  hold(layers, halves(), [100, 200, 300], revised)
+}
+
+// An answer with no gaps, and with these amounts unplaced in these target layers.
+fn leaving(amounts: [Int], unplaced: [(Size, i128)]) -> BroughtBack {
+  report = HeldReport {
+    gaps: Report { above: none, below: none },
+    unplaced: unplaced.map(((layer, amount)) => Unplaced { layer, amount }),
+  }
+
+  BroughtBack { amounts, report }
+}
+
+fn complete(amounts: [Int]) -> BroughtBack { leaving(amounts, []) }
+
+test "with no layer held, a change is shared as usual" {
+  expect from_halves([], [218, 382]) == complete([120, 200, 280])
+}
+
+test "a held layer's share goes to the other pieces" {
+  expect from_halves([1], [218, 382]) == complete([130, 200, 270])
+  expect from_halves([0], [218, 382]) == complete([100, 220, 280])
+  expect from_halves([2], [218, 382]) == complete([120, 180, 300])
+  expect from_halves([0, 2], [218, 402]) == complete([100, 220, 300])
+}
+
+test "the others stop at their limits, which a held layer may set" {
+  plan = Plan(Grid([0, 10, 20, 30, 40]), Grid([0, 40]))
+  original = [100, 290, 200, 300]
+  expect hold([0], plan, original, [950]) == complete([100, 300, 250, 300])
+  expect hold([3], plan, original, [950]) == complete([125, 300, 225, 300])
+  expect hold([1], plan, original, [830]) == complete([100, 290, 170, 270])
+}
+
+test "running totals are rounded across a held layer" {
+  plan = Plan(Grid([0, 1, 2, 3, 4, 5]), Grid([0, 1, 4, 5]))
+  original = [10, 20, 30, 40, 50]
+  expect hold([2], plan, original, [10, 93, 50]) == complete([10, 22, 30, 41, 50])
+  expect hold([2], plan, original, [10, 87, 50]) == complete([10, 18, 30, 39, 50])
+}
+
+test "the gaps are reported as usual" {
+  plan = Plan(Grid([0, 10, 20, 30]), Grid([5, 25, 40, 50]))
+  gaps = Report {
+    above: :unfilled(Depths { top: 0, bottom: 5 }),
+    below: :left_out(Depths { top: 30, bottom: 50 }, 7),
+  }
+
+  expect hold([1], plan, [100, 200, 300], [420, 150, 7])
+    == BroughtBack { amounts: [120, 200, 300], report: HeldReport { gaps, unplaced: [] } }
+}
+
+test "there has to be a yes or no for each layer, which is checked after both profiles" {
+  plan = halves()
+  original = [100, 200, 300]
+  expect plan.bring_back_holding(original, [218, 382], [false, true]) fails :wrong_size(3, 2)
+  expect plan.bring_back_holding(original, [218, 382], []) fails :wrong_size(3, 0)
+  expect plan.bring_back_holding(original, [218, 382], [false; 4]) fails :wrong_size(3, 4)
+  expect plan.bring_back_holding(original, [218], [false, true]) fails :wrong_size(2, 1)
+  expect plan.bring_back_holding([100], [218], [false, true]) fails :wrong_size(3, 1)
+}
+
+test "if all of a layer's pieces are held, its whole change is unplaced" {
+  expect from_halves([0, 1], [218, 382]) == leaving([100, 200, 270], [(0, 30)])
+  expect from_halves([0, 1, 2], [218, 382]) == leaving([100, 200, 300], [(0, 30), (1, -30)])
+  expect from_halves([0, 1, 2], [188, 412]) == complete([100, 200, 300])
+}
+
+test "a gain that's left once the others reach their ceilings is unplaced" {
+  expect from_halves([1], [188, 442]) == leaving([100, 200, 300], [(1, 30)])
+  expect from_halves([0], [250, 412]) == complete([100, 262, 300])
+  expect from_halves([0], [251, 412]) == leaving([100, 262, 300], [(0, 1)])
+}
+
+test "a loss that's left once the others reach their floors is unplaced, and none goes negative" {
+  expect from_halves([0], [150, 412]) == complete([100, 162, 300])
+  expect from_halves([1], [0, 412]) == leaving([0, 200, 300], [(0, -88)])
+}
+
+test "a held layer counts toward its target layer's thickness" {
+  // The revised 480 is 32 for each unit of depth, and not 48.
+  expect from_halves([1], [188, 480]) == leaving([100, 200, 320], [(1, 48)])
+}
+
+test "what's unplaced needn't fit in an Int" {
+  back = hold([0, 1], Plan(Grid([0, 1, 2]), Grid([0, 2])), [most, most], [least])
+  expect back == leaving([most, most], [(0, least - 2 * i128(most))])
+}
+
+test "only a layer that isn't held can overflow" {
+  plan = Plan(Grid([0, 2, 3]), Grid([0, 1, 2, 3]))
+  expect hold([1], plan, [most, 0], [most, 1, 0]) fails :overflow(0)
+  expect hold([0], plan, [most, 0], [most, 1, 0]).amounts == [most, 0]
+}
