@@ -60,3 +60,54 @@ test "no loss makes an amount negative" (seed: u64) {
     expect every amount in amounts { amount >= 0 }
   }
 }
+
+test "with no layer held, the amounts and the report are bring_back's" (seed: u64) {
+  var rng = random.new(seed)
+  (plan, original) = long_case(edit rng)
+  revised = revise(edit rng, plan.convert(original).amounts)
+  usual = plan.bring_back(original, revised)
+  back = plan.bring_back_holding(original, revised, original.map(_ => false))
+  expect back.amounts == usual.amounts
+  expect back.report.gaps == usual.report and back.report.unplaced.is_empty()
+}
+
+test "held layers come back as they were, and every change is placed or reported" (seed: u64) {
+  var rng = random.new(seed)
+  (plan, original) = long_case(edit rng)
+  converted = plan.convert(original).amounts
+  revised = revise(edit rng, converted)
+  held = samples.held(edit rng, original.size)
+  back = plan.bring_back_holding(original, revised, held)
+  expect every at, amount in back.amounts { not held[at] or amount == original[at] }
+  expect back.amounts.sum() + back.report.left_out()
+    == original.sum() + revised.sum() - converted.sum()
+}
+
+test "holding a layer only matters to those that share a target layer with it" (seed: u64) {
+  var rng = random.new(seed)
+  (plan, original) = long_case(edit rng)
+  revised = revise(edit rng, plan.convert(original).amounts)
+  (source, target) = (plan.source.boundaries, plan.target.boundaries)
+  var held = samples.held(edit rng, original.size)
+  before = plan.bring_back_holding(original, revised, held).amounts
+  layer = rng.below(original.size)
+  held[layer] = not held[layer]
+  for at, amount in plan.bring_back_holding(original, revised, held).amounts {
+    if amount == before[at] { continue }
+    expect any i in 0..revised.size {
+      [at, layer].all(either => target[i] < source[either + 1] and source[either] < target[i + 1])
+    }
+  }
+}
+
+test "no loss makes an amount negative, as sensors come and go" (seed: u64) {
+  var rng = random.new(seed)
+  (plan, drawn) = long_case(edit rng)
+  var amounts = drawn.map(amount => amount.abs() >> rng.below(50))
+  for _ in 0..5 {
+    revised = plan.convert(amounts).amounts.map(amount => amount >> (rng.below(3) * rng.below(30)))
+    amounts =
+      plan.bring_back_holding(amounts, revised, samples.held(edit rng, amounts.size)).amounts
+    expect every amount in amounts { amount >= 0 }
+  }
+}

@@ -1,7 +1,7 @@
 // Compares the package with the plain version, unit for unit.
 
 import random
-import regrid { Gap, Grid, Plan }
+import regrid { Gap, Grid, Plan, Unplaced }
 import ./plain
 import ./samples
 
@@ -111,9 +111,28 @@ fn compare_back(source: [Int], target: [Int], original: [Int], revised: [Int]) {
   expect amount_in(back.report.below) == expected.below
 }
 
+fn compare_holding(source: [Int], target: [Int], original: [Int], revised: [Int], held: [Bool]) {
+  (expected, rests) = plain.bring_back_holding(source, target, original, revised, held)
+  plan = Plan(Grid(source), Grid(target))
+  if expected.amounts.find_where(amount => Int.of(amount) is none) is some(layer) {
+    expect plan.bring_back_holding(original, revised, held) fails :overflow(found)
+      and found == layer
+    return
+  }
+
+  back = plan.bring_back_holding(original, revised, held)
+  unplaced = List.filled_by(rests.size, layer => Unplaced { layer, amount: rests[layer] })
+  expect back.amounts.map(amount => i128(amount)) == expected.amounts
+  expect amount_in(back.report.gaps.above) == expected.above
+  expect amount_in(back.report.gaps.below) == expected.below
+  expect back.report.unplaced == unplaced.filter(part => part.amount != 0)
+}
+
 fn compare_revision(edit rng: random.Rng, source: [Int], target: [Int], original: [Int]) {
   converted = plain.convert(source, target, original).amounts
-  compare_back(source, target, original, samples.revision(edit rng, converted))
+  revised = samples.revision(edit rng, converted)
+  compare_back(source, target, original, revised)
+  compare_holding(source, target, original, revised, samples.held(edit rng, original.size))
 }
 
 test "a change of any size comes back exactly" (seed: u64) {
@@ -150,4 +169,34 @@ test "a change comes back exactly between long grids" (seed: u64) {
   var rng = random.new(seed)
   (source, target, original) = samples.long_case(edit rng, rng.between(7, 26), rng.between(1, 12))
   compare_revision(edit rng, source, target, original)
+}
+
+test "an extreme change comes back exactly past held layers" (
+  from: [(Int, Int, Bool); 5],
+  to: [(Int, Int); 4],
+) {
+  source = Set.of(from.map(layer => layer.0)).keys().sorted()
+  target = Set.of(to.map(layer => layer.0)).keys().sorted()
+  if source.size < 2 or target.size < 2 { return }
+  layers = from[..source.size - 1]
+  revised = to[..target.size - 1].map(layer => layer.1)
+  compare_holding(
+    source,
+    target,
+    layers.map(layer => layer.1),
+    revised,
+    layers.map(layer => layer.2),
+  )
+}
+
+test "a small change comes back exactly, whichever layers are held" {
+  target = each([0, 7], [-1, 5, 8])
+  sign = each(1, -1)
+  choice = each(0..16)
+  held = List.filled_by(4, i => (choice >> i) % 2 == 1)
+  original = [2, 1, 3, 4].map(amount => sign * amount)
+  for amount in -2..18 {
+    revised = [sign * amount, sign * 5][..target.size - 1]
+    compare_holding([0, 1, 3, 4, 7], target, original, revised, held)
+  }
 }

@@ -109,6 +109,17 @@ expect convert([0, 4, 8, 12], [2, 5, 6, 7, 10], [64, 128, 192])
 
 // Brings back a change, by the seven steps in README.md. The new amounts are the source's.
 pub fn bring_back(source: [Int], target: [Int], original: [Int], revised: [Int]) -> Answer {
+  bring_back_holding(source, target, original, revised, original.map(_ => false)).0
+}
+
+// Also returns what's unplaced in each of the target's layers.
+pub fn bring_back_holding(
+  source: [Int],
+  target: [Int],
+  original: [Int],
+  revised: [Int],
+  held: [Bool],
+) -> (Answer, List<i128>) {
   converted = convert(source, target, original).amounts
   cuts = Set.of(source + target).keys().sorted().filter(depth => spans(source, depth, depth))
   starts = convert(source, cuts, original).amounts
@@ -129,6 +140,7 @@ pub fn bring_back(source: [Int], target: [Int], original: [Int], revised: [Int])
 
   concentrations.sort_with((a, b) => a.minus(b).sign() < 0)
   var answer = Answer { above: 0, amounts: original.map(amount => i128(amount)), below: 0 }
+  var unplaced = List.filled(revised.size, i128(0))
   for layer, amount in revised {
     own = pieces_in(pieces, target, layer)
     if own.is_empty() {
@@ -138,15 +150,21 @@ pub fn bring_back(source: [Int], target: [Int], original: [Int], revised: [Int])
 
     change = amount - converted[layer]
     limit = if change > 0 { concentrations[concentrations.size - 1] } else { concentrations[0] }
+    free = own.filter(piece => not held[home_of(piece, source)])
     var total = whole(0)
-    for at, share in exact_shares(own, change, limit) {
-      home = source.find_last_where(depth => depth <= own[at].top) else panic("it's in the source")
-      answer.amounts[home] += total.plus(share).nearest() - total.nearest()
+    for at, share in exact_shares(free, change, limit) {
+      answer.amounts[home_of(free[at], source)] += total.plus(share).nearest() - total.nearest()
       total = total.plus(share)
     }
+
+    unplaced[layer] = change - total.nearest()
   }
 
-  answer
+  (answer, unplaced)
+}
+
+fn home_of(piece: Layer, source: [Int]) -> Int {
+  source.find_last_where(depth => depth <= piece.top) else panic("it's in the source")
 }
 
 fn spans(boundaries: [Int], top: Int, bottom: Int) -> Bool {
@@ -187,3 +205,11 @@ expect bring_back([0, 10, 20, 30], [5, 25, 40, 50], [100, 200, 300], [420, 160, 
 
 expect bring_back([0, 10, 20, 30], [0, 15, 30], [100, 200, 300], [158, 442]).amounts
   == [100, 200, 300]
+
+expect bring_back_holding(
+  [0, 10, 20, 30],
+  [0, 15, 30],
+  [100, 200, 300],
+  [218, 442],
+  [false, true, false],
+) == (Answer { above: 0, amounts: [130, 200, 300], below: 0 }, [0, 30])

@@ -131,3 +131,9 @@ pub fn revision(edit rng: Rng, converted: [i128]) -> List<Int> {
     Int(revised.clamp(Int.min_value(), Int.max_value()))
   })
 }
+
+// A yes or no for each layer. None may be held, or a few, or most, or all.
+pub fn held(edit rng: Rng, layers: Size) -> List<Bool> {
+  eighths = rng.below(9)
+  List.filled_by(layers, _ => rng.below(8) < eighths)
+}
