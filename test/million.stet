@@ -1,7 +1,7 @@
 // Brings back changes to a million layers, in the shapes that take longest.
 
 import random { Rng }
-import regrid { Grid, Plan }
+import regrid { BroughtBack, Grid, Plan }
 
 const layers = 1_000_000
 
@@ -17,10 +17,31 @@ fn grid_of(thicknesses: [Int]) -> Grid {
 fn timed(name: Str, plan: Plan, original: [Int], revised: [Int]) -> List<Int> {
   start = Clock.monotonic()
   amounts = plan.bring_back(original, revised).amounts
-  elapsed = Clock.monotonic() - start
+  check_time(name, Clock.monotonic() - start)
+  amounts
+}
+
+fn timed_holding(
+  name: Str,
+  plan: Plan,
+  original: [Int],
+  revised: [Int],
+  held: [Bool],
+) -> BroughtBack {
+  start = Clock.monotonic()
+  back = plan.bring_back_holding(original, revised, held)
+  check_time("{name}, with some held", Clock.monotonic() - start)
+  for at, amount in back.amounts {
+    if held[at] and amount != original[at] { panic("a held layer changed") }
+  }
+
+  if back.amounts.sum() + back.report.left_out() != revised.sum() { panic("the total is wrong") }
+  back
+}
+
+fn check_time(name: Str, elapsed: Duration) {
   Console.print("{name}: {elapsed.ms()} ms")
   if elapsed > time_limit { panic("it took too long") }
-  amounts
 }
 
 // One target layer spans them all, so the new amounts add up to its own.
@@ -53,6 +74,20 @@ fn many_rounds() {
   }
 }
 
+// Every third layer is held. Of the others, those with room for at most `level` fill up. If that's
+// all of them, `extra` more units have nowhere to go.
+fn fill_up_around_held(edit rng: Rng, level: Int, extra: Int) {
+  var rooms = List.filled_by(layers, i => i)
+  rng.shuffle(edit rooms)
+  original = rooms.map(room => layers - room)
+  held = List.filled_by(layers, i => i % 3 == 0)
+  expected =
+    List.filled_by(layers, i => original[i] + if held[i] { 0 } else { min(rooms[i], level) })
+  plan = Plan(grid_of(List.filled(layers, 3)), Grid([0, 3 * layers]))
+  back = timed_holding("Fill up to {level}", plan, original, [expected.sum() + extra], held)
+  if back.amounts != expected { panic("the wrong layers filled up") }
+}
+
 // The loss is about 2^82, and its products with the thicknesses pass 128 bits.
 fn huge_loss(edit rng: Rng) {
   thicknesses = List.filled_by(layers, _ => rng.between(1 << 42, 1 << 43))
@@ -72,6 +107,9 @@ fn staggered(edit rng: Rng, from: Size, thickest: Int) {
   if timed("{from} from {layers}", plan, original, revised).sum() != revised.sum() {
     panic("the total is wrong")
   }
+
+  held = List.filled_by(from, i => i % 3 != 0)
+  _ = timed_holding("{from} from {layers}", plan, original, revised, held)
 }
 
 fn main() {
@@ -82,4 +120,6 @@ fn main() {
   staggered(edit rng, layers, 1000)
   staggered(edit rng, layers, 1 << 43)
   staggered(edit rng, 3, 1 << 60)
+  fill_up_around_held(edit rng, layers - 1001, 0)
+  fill_up_around_held(edit rng, layers, 7)
 }
