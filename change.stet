@@ -54,6 +54,41 @@ spec fn overlaps(grid: Grid, layer: Int, top: Int, bottom: Int) -> Bool {
   top < grid.boundaries[layer + 1] and grid.boundaries[layer] < bottom
 }
 
+// Some layer that's held is at least partly between these depths.
+spec fn holds_any(source: Grid, held: [Bool], top: Int, bottom: Int) -> Bool {
+  require held.size == source.layer_count()
+
+  any layer in 0..held.size { held[layer] and overlaps(source, layer, top, bottom) }
+}
+
+// It has the sign of the whole, and is no larger.
+spec fn is_part_of(part: Int, whole: Int) -> Bool { 0 <= part <= whole or whole <= part <= 0 }
+
+// Each is some or all of the change in one target layer, which overlaps a held layer. They're in
+// order.
+pub spec fn are_unplaced(
+  source: Grid,
+  target: Grid,
+  original: [Int],
+  revised: [Int],
+  held: [Bool],
+  unplaced: [Unplaced],
+) -> Bool {
+  require original.size == source.layer_count(), revised.size <= target.layer_count()
+  require held.size == original.size
+
+  every at, part in unplaced {
+    part.layer < revised.size
+      and (at == 0 or unplaced[at - 1].layer < part.layer)
+      and part.amount != 0
+      and is_part_of(
+        part.amount,
+        revised[part.layer] - exact_amount(source, target, original, part.layer),
+      )
+      and holds_any(source, held, target.boundaries[part.layer], target.boundaries[part.layer + 1])
+  }
+}
+
 // Just this many of the grid's layers are wholly above a depth.
 spec fn has_above(grid: Grid, count: Int, depth: Int) -> Bool {
   0 <= count <= grid.layer_count()
@@ -88,7 +123,9 @@ pub fn apply(source: Grid, target: Grid, original: [Int], revised: [Int], held: 
   require held.size == original.size
   claim result.amounts.size == original.size
   claim every layer, amount in result.amounts {
-    if is_untouched(source, target, original, revised, layer) { amount == original[layer] }
+    if held[layer] or is_untouched(source, target, original, revised, layer) {
+      amount == original[layer]
+    }
   }
 
   claim result.amounts.sum()
@@ -103,6 +140,8 @@ pub fn apply(source: Grid, target: Grid, original: [Int], revised: [Int], held: 
   }
 
   claim are_left_out(source, target, revised, result.above, result.below)
+  claim are_unplaced(source, target, original, revised, held, result.unplaced)
+  claim result.unplaced.sum(part => size_of(part.amount)) <= 1 << 121
   claim target.top() < source.top() or result.above == 0
   claim target.bottom() > source.bottom() or result.below == 0
   claim size_of(result.above) + size_of(result.below) <= 1 << 119
@@ -123,6 +162,11 @@ pub fn apply(source: Grid, target: Grid, original: [Int], revised: [Int], held: 
     invariant every i in 0..original.size {
       if is_untouched(source, target, original, revised[..layer], i) { amounts[i] == original[i] }
     }
+
+    invariant every i in 0..original.size { not held[i] or amounts[i] == original[i] }
+    invariant are_unplaced(source, target, original, revised[..layer], held, unplaced)
+    invariant unplaced.sum(part => size_of(part.amount))
+      <= (2 * layer + boundaries_above(source, reached)) * (1 << 63)
 
     invariant amounts.sum() + above + below + unplaced.sum(part => part.amount)
       == original.sum()
@@ -147,6 +191,7 @@ pub fn apply(source: Grid, target: Grid, original: [Int], revised: [Int], held: 
     top = max(target.boundaries[layer], source.top())
     bottom = min(target.boundaries[layer + 1], source.bottom())
     proof only_overlap_counts(source, original, reached, target.boundaries[layer + 1])
+    proof more_are_above(source, reached, target.boundaries[layer + 1])
     if top < bottom {
       rest = add_change(source, original, held, top, bottom, amount, limits, edit amounts)
       if rest != 0 { unplaced.push(Unplaced { layer, amount: rest }) }
@@ -181,6 +226,10 @@ fn add_change(
 
   spec change = revised - held_between(source, original, top, bottom)
   claim amounts.sum() + result == (old amounts).sum() + change
+  claim is_part_of(result, change) and (result == 0 or holds_any(source, held, top, bottom))
+  claim size_of(change)
+    <= (2 + boundaries_above(source, bottom) - boundaries_above(source, top)) * (1 << 63)
+  claim every i, amount in amounts { not held[i] or amount == (old amounts)[i] }
   claim every i, amount in amounts {
     size_of(amount - (old amounts)[i])
       <= if overlaps(source, i, top, bottom) { size_of(change) } else { 0 }
@@ -200,6 +249,8 @@ fn add_change(
   proof pieces_are_within(source, original, top, bottom, pieces, limits)
   (shares, rest) = shares_of_change(pieces, held, revised, limits)
   proof change_is_bounded(source, original, top, bottom, pieces)
+  proof sum_bounds(pieces, piece => piece.start, Int.min_value(), Int.max_value())
+  prove pieces.size <= 1 + boundaries_above(source, bottom) - boundaries_above(source, top)
   for at, share in shares {
     invariant amounts.sum() == (old amounts).sum() + shares[..at].sum()
     invariant every i, amount in amounts {
@@ -219,6 +270,13 @@ fn add_change(
     prove every i, amount in amounts { amount >= held_below(source, original, i, bottom) } by {
       less_is_below(source, original, i, top, bottom)
       prove (old amounts)[i] >= held_below(source, original, i, top)
+      spec at = i - pieces[0].layer
+      if 0 <= at < pieces.size {
+        prove pieces[at].layer == i and pieces[at].is_between(source, original, top, bottom)
+        prove held_below(source, original, i, top)
+          == pieces[at].start + held_below(source, original, i, bottom)
+        prove pieces[at].start + shares[at] >= 0
+      }
     }
   }
 
@@ -241,6 +299,8 @@ fn shares_of_change(
   spec whole = revised - pieces.sum(piece => piece.start)
   claim result.0.size == pieces.size and result.0.sum() + result.1 == whole
   claim every share in result.0 { size_of(share) <= size_of(whole) }
+  claim every at, share in result.0 { not held[pieces[at].layer] or share == 0 }
+  claim is_part_of(result.1, whole) and (result.1 == 0 or pieces.any(piece => held[piece.layer]))
   claim if limits.lowest.amount >= 0 {
     every at, share in result.0 { pieces[at].start + share >= 0 }
   }
@@ -252,6 +312,7 @@ fn shares_of_change(
     room_suffices(pieces, spaces, limits, revised)
   }
 
+  proof sums_match(pieces, spaces)
   rest = excess(change.abs(), spaces)
   sizes = share_out(change.abs() - rest, spaces)
   prove every size in sizes { 0 <= size <= size_of(change) }

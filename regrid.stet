@@ -5,12 +5,12 @@
 
 pub module
 
-import ./change { are_left_out, is_untouched }
+import ./change { are_left_out, are_unplaced, is_untouched }
 import ./grid
 import ./laws/totals {
   exact_amounts_are_nonnegative, is_nonnegative, total_at_boundary, totals_never_fall,
 }
-import ./model { fits_in_int, is_exact, sum_is_bounded, total_down_to }
+import ./model { fits_in_int, is_exact, size_of, sum_is_bounded, total_down_to }
 import ./narrow/plan { NarrowPlan }
 import ./pass { Outside }
 import ./pieces { held_between }
@@ -159,6 +159,30 @@ pub fn Plan.bring_back(self, original: [Int], revised: [Int]) -> Converted fails
 // that the others have no room for is left out, and is in the report.
 pub fn Plan.bring_back_holding(self, original: [Int], revised: [Int], held: [Bool]) -> BroughtBack
     fails BringBackError {
+  claim if succeeds { keeps_held(original, held, result.amounts) }
+  claim if succeeds { @keeps_untouched(original, revised, result.amounts) }
+  claim if is_exact(@source, @target, original, revised) and held.size == original.size {
+    succeeds and result.amounts == original and result.report.unplaced.is_empty()
+  }
+
+  claim if succeeds {
+    @conserves_held_change(original, revised, result.amounts, result.report)
+  }
+
+  claim if succeeds { @reports_change(revised, result.report.gaps) }
+  claim if succeeds {
+    are_unplaced(@source, @target, original, revised, held, result.report.unplaced)
+  }
+
+  claim if succeeds and not held.has(true) { result.report.unplaced.is_empty() }
+  claim if succeeds and is_nonnegative(revised) {
+    keeps_sign(original, result.amounts, result.report.gaps)
+  }
+
+  claim if fails error { @deserves_holding(original, revised, held, error) }
+  claim never panics
+  claim terminates
+
   if original.size != @source.layer_count() {
     fail :wrong_size(@source.layer_count(), original.size)
   }
@@ -174,6 +198,7 @@ pub fn Plan.bring_back_holding(self, original: [Int], revised: [Int], held: [Boo
     amounts.push(Int.of(amount) else fail :overflow(layer))
   }
 
+  prove if changed.unplaced.size > 0 { held.has(true) } by { prove changed.unplaced[0].amount != 0 }
   gaps = report_of(@target, @source, changed.above, changed.below)
   BroughtBack { amounts, report: HeldReport { gaps, unplaced: changed.unplaced } }
 }
@@ -227,6 +252,13 @@ pub spec fn Plan.keeps_untouched(self, original: [Int], revised: [Int], after: [
     }
 }
 
+// A held layer comes back as it was.
+pub spec fn keeps_held(original: [Int], held: [Bool], after: [Int]) -> Bool {
+  held.size == original.size
+    and after.size == original.size
+    and every layer, amount in after { not held[layer] or amount == original[layer] }
+}
+
 // The new total, plus what's left out, is the original total plus all of the changes.
 pub spec fn Plan.conserves_change(
   self,
@@ -238,6 +270,23 @@ pub spec fn Plan.conserves_change(
   if original.size != @source.layer_count() { return false }
   changes = revised.sum() - held_between(@source, original, @target.top(), @target.bottom())
   report.left_out() returns _ and after.sum() + report.left_out() == original.sum() + changes
+}
+
+// The same, where what's left out includes what's unplaced. Its parts are small enough to add up in
+// an i128.
+pub spec fn Plan.conserves_held_change(
+  self,
+  original: [Int],
+  revised: [Int],
+  after: [Int],
+  report: HeldReport,
+) -> Bool {
+  if original.size != @source.layer_count() { return false }
+  changes = revised.sum() - held_between(@source, original, @target.top(), @target.bottom())
+  after.sum() + report.exact_left_out() == original.sum() + changes
+    and report.gaps.left_out() returns _
+    and size_of(report.gaps.left_out()) + report.unplaced.sum(part => size_of(part.amount))
+      <= 1 << 122
 }
 
 // The report has the depths of a conversion from target to source, and leaves out whole layers.
@@ -254,6 +303,17 @@ pub spec fn Plan.deserves_back(
   revised: [Int],
   error: BringBackError,
 ) -> Bool {
+  @deserves_holding(original, revised, List.filled(@source.layer_count(), false), error)
+}
+
+// The list of what's held may have the wrong size too, but that's checked last.
+pub spec fn Plan.deserves_holding(
+  self,
+  original: [Int],
+  revised: [Int],
+  held: [Bool],
+  error: BringBackError,
+) -> Bool {
   (from, to) = (@source.layer_count(), @target.layer_count())
   if original.size != from {
     return error is :wrong_size(layers, given) and layers == from and given == original.size
@@ -263,6 +323,10 @@ pub spec fn Plan.deserves_back(
     return error is :wrong_size(layers, given) and layers == to and given == revised.size
   }
 
-  amounts = change.apply(@source, @target, original, revised, List.filled(from, false)).amounts
+  if held.size != from {
+    return error is :wrong_size(layers, given) and layers == from and given == held.size
+  }
+
+  amounts = change.apply(@source, @target, original, revised, held).amounts
   error is :overflow(layer) and amounts.find_where(amount => not fits_in_int(amount)) == layer
 }

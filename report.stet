@@ -85,7 +85,15 @@ pub data HeldReport { gaps: Report, unplaced: List<Unplaced> }
 pub fn HeldReport.is_complete(self) -> Bool { @gaps.is_covered() and @unplaced.is_empty() }
 
 // All that the source had no place for. An unplaced gain and loss may cancel here.
-pub fn HeldReport.left_out(self) -> i128 { @gaps.left_out() + @unplaced.sum(part => part.amount) }
+pub fn HeldReport.left_out(self) -> i128 {
+  claim result == @exact_left_out()
+
+  @gaps.left_out() + @unplaced.sum(part => part.amount)
+}
+
+pub spec fn HeldReport.exact_left_out(self) -> Int {
+  amount_in(@gaps.above) + amount_in(@gaps.below) + @unplaced.sum(part => part.amount)
+}
 
 Unplaced is Shown {
   fn text(self) -> Text {

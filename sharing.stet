@@ -19,9 +19,12 @@ pub spec fn can_take(pieces: [Space], amount: Int) -> Bool {
 // an i128.
 pub fn excess(amount: i128, pieces: [Space]) -> i128 {
   require amount >= 0
+  claim result == max(amount - pieces.sum(piece => piece.room), 0)
 
   var rest = amount
-  for piece in pieces {
+  for at, piece in pieces {
+    invariant rest == amount - pieces[..at].sum(each => each.room) and rest >= 0
+
     if rest <= piece.room { return 0 }
     rest -= piece.room
   }

@@ -195,3 +195,28 @@ proof fn change_is_bounded(source: Grid, original: [Int], top: Int, bottom: Int,
     }
   }
 }
+
+proof fn sums_match(pieces: [Piece], spaces: [Space]) {
+  require spaces.size == pieces.size
+  require every at, piece in pieces { spaces[at].thickness == piece.thickness }
+  claim spaces.sum(space => space.thickness) == pieces.sum(piece => piece.thickness)
+}
+
+// Each boundary within a target layer adds a piece to it, so these limit what all the changes
+// total.
+spec fn boundaries_above(source: Grid, depth: Int) -> Int {
+  claim 0 <= result <= source.boundaries.size
+  claim every at, boundary in source.boundaries { (boundary < depth) == (at < result) }
+
+  source.boundaries.find_where(boundary => boundary >= depth) else source.boundaries.size
+}
+
+proof fn more_are_above(source: Grid, upper: Int, lower: Int) {
+  require upper < lower
+
+  top = max(upper, source.top())
+  bottom = min(lower, source.bottom())
+  claim boundaries_above(source, upper) <= boundaries_above(source, lower)
+  claim boundaries_above(source, upper) <= boundaries_above(source, top)
+  claim boundaries_above(source, bottom) <= boundaries_above(source, lower)
+}
