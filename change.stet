@@ -314,9 +314,11 @@ fn shares_of_change(
 
   proof sums_match(pieces, spaces)
   rest = excess(change.abs(), spaces)
-  sizes = share_out(change.abs() - rest, spaces)
+  var sizes = share_out(change.abs() - rest, spaces)
   prove every size in sizes { 0 <= size <= size_of(change) }
-  if change > 0 { (sizes, rest) } else { (sizes.map(size => -size), -rest) }
+  if change > 0 { return (sizes, rest) }
+  for edit size in sizes { size = -size }
+  (sizes, -rest)
 }
 
 // A held piece has no room, so it's full from the start and the others share the change.
