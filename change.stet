@@ -1,6 +1,6 @@
 // Brings a change that was made on the target grid back to the source's layers.
 
-part proofs/change
+part proofs/change, proofs/holding
 
 import ./grid { Grid }
 import ./laws/range { bounds_are_kept }
@@ -59,6 +59,16 @@ spec fn holds_any(source: Grid, held: [Bool], top: Int, bottom: Int) -> Bool {
   require held.size == source.layer_count()
 
   any layer in 0..held.size { held[layer] and overlaps(source, layer, top, bottom) }
+}
+
+// Some layer of the target overlaps both of these layers of the source.
+pub spec fn share_a_layer(source: Grid, target: Grid, one: Int, other: Int) -> Bool {
+  require 0 <= one < source.layer_count(), 0 <= other < source.layer_count()
+
+  any at in 0..target.layer_count() {
+    (top, bottom) = (target.boundaries[at], target.boundaries[at + 1])
+    overlaps(source, one, top, bottom) and overlaps(source, other, top, bottom)
+  }
 }
 
 // It has the sign of the whole, and is no larger.
@@ -139,6 +149,12 @@ pub fn apply(source: Grid, target: Grid, original: [Int], revised: [Int], held: 
     result.amounts.all(amount => amount >= 0) and result.above >= 0 and result.below >= 0
   }
 
+  claim every i, amount in result.amounts {
+    range = limits_of(source, target, original, revised)
+    amount
+      == original[i] + shares_above(source, target, original, revised, held, range, revised.size, i)
+  }
+
   claim are_left_out(source, target, revised, result.above, result.below)
   claim are_unplaced(source, target, original, revised, held, result.unplaced)
   claim result.unplaced.sum(part => size_of(part.amount)) <= 1 << 121
@@ -161,6 +177,10 @@ pub fn apply(source: Grid, target: Grid, original: [Int], revised: [Int], held: 
     // A layer is only ever touched by a change that overlaps it.
     invariant every i in 0..original.size {
       if is_untouched(source, target, original, revised[..layer], i) { amounts[i] == original[i] }
+    }
+
+    invariant every i, total in amounts {
+      total == original[i] + shares_above(source, target, original, revised, held, limits, layer, i)
     }
 
     invariant every i in 0..original.size { not held[i] or amounts[i] == original[i] }
@@ -231,6 +251,11 @@ fn add_change(
     <= (2 + boundaries_above(source, bottom) - boundaries_above(source, top)) * (1 << 63)
   claim every i, amount in amounts { not held[i] or amount == (old amounts)[i] }
   claim every i, amount in amounts {
+    amount
+      == (old amounts)[i] + share_between(source, original, held, top, bottom, revised, limits, i)
+  }
+
+  claim every i, amount in amounts {
     size_of(amount - (old amounts)[i])
       <= if overlaps(source, i, top, bottom) { size_of(change) } else { 0 }
   }
@@ -247,7 +272,8 @@ fn add_change(
 
   pieces = pieces_between(source, original, top, bottom)
   proof pieces_are_within(source, original, top, bottom, pieces, limits)
-  (shares, rest) = shares_of_change(pieces, held, revised, limits)
+  first = pieces[0].layer
+  (shares, rest) = shares_of_change(pieces, held[first..first + pieces.size], revised, limits)
   proof change_is_bounded(source, original, top, bottom, pieces)
   proof sum_bounds(pieces, piece => piece.start, Int.min_value(), Int.max_value())
   prove pieces.size <= 1 + boundaries_above(source, bottom) - boundaries_above(source, top)
@@ -283,9 +309,9 @@ fn add_change(
   rest
 }
 
-// Takes one target layer's pieces, and its revised amount. Returns their shares, and the rest of
-// the change. A loss is shared as a gain of the same size would be, so its halves round away from
-// zero too.
+// Takes one target layer's pieces, which of them are held, and its revised amount. Returns their
+// shares, and the rest of the change. A loss is shared as a gain of the same size would be, so its
+// halves round away from zero too.
 fn shares_of_change(
   pieces: [Piece],
   held: [Bool],
@@ -294,20 +320,20 @@ fn shares_of_change(
 ) -> (List<i128>, i128) {
   proved require 0 < pieces.sum(piece => piece.thickness) <= u64.max_value()
   proved require limits.admits(revised, pieces.sum(piece => piece.thickness))
-  proved require every piece in pieces { piece.layer < held.size and starts_within(piece, limits) }
+  proved require held.size == pieces.size and every piece in pieces { starts_within(piece, limits) }
 
   spec whole = revised - pieces.sum(piece => piece.start)
   claim result.0.size == pieces.size and result.0.sum() + result.1 == whole
   claim every share in result.0 { size_of(share) <= size_of(whole) }
-  claim every at, share in result.0 { not held[pieces[at].layer] or share == 0 }
-  claim is_part_of(result.1, whole) and (result.1 == 0 or pieces.any(piece => held[piece.layer]))
+  claim every at, share in result.0 { not held[at] or share == 0 }
+  claim is_part_of(result.1, whole) and (result.1 == 0 or held.has(true))
   claim if limits.lowest.amount >= 0 {
     every at, share in result.0 { pieces[at].start + share >= 0 }
   }
 
   change = revised - pieces.sum(piece => i128(piece.start))
-  spaces = pieces.map(piece => space_in(piece, held[piece.layer], limits, change > 0))
-  proof if pieces.all(piece => not held[piece.layer]) {
+  spaces = List.filled_by(pieces.size, at => space_in(pieces[at], held[at], limits, change > 0))
+  proof if not held.has(true) {
     have_room(pieces, spaces, limits, change > 0)
     room_suffices(pieces, spaces, limits, revised)
   }

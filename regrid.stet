@@ -5,7 +5,7 @@
 
 pub module
 
-import ./change { are_left_out, are_unplaced, is_untouched }
+import ./change { are_left_out, are_unplaced, is_untouched, share_a_layer }
 import ./grid
 import ./laws/totals {
   exact_amounts_are_nonnegative, is_nonnegative, total_at_boundary, totals_never_fall,
@@ -179,6 +179,11 @@ pub fn Plan.bring_back_holding(self, original: [Int], revised: [Int], held: [Boo
     keeps_sign(original, result.amounts, result.report.gaps)
   }
 
+  claim if succeeds {
+    exact = change.apply(@source, @target, original, revised, held).amounts
+    every layer, amount in result.amounts { amount == exact[layer] }
+  }
+
   claim if fails error { @deserves_holding(original, revised, held, error) }
   claim never panics
   claim terminates
@@ -201,6 +206,42 @@ pub fn Plan.bring_back_holding(self, original: [Int], revised: [Int], held: [Boo
   prove if changed.unplaced.size > 0 { held.has(true) } by { prove changed.unplaced[0].amount != 0 }
   gaps = report_of(@target, @source, changed.above, changed.below)
   BroughtBack { amounts, report: HeldReport { gaps, unplaced: changed.unplaced } }
+}
+
+// With no layer held, the answer is bring_back's.
+pub proof fn Plan.holding_none_is_usual(self, original: [Int], revised: [Int], held: [Bool]) {
+  require held.size == @source.layer_count(), not held.has(true)
+  claim if @bring_back(original, revised) returns usual {
+    @bring_back_holding(original, revised, held) returns back
+      and back.amounts == usual.amounts
+      and back.report.gaps == usual.report
+      and back.report.unplaced.is_empty()
+  }
+
+  prove held == List.filled(held.size, false)
+}
+
+// A layer's new amount only depends on whether those that share a target layer with it are held.
+pub proof fn Plan.holding_is_local(
+  self,
+  original: [Int],
+  revised: [Int],
+  one: [Bool],
+  other: [Bool],
+  layer: Int,
+) {
+  require original.size == @source.layer_count(), revised.size == @target.layer_count()
+  require one.size == original.size, other.size == original.size, 0 <= layer < original.size
+  require every i in 0..original.size {
+    if share_a_layer(@source, @target, i, layer) { one[i] == other[i] }
+  }
+
+  claim if @bring_back_holding(original, revised, one) returns a
+      and @bring_back_holding(original, revised, other) returns b {
+    a.amounts[layer] == b.amounts[layer]
+  }
+
+  change.others_are_ignored(@source, @target, original, revised, one, other, layer)
 }
 
 // Every unit is either in the target or in the report, and between grids that cover the same depths

@@ -1,0 +1,143 @@
+// Why holding a layer only matters to those that share a target layer with it.
+
+part of change
+
+// To a proof, these two return none if the call inside doesn't return.
+fn known_pieces(source: Grid, original: [Int], top: Int, bottom: Int) -> List<Piece>? {
+  require original.size == source.layer_count(), source.top() <= top < bottom <= source.bottom()
+
+  pieces_between(source, original, top, bottom)
+}
+
+fn known_shares(pieces: [Piece], held: [Bool], revised: Int, limits: Limits) -> List<i128>? {
+  proved require can_share(pieces, held, revised, limits)
+
+  shares_of_change(pieces, held, revised, limits).0
+}
+
+spec fn can_share(pieces: [Piece], held: [Bool], revised: Int, limits: Limits) -> Bool {
+  0 < pieces.sum(piece => piece.thickness) <= u64.max_value()
+    and limits.admits(revised, pieces.sum(piece => piece.thickness))
+    and held.size == pieces.size
+    and every piece in pieces { starts_within(piece, limits) }
+}
+
+// What a layer gets from the target layer whose pieces run from `top` to `bottom`.
+spec fn share_between(
+  source: Grid,
+  original: [Int],
+  held: [Bool],
+  top: Int,
+  bottom: Int,
+  revised: Int,
+  limits: Limits,
+  layer: Int,
+) -> Int {
+  opaque
+
+  require original.size == source.layer_count(), source.top() <= top < bottom <= source.bottom()
+  require held.size == original.size
+
+  if original.size > 1 << 48 or not fits_in_int(revised) { return 0 }
+  pieces = known_pieces(source, original, top, bottom) else return 0
+  first = pieces[0].layer
+  own = held[first..first + pieces.size]
+  if not can_share(pieces, own, revised, limits) { return 0 }
+  shares = known_shares(pieces, own, revised, limits) else return 0
+  shares.get(layer - first) else 0
+}
+
+// What a layer gets from the first `count` of the target's.
+spec fn shares_above(
+  source: Grid,
+  target: Grid,
+  original: [Int],
+  revised: [Int],
+  held: [Bool],
+  limits: Limits,
+  count: Int,
+  layer: Int,
+) -> Int {
+  require original.size == source.layer_count(), 0 <= count <= revised.size <= target.layer_count()
+  require held.size == original.size
+  decreases count
+
+  if count == 0 { return 0 }
+  top = max(target.boundaries[count - 1], source.top())
+  bottom = min(target.boundaries[count], source.bottom())
+  shares_above(source, target, original, revised, held, limits, count - 1, layer)
+    + if top < bottom {
+      share_between(source, original, held, top, bottom, revised[count - 1], limits, layer)
+    } else {
+      0
+    }
+}
+
+pub proof fn others_are_ignored(
+  source: Grid,
+  target: Grid,
+  original: [Int],
+  revised: [Int],
+  one: [Bool],
+  other: [Bool],
+  layer: Int,
+) {
+  require original.size == source.layer_count(), revised.size == target.layer_count()
+  require one.size == original.size, other.size == original.size, 0 <= layer < original.size
+  require every i in 0..original.size {
+    if share_a_layer(source, target, i, layer) { one[i] == other[i] }
+  }
+
+  claim apply(source, target, original, revised, one).amounts[layer]
+    == apply(source, target, original, revised, other).amounts[layer]
+
+  limits = limits_of(source, target, original, revised)
+  prove every count in 0..revised.size + 1 {
+    shares_above(source, target, original, revised, one, limits, count, layer)
+      == shares_above(source, target, original, revised, other, limits, count, layer)
+  } by {
+    if count > 0 {
+      top = max(target.boundaries[count - 1], source.top())
+      bottom = min(target.boundaries[count], source.bottom())
+      if top < bottom {
+        same_share(source, original, one, other, top, bottom, revised[count - 1], limits, layer)
+      }
+    }
+  }
+}
+
+proof fn same_share(
+  source: Grid,
+  original: [Int],
+  one: [Bool],
+  other: [Bool],
+  top: Int,
+  bottom: Int,
+  revised: Int,
+  limits: Limits,
+  layer: Int,
+) {
+  require original.size == source.layer_count(), source.top() <= top < bottom <= source.bottom()
+  require one.size == original.size, other.size == original.size, 0 <= layer < original.size
+  require every i in 0..original.size {
+    if overlaps(source, i, top, bottom) and overlaps(source, layer, top, bottom) {
+      one[i] == other[i]
+    }
+  }
+
+  claim share_between(source, original, one, top, bottom, revised, limits, layer)
+    == share_between(source, original, other, top, bottom, revised, limits, layer)
+
+  if original.size <= 1 << 48 and known_pieces(source, original, top, bottom) is some(pieces) {
+    first = pieces[0].layer
+    end = first + pieces.size
+    prove end == pieces[pieces.size - 1].layer + 1
+    if first <= layer < end {
+      prove every i in first..end { overlaps(source, i, top, bottom) } by {
+        prove pieces[i - first].layer == i
+      }
+
+      prove one[first..end] == other[first..end]
+    }
+  }
+}
