@@ -217,8 +217,6 @@ pub proof fn Plan.holding_none_is_usual(self, original: [Int], revised: [Int], h
       and back.report.gaps == usual.report
       and back.report.unplaced.is_empty()
   }
-
-  prove held == List.filled(held.size, false)
 }
 
 // A layer's new amount only depends on whether those that share a target layer with it are held.

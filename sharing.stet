@@ -22,9 +22,7 @@ pub fn excess(amount: i128, pieces: [Space]) -> i128 {
   claim result == max(amount - pieces.sum(piece => piece.room), 0)
 
   var rest = amount
-  for at, piece in pieces {
-    invariant rest == amount - pieces[..at].sum(each => each.room) and rest >= 0
-
+  for piece in pieces {
     if rest <= piece.room { return 0 }
     rest -= piece.room
   }

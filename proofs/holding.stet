@@ -132,12 +132,12 @@ proof fn same_share(
     first = pieces[0].layer
     end = first + pieces.size
     prove end == pieces[pieces.size - 1].layer + 1
-    if first <= layer < end {
+
+    // The two calls differ in nothing that shares_of_change is given.
+    prove if first <= layer < end { one[first..end] == other[first..end] } by {
       prove every i in first..end { overlaps(source, i, top, bottom) } by {
         prove pieces[i - first].layer == i
       }
-
-      prove one[first..end] == other[first..end]
     }
   }
 }
