@@ -24,6 +24,7 @@ fn main() {
 | `plan.convert(amounts)` | Returns the target's `amounts` and a `report`. It fails with `:wrong_size(layers, given)`, or with `:overflow(layer)` if a new layer's amount doesn't fit in an Int. |
 | `plan.convert_into(amounts, edit out)` | The same, into your own buffer, which must have a place for each target layer. It returns the report. An overflow leaves the buffer partly written. |
 | `plan.bring_back(original, revised)` | Takes the source's original amounts and the target's revised ones, and returns the source's new `amounts` and a `report`. It fails with a `BringBackError`: `:wrong_size(layers, given)`, for the original first, or `:overflow(layer)` for the first new source layer that doesn't fit in an Int. |
+| `plan.bring_back_holding(original, revised, held)` | The same, with a Bool for each source layer that says whether it's held. If there isn't one for each, that's a `:wrong_size` too, checked after both profiles. Its `report` is a `HeldReport`, as [described below](#holding-measured-layers). |
 | `report.above`, `report.below` | The gap at each end: `none`, `:left_out(depths, amount)` where only the source reaches, or `:unfilled(depths)` where only the target does. Unfilled depths get nothing. |
 | `report.is_covered()`, `report.left_out()` | Whether there are no gaps, and the total that was left out, as an i128. |
 
@@ -85,6 +86,33 @@ fn main() {
 
 If the grids cover different depths, a partly covered target layer's whole change goes to its pieces, and depths that only the source covers keep what they held. The report is that of a conversion from target to source, except that the amount left out at each end is the revised total of the layers there that have no pieces.
 
+### Holding measured layers
+`bring_back_holding` also takes a yes or no for each source layer. A held layer comes back as it was, and the target layer's other pieces share its change by steps 5 and 6. Steps 1 to 4 are the same, so a held layer still counts toward the range, and toward its target layer's thickness.
+
+```stet
+import fjord/regrid { Grid, Plan }
+
+fn main() {
+  to_model = Plan(Grid([0, 10, 20, 30]), Grid([0, 15, 30]))
+  has_sensor = [false, true, false]
+
+  back = to_model.bring_back_holding([100, 200, 300], [218, 382], has_sensor)
+  Console.print("{back.amounts}")  // [130, 200, 270]
+
+  // The report has any change that the other layers had no room for.
+  if not back.report.is_complete() { Console.print("{back.report}") }
+}
+```
+
+**Holding can leave a change with nowhere to go,** if all of its target layer's pieces are held, or the others all reach their ceilings or floors. The rest is then *unplaced*: it's in the report, and not in the new amounts, even if the grids cover the same depths. Above, revised amounts of [188, 442] would give [100, 200, 300], with 30 unplaced in target layer 1, since the bottom layer is already at its ceiling.
+
+| In a `HeldReport` | What it is |
+|-|-|
+| `report.gaps` | The report that `bring_back` would give. |
+| `report.unplaced` | An `Unplaced { layer, amount }` for each target layer that has any, from the top. The amount is an i128, and is negative for a loss. |
+| `report.is_complete()` | Whether there are no gaps, and nothing is unplaced. |
+| `report.left_out()` | What the gaps left out, plus all that's unplaced. Gains and losses may cancel here. |
+
 ## What's proved
 These hold for all grids and amounts, with every kind of plan, and for both `convert` and `convert_into`, whatever the buffer held before. The claims are in regrid.stet and grid.stet.
 - **No unit is lost or made.** The new amounts, plus those in the report, add up to the old ones. If the grids cover the same depths, the new amounts alone do.
@@ -107,6 +135,15 @@ These hold of `bring_back`, for all grids and amounts, with every kind of plan. 
 - **The report is right.** It names the depths that a conversion from target to source would, and leaves out just the revised totals of the layers that have no pieces.
 - **There are only two refusals.** `:wrong_size` has the true counts, of the original if both are wrong. `:overflow` names the first new amount that doesn't fit in an Int, as worked out in 128 bits. Nothing wraps, panics or runs forever, unless memory runs out.
 
+These hold of `bring_back_holding`, in the same way:
+- **A held layer comes back as it was,** and so does one that overlaps no changed target layer.
+- **With no layer held,** it gives the amounts and the gaps that `bring_back` does, whenever that succeeds, and nothing is unplaced.
+- **Holding a layer makes no difference to another's amount, unless some target layer overlaps them both.** That compares two calls that succeed. A layer that takes a held one's share could overflow, which refuses the whole call.
+- **The new total, plus what's left out or unplaced, is the original total plus all of the changes.** Whatever `left_out()` returns is just that amount.
+- **Only a target layer that overlaps a held layer has anything unplaced,** and that's some or all of its own change.
+- **If no original or revised amount is negative, no new amount is,** in a layer or a gap. An unplaced loss is still negative.
+- **The gaps and the refusals are as above,** with `:wrong_size` for the list of what's held too, after both profiles. Nothing in the call wraps, panics or runs forever, unless memory runs out.
+
 ### Where the proofs stop
 The prover can't follow a float's exact products or its bits, so nothing is proved about the values that a narrow plan's floats work out. What's proved is the code around them. It works out the profile's total and the report in integers, and takes each layer as a difference of two integer totals. Two things are checked on every call: that the last total is the exact one, and that no amount is negative unless one of the source's was. If either failed, the profile would be converted in 128-bit integers, which is proved to give the model's answers. So a fault in the floats could put units in the wrong layer, even one that the source doesn't reach, but couldn't lose one or make an amount negative.
 
@@ -118,7 +155,9 @@ The prover can't follow a float's exact products or its bits, so nothing is prov
 - The built vector code, with AVX-512 and without. The scripts in test/ compare it with the wide plan on up to a million layers, and at the floats' limits on thickness, depth, amount and tilt.
 - That one conversion's rounded amounts have no more peaks and dips than its source, beyond a ripple of one unit, between grids that cover the same depths.
 - That `bring_back` gives each source layer just the amount that the seven steps do. It's compared unit for unit with a plain version in exact rationals (tests/plain.tests).
-- That `bring_back` takes seconds at most for a million layers (test/million.stet).
+- The same of `bring_back_holding`, and of each amount that's unplaced. So it's only tested that a change isn't left unplaced while the other pieces are short of their limits.
+- That both take seconds at most for a million layers (test/million.stet).
+- A `HeldReport`'s `is_complete()`, and that its `left_out()` never panics. The sizes of the amounts that it adds up are proved to total far less than an i128 holds.
 - The text of a report or an error.
 
 ## Speed
@@ -141,4 +180,4 @@ bench/main.stet gave these:
 
 Besides its grids, a narrow plan takes up to about 90 bytes for each layer of the coarser grid, and 40 for each of the finer. A wide one takes about 180 for each target layer.
 
-`bring_back` works in integers, and cuts its pieces on each call, so it adds nothing to making a plan. It takes about 15 µs for 200 source layers and 80 target ones. A million source layers take about 0.2 s under one target layer, even if most reach their limits, and about 0.5 s under a million.
+`bring_back` works in integers, and cuts its pieces on each call, so it adds nothing to making a plan. It takes about 15 µs for 200 source layers and 80 target ones. A million source layers take about 0.2 s under one target layer, even if most reach their limits, and about 0.5 s under a million. Holding some of them takes about as long.

@@ -108,3 +108,15 @@ test "only a layer that isn't held can overflow" {
   expect hold([1], plan, [most, 0], [most, 1, 0]) fails :overflow(0)
   expect hold([0], plan, [most, 0], [most, 1, 0]).amounts == [most, 0]
 }
+
+// This is the example in README.md.
+test "a station keeps its sensor's layer, and is told of a change that had no room" {
+  has_sensor = [false, true, false]
+  back = halves().bring_back_holding([100, 200, 300], [218, 382], has_sensor)
+  expect back.amounts == [130, 200, 270] and back.report.is_complete()
+
+  report = halves().bring_back_holding([100, 200, 300], [188, 442], has_sensor).report
+  expect not report.is_complete() and report.left_out() == 30
+  expect "{report}"
+    == "covered every depth, and had no room for a change of 30 in layer 1 of the target"
+}
