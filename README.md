@@ -114,48 +114,58 @@ fn main() {
 | `report.left_out()` | What the gaps left out, plus all that's unplaced. Gains and losses may cancel here. |
 
 ## What's proved
-These hold for all grids and amounts, with every kind of plan, and for both `convert` and `convert_into`, whatever the buffer held before. The claims are in regrid.stet and grid.stet.
+The claims are in regrid.stet, grid.stet and laws/. Below, *exact* means just what [the three steps of a conversion](#how-it-converts) give, rounding included. model.stet states them.
+
+### Converting
+These hold for all grids and amounts, with every kind of plan, and for both `convert` and `convert_into`, whatever the buffer held before.
 - **No unit is lost or made.** The new amounts, plus those in the report, add up to the old ones. If the grids cover the same depths, the new amounts alone do.
 - **Nonnegative amounts never become negative,** in a layer or in the report.
-- **The report is right.** It names a depth exactly when one grid covers it and the other doesn't, and says which, at the right end. Each amount that's left out is the model's, so no unit moves between the layers and either gap. `is_covered()` is true just when both ends match, and `left_out()` is just what the new layers lack.
+- **The report is right.** It names a depth just when one grid covers it and the other doesn't, and says which, at the right end. The amount that's left out at each end is exact. `is_covered()` is true just when both ends match, and `left_out()` is just what the new layers lack.
 - **An identical grid gives back the same amounts.**
 - **A refusal is deserved.** `:wrong_size` has the true counts, and they differ. `:overflow` names the first layer whose exact amount doesn't fit in an Int. Every other profile is converted. A grid is refused only if it has no layers, or at the first boundary that's out of order.
 - **Nothing panics or runs forever** in making a grid or a plan, or in converting, unless memory runs out. The exception is a buffer of the wrong size, which is checked at run time, and panics.
 - `convert_into` allocates no memory.
 
-These are proved of each conversion by itself, unless the plan is narrow. Most real grids get a narrow plan.
-- **Each total down to a new boundary is the model's:** the exact one, rounded once. That covers the slopes and all of the 256-bit arithmetic.
+The next three are proved of one conversion at a time, unless the plan is narrow. **Most real grids get a narrow plan, where they're only tested.**
+- **Each new layer gets its exact amount.** That covers the slopes and all of the 256-bit arithmetic.
 - **No slope makes a peak or a dip,** before rounding. From one layer's middle to the next one's, the sloped profile only moves the way that the source does (laws/peaks.stet).
-- **No concentration leaves the source's range,** by as much as one unit of amount, in a new layer that the source covers (laws/range.stet).
+- **Concentrations stay within the source's range,** in each new layer that the source wholly covers. Rounding can take a layer outside it by less than one unit of amount (laws/range.stet).
 
-These hold of `bring_back`, for all grids and amounts, with every kind of plan. They measure a change from model.stet's exact conversion. That a narrow plan's `convert` gives just that is only tested.
+### Bringing back a change
+These hold of `bring_back`, for all grids and amounts, with every kind of plan.
 - **A source layer that overlaps no changed target layer comes back as it was.** If nothing changed, the call succeeds and returns the original.
 - **The new total, plus what's left out, is the original total plus all of the changes.**
 - **If no original or revised amount is negative, no new amount is,** in a layer or in the report.
 - **The report is right.** It names the depths that a conversion from target to source would, and leaves out just the revised totals of the layers that have no pieces.
-- **There are only two refusals.** `:wrong_size` has the true counts, of the original if both are wrong. `:overflow` names the first new amount that doesn't fit in an Int, as worked out in 128 bits. Nothing wraps, panics or runs forever, unless memory runs out.
+- **There are only two refusals.** `:wrong_size` has the true counts, of the original if both are wrong. `:overflow` names the first layer whose new amount, with the shares that it was given, doesn't fit in an Int. Nothing wraps, panics or runs forever, unless memory runs out.
 
-These hold of `bring_back_holding`, in the same way:
+These hold of `bring_back_holding`:
 - **A held layer comes back as it was,** and so does one that overlaps no changed target layer.
-- **With no layer held,** it gives the amounts and the gaps that `bring_back` does, whenever that succeeds, and nothing is unplaced.
-- **Holding a layer makes no difference to another's amount, unless some target layer overlaps them both.** That compares two calls that succeed. A layer that takes a held one's share could overflow, which refuses the whole call.
-- **The new total, plus what's left out or unplaced, is the original total plus all of the changes.** Whatever `left_out()` returns is just that amount.
+- **With no layer held, nothing is unplaced.** Whenever `bring_back` succeeds, the two give the same amounts and gaps.
+- **Holding a layer makes no difference to another's amount, unless some target layer overlaps them both.** But a layer that takes a held one's share could overflow, and then the whole call is refused.
+- **The new total, plus what's left out or unplaced, is the original total plus all of the changes.** `left_out()` is what's left out and unplaced together. The new total alone can fall or rise, even if the model's changes add up to nothing.
 - **Only a target layer that overlaps a held layer has anything unplaced,** and that's some or all of its own change.
 - **If no original or revised amount is negative, no new amount is,** in a layer or a gap. An unplaced loss is still negative.
 - **The gaps and the refusals are as above,** with `:wrong_size` for the list of what's held too, after both profiles. Nothing in the call wraps, panics or runs forever, unless memory runs out.
 
 ### Where the proofs stop
-The prover can't follow a float's exact products or its bits, so nothing is proved about the values that a narrow plan's floats work out. What's proved is the code around them. It works out the profile's total and the report in integers, and takes each layer as a difference of two integer totals. Two things are checked on every call: that the last total is the exact one, and that no amount is negative unless one of the source's was. If either failed, the profile would be converted in 128-bit integers, which is proved to give the model's answers. So a fault in the floats could put units in the wrong layer, even one that the source doesn't reach, but couldn't lose one or make an amount negative.
+**It's only tested that each piece gets the right share of a change,** with or without holding. That includes stopping at its ceiling or floor, and that a change is only left unplaced when none of its pieces can take more.
+
+**Nothing limits how far rounding moves a layer over many calls,** though it loses no unit. That goes for `bring_back` too: if two equal pieces share changes of +2, -1 and -1, one ends up a unit lower and the other a unit higher, each time.
+
+**A change is measured from the exact conversion.** So with a narrow plan, it's only tested that bringing back just what `convert` gave changes nothing.
+
+**Nothing is proved about the values that a narrow plan's floats work out,** since the prover can't follow a float's exact products or its bits. What's proved is the code around them. It works out the profile's total and the report in integers, and takes each layer as a difference of two integer totals. Two things are checked on every call: that the last total is the exact one, and that no amount is negative unless one of the source's was. If either failed, the profile would be converted in 128-bit integers, which is proved to give the exact amounts. So a fault in the floats could put units in the wrong layer, even one that the source doesn't reach, but couldn't lose one or make an amount negative.
 
 `stet prove` assumes the claims of std, and that the `proved require` of `pass.convert` can be evaluated.
 
 ## What's only tested
-- That a narrow plan's floats put each unit in the model's layer, and so make no peak or dip and keep the range. That's a `tested claim` on `Plan.convert`. They're also compared unit for unit with the wide plan, and with a plain version in exact rationals (tests/plain.tests), and tests/rules.tests tries the rules directly on long grids.
+- That a narrow plan's floats give the exact amounts, and so make no peak or dip and keep the range. That's a `tested claim` on `Plan.convert`. They're also compared unit for unit with the wide plan, and with a plain version in exact rationals (tests/plain.tests), and tests/rules.tests tries the rules directly on long grids.
 - That the floats answer ordinary profiles themselves, and don't leave them to the slower integers.
 - The built vector code, with AVX-512 and without. The scripts in test/ compare it with the wide plan on up to a million layers, and at the floats' limits on thickness, depth, amount and tilt.
 - That one conversion's rounded amounts have no more peaks and dips than its source, beyond a ripple of one unit, between grids that cover the same depths.
 - That `bring_back` gives each source layer just the amount that the seven steps do. It's compared unit for unit with a plain version in exact rationals (tests/plain.tests).
-- The same of `bring_back_holding`, and of each amount that's unplaced. So it's only tested that a change isn't left unplaced while the other pieces are short of their limits.
+- The same of `bring_back_holding`, and of each amount that's unplaced.
 - That both take seconds at most for a million layers (test/million.stet).
 - A `HeldReport`'s `is_complete()`, and that its `left_out()` never panics. The sizes of the amounts that it adds up are proved to total far less than an i128 holds.
 - The text of a report or an error.
