@@ -6,9 +6,9 @@ import ./grid { Grid }
 import ./laws/range { bounds_are_kept }
 import ./laws/totals { is_nonnegative, part_fits }
 import ./limits { Limits, limits_of }
-import ./model { exact_amount, fits_in_int, size_of }
+import ./model { exact_amount, fits_in_int, size_of, thickness_of }
 import ./pass { ConvertError }
-import ./pieces { Piece, held_between, pieces_between }
+import ./pieces { Piece, covered_thickness, held_between, pieces_between }
 import ./report { Unplaced }
 import ./sharing { Space, can_take, excess, share_out }
 
@@ -30,7 +30,8 @@ BringBackError is Shown {
 // layer's pieces may be undone in the next.
 pub data Changed { amounts: List<i128>, above: i128, below: i128, unplaced: List<Unplaced> }
 
-// Every one of the target's layers that overlaps this layer of the source is as it was converted.
+// Every one of the target's layers that overlaps this layer of the source is as it was converted,
+// or has only had the part beyond the source filled.
 pub spec fn is_untouched(
   source: Grid,
   target: Grid,
@@ -43,9 +44,26 @@ pub spec fn is_untouched(
 
   every at, amount in revised {
     if overlaps(source, layer, target.boundaries[at], target.boundaries[at + 1]) {
-      amount == exact_amount(source, target, original, at)
+      converted = exact_amount(source, target, original, at)
+      amount == converted or is_only_filled(source, target, at, converted, amount)
     }
   }
+}
+
+// The target's layer has gained no more than if the water that the source covers went on through
+// the rest of it. For negative amounts, it has lost no more.
+spec fn is_only_filled(
+  source: Grid,
+  target: Grid,
+  layer: Int,
+  converted: Int,
+  revised: Int,
+) -> Bool {
+  require 0 <= layer < target.layer_count()
+
+  is_part_of(converted, revised)
+    and size_of(revised) * covered_thickness(source, target, layer)
+      <= size_of(converted) * thickness_of(target, layer)
 }
 
 spec fn overlaps(grid: Grid, layer: Int, top: Int, bottom: Int) -> Bool {

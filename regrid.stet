@@ -281,7 +281,8 @@ pub spec fn Plan.deserves(self, amounts: [Int], error: ConvertError) -> Bool {
   }
 }
 
-// A source layer that overlaps no changed target layer comes back as it was.
+// A source layer that overlaps no changed target layer comes back as it was. Filling the depths
+// beyond the source, with water that's no saltier, doesn't count as a change.
 pub spec fn Plan.keeps_untouched(self, original: [Int], revised: [Int], after: [Int]) -> Bool {
   original.size == @source.layer_count()
     and revised.size == @target.layer_count()

@@ -1,7 +1,7 @@
 // Tries the rules in NOTES.md on bringing back a change, without saying how a change is shared.
 
 import random { Rng }
-import regrid { Grid, Plan }
+import regrid { Gap, Grid, Plan }
 import ./samples
 
 // Most of these get a narrow plan, whose conversions come from floats. Even the total of the
@@ -109,5 +109,48 @@ test "no loss makes an amount negative, as sensors come and go" (seed: u64) {
     amounts =
       plan.bring_back_holding(amounts, revised, samples.held(edit rng, amounts.size)).amounts
     expect every amount in amounts { amount >= 0 }
+  }
+}
+
+// Layers that all have this concentration.
+fn steady(boundaries: [Int], concentration: Int) -> List<Int> {
+  List.filled_by(boundaries.size - 1, i => concentration * (boundaries[i + 1] - boundaries[i]))
+}
+
+fn has_concentration(gap: Gap?, concentration: Int) -> Bool {
+  gap is not some(:left_out(depths, amount))
+    or amount == concentration * (depths.bottom - depths.top)
+}
+
+test "the same water at every depth changes nothing, and each gap has its own salt" (seed: u64) {
+  var rng = random.new(seed)
+  for _ in 0..10 {
+    bits = rng.between(4, 40)
+    (source, target) = (samples.boundaries(edit rng, bits), samples.boundaries(edit rng, bits))
+    concentration = samples.number(edit rng, rng.between(1, 20))
+    original = steady(source, concentration)
+    back = Plan(Grid(source), Grid(target)).bring_back_holding(
+      original,
+      steady(target, concentration),
+      samples.held(edit rng, original.size),
+    )
+    expect back.amounts == original and back.report.unplaced.is_empty()
+    expect has_concentration(back.report.gaps.above, concentration)
+    expect has_concentration(back.report.gaps.below, concentration)
+  }
+}
+
+test "no layer comes back saltier than all of the water in both profiles" (seed: u64) {
+  var rng = random.new(seed)
+  for _ in 0..10 {
+    bits = rng.between(4, 40)
+    (source, target) = (samples.boundaries(edit rng, bits), samples.boundaries(edit rng, bits))
+    saltiest = rng.between(1, 1 << rng.below(20))
+    ceilings = steady(source, saltiest)
+    original = ceilings.map(most => rng.between(0, most))
+    revised = steady(target, saltiest).map(most => rng.between(0, most))
+    back = Plan(Grid(source), Grid(target))
+      .bring_back_holding(original, revised, samples.held(edit rng, original.size))
+    expect every at, amount in back.amounts { 0 <= amount <= ceilings[at] }
   }
 }
