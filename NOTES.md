@@ -15,12 +15,13 @@
 When a model's change is brought back to the source grid:
 
 8. A source layer that overlaps no changed target layer comes back exactly as it was. So if the model changes nothing, nothing changes, however often a station goes round.
-9. The new total, plus what's left out, is the original total plus all of the changes. What's unplaced counts as left out.
-10. If no original or revised amount is negative, no new amount is.
+9. The new total, plus what's left out, is the original total plus all of the changes. What's unplaced counts as left out. So every unit of a partly covered layer's change is in the new profile or in the report.
+10. If no original or revised amount is negative, neither is any new amount, or the amount left out at either end.
 11. It's only refused if a profile or the list of what's held has the wrong size, or a new source layer's amount doesn't fit in an Int. Nothing along the way wraps or causes a refusal, even if a plain conversion of the original would overflow.
 12. A held layer comes back as it was.
 13. With no layer held, the amounts and the report are those of a call that can't hold any.
 14. Holding a layer makes no difference to another source layer, unless some target layer overlaps them both.
+15. Salt from beyond the source doesn't come back. A partly covered target layer counts as unchanged if it has only gained what its uncovered part would hold at the covered part's concentration, or less.
 
 ## Other rules
 - In a conversion, a total that lies halfway between two units rounds up. Rounding to even would turn a steady 1, 1, 1, 1 into 0, 2, 0, 2 on a staggered grid.

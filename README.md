@@ -25,7 +25,7 @@ fn main() {
 | `plan.convert_into(amounts, edit out)` | The same, into your own buffer, which must have a place for each target layer. It returns the report. An overflow leaves the buffer partly written. |
 | `plan.bring_back(original, revised)` | Takes the source's original amounts and the target's revised ones, and returns the source's new `amounts` and a `report`. It fails with a `BringBackError`: `:wrong_size(layers, given)`, for the original first, or `:overflow(layer)` for the first new source layer that doesn't fit in an Int. |
 | `plan.bring_back_holding(original, revised, held)` | The same, with a Bool for each source layer that says whether it's held. If there isn't one for each, that's a `:wrong_size` too, checked after both profiles. Its `report` is a `HeldReport`, as [described below](#holding-measured-layers). |
-| `report.above`, `report.below` | The gap at each end: `none`, `:left_out(depths, amount)` where only the source reaches, or `:unfilled(depths)` where only the target does. Unfilled depths get nothing. |
+| `report.above`, `report.below` | The gap at each end: `none`, `:left_out(depths, amount)` where only the source reaches, or `:unfilled(depths)` where only the target does. Unfilled depths get nothing, so a layer that's partly in them [looks fresh](#where-the-grids-cover-different-depths). |
 | `report.is_covered()`, `report.left_out()` | Whether there are no gaps, and the total that was left out, as an i128. |
 
 Depths and amounts may be any Ints, in any units. demo/main.stet is a longer example, which `stet build demo/main.stet -o tmp/demo && tmp/demo` runs.
@@ -84,7 +84,27 @@ fn main() {
 6. The shares' running totals, from that layer's top, are rounded to the nearest unit, halves away from zero. The rounded shares are their differences.
 7. Each source layer gets its original amount, plus its pieces' shares.
 
-If the grids cover different depths, a partly covered target layer's whole change goes to its pieces, and depths that only the source covers keep what they held. The report is that of a conversion from target to source, except that the amount left out at each end is the revised total of the layers there that have no pieces.
+### Where the grids cover different depths
+Depths that only the source covers keep what they held, and a target layer with no pieces has its revised amount left out. The report has the depths that a conversion from target to source would.
+
+A target layer that the source only *partly covers* is divided first, with or without holding:
+- Its *covered share* is its revised amount, times its pieces' thickness, over its whole thickness. That's rounded to the nearest unit, halves away from zero.
+- Its pieces together keep what they started with, if that lies between the covered share and the revised amount. Otherwise they should end with the nearer of those two.
+- That amount stands in for the revised one in the seven steps, both in the change and in the range.
+- The rest is left out, and adds to the report's amount at that end. If the layer passes both of the source's ends, the rest is divided by the two uncovered thicknesses, and the upper part is rounded in the same way.
+
+With source [0, 10, 20, 30] and target [0, 20, 40], an original of [350, 350, 350] converts to [700, 350]:
+
+| Revised | Comes back as | Left out from depths 30 to 40 |
+|-|-|-|
+| [700, 300] | [350, 350, 300] | 0 |
+| [700, 500] | [350, 350, 350] | 150 |
+| [700, 700] | [350, 350, 350] | 350 |
+| [700, 801] | [350, 350, 401] | 400 |
+
+**A total can't say where in a layer the model put its gain.** Above, anything from 350 to 700 leaves the bottom layer as it was, even if the model added that salt to the water that you measure. And if you fill the layer to 700 and the model takes 100 from that water, it still comes back as 350.
+
+**Conversion makes a partly covered layer look fresh,** until you fill its uncovered part. It gets only what the source holds there, so the 350 above is spread over 20 units of depth, and looks half as salty as it is. Fill it before the model runs.
 
 ### Holding measured layers
 `bring_back_holding` also takes a yes or no for each source layer. A held layer comes back as it was, and the target layer's other pieces share its change by steps 5 and 6. Steps 1 to 4 are the same, so a held layer still counts toward the range, and toward its target layer's thickness.

@@ -2,11 +2,12 @@
 
 part proofs/change, proofs/holding
 
+import ./cover { are_left_out, exact_within, left_out, parts_of }
 import ./grid { Grid }
 import ./laws/range { bounds_are_kept }
 import ./laws/totals { is_nonnegative, part_fits }
 import ./limits { Limits, limits_of }
-import ./model { exact_amount, fits_in_int, size_of, thickness_of }
+import ./model { exact_amount, fits_in_int, is_part_of, size_of, thickness_of }
 import ./pass { ConvertError }
 import ./pieces { Piece, covered_thickness, held_between, pieces_between }
 import ./report { Unplaced }
@@ -25,9 +26,8 @@ BringBackError is Shown {
   }
 }
 
-// The source's new amounts, the revised totals of the target's layers that are wholly above and
-// below it, and the changes that had no room. The amounts are wide, since a gain in one of a
-// layer's pieces may be undone in the next.
+// The source's new amounts, what's left out above and below it, and the changes that had no room.
+// The amounts are wide, since a gain in one of a layer's pieces may be undone in the next.
 pub data Changed { amounts: List<i128>, above: i128, below: i128, unplaced: List<Unplaced> }
 
 // Every one of the target's layers that overlaps this layer of the source is as it was converted,
@@ -89,9 +89,6 @@ pub spec fn share_a_layer(source: Grid, target: Grid, one: Int, other: Int) -> B
   }
 }
 
-// It has the sign of the whole, and is no larger.
-spec fn is_part_of(part: Int, whole: Int) -> Bool { 0 <= part <= whole or whole <= part <= 0 }
-
 // Each is some or all of the change in one target layer, which overlaps a held layer. They're in
 // order.
 pub spec fn are_unplaced(
@@ -114,34 +111,6 @@ pub spec fn are_unplaced(
         revised[part.layer] - exact_amount(source, target, original, part.layer),
       )
       and holds_any(source, held, target.boundaries[part.layer], target.boundaries[part.layer + 1])
-  }
-}
-
-// Just this many of the grid's layers are wholly above a depth.
-spec fn has_above(grid: Grid, count: Int, depth: Int) -> Bool {
-  0 <= count <= grid.layer_count()
-    and (count == 0 or grid.boundaries[count] <= depth)
-    and (count == grid.layer_count() or grid.boundaries[count + 1] > depth)
-}
-
-// Just the grid's layers from `first` on are wholly below a depth.
-spec fn has_below(grid: Grid, first: Int, depth: Int) -> Bool {
-  0 <= first <= grid.layer_count()
-    and (first == grid.layer_count() or grid.boundaries[first] >= depth)
-    and (first == 0 or grid.boundaries[first - 1] < depth)
-}
-
-// These are the revised totals of the layers at each end that have no pieces.
-pub spec fn are_left_out(
-  source: Grid,
-  target: Grid,
-  revised: [Int],
-  above: Int,
-  below: Int,
-) -> Bool {
-  every at in 0..revised.size + 1 {
-    (not has_above(target, at, source.top()) or above == revised[..at].sum())
-      and (not has_below(target, at, source.bottom()) or below == revised[at..].sum())
   }
 }
 
@@ -173,7 +142,7 @@ pub fn apply(source: Grid, target: Grid, original: [Int], revised: [Int], held: 
       == original[i] + shares_above(source, target, original, revised, held, range, revised.size, i)
   }
 
-  claim are_left_out(source, target, revised, result.above, result.below)
+  claim are_left_out(source, target, original, revised, result.above, result.below)
   claim are_unplaced(source, target, original, revised, held, result.unplaced)
   claim result.unplaced.sum(part => size_of(part.amount)) <= 1 << 121
   claim target.top() < source.top() or result.above == 0
@@ -214,16 +183,7 @@ pub fn apply(source: Grid, target: Grid, original: [Int], revised: [Int], held: 
       keeps_all_below(source, original, amounts, reached) and above >= 0 and below >= 0
     }
 
-    invariant every at in 0..revised.size + 1 {
-      if has_above(target, at, source.top()) { above == revised[..min(at, layer)].sum() }
-    }
-
-    invariant every at in 0..revised.size + 1 {
-      if has_below(target, at, source.bottom()) {
-        below == revised[..layer].sum() - revised[..min(at, layer)].sum()
-      }
-    }
-
+    invariant left_out(source, target, original, revised, layer) == (above, below)
     invariant size_of(above) + size_of(below) <= layer * (1 << 63)
 
     top = max(target.boundaries[layer], source.top())
@@ -231,7 +191,10 @@ pub fn apply(source: Grid, target: Grid, original: [Int], revised: [Int], held: 
     proof only_overlap_counts(source, original, reached, target.boundaries[layer + 1])
     proof more_are_above(source, reached, target.boundaries[layer + 1])
     if top < bottom {
-      rest = add_change(source, original, held, top, bottom, amount, limits, edit amounts)
+      parts = parts_of(source, target, original, layer, amount)
+      above += parts.above
+      below += parts.below
+      rest = add_change(source, original, held, top, bottom, parts.within, limits, edit amounts)
       if rest != 0 { unplaced.push(Unplaced { layer, amount: rest }) }
     } else if bottom <= source.top() {
       above += amount

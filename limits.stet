@@ -1,5 +1,6 @@
 // The range of concentrations that a change has to keep within.
 
+import ./cover { exact_within, parts_of }
 import ./grid { Grid }
 import ./laws/totals { is_nonnegative }
 import ./model { thickness_of }
@@ -20,13 +21,14 @@ pub spec fn Limits.admits_all(self, grid: Grid, amounts: [Int]) -> Bool {
     and every layer, amount in amounts { @admits(amount, thickness_of(grid, layer)) }
 }
 
-// The range of all the original layers, and of the revised ones that have pieces.
+// The range of all the original layers, and of what each revised one's pieces should end with.
 pub fn limits_of(source: Grid, target: Grid, original: [Int], revised: [Int]) -> Limits {
   require original.size == source.layer_count(), revised.size == target.layer_count()
   claim result.admits_all(source, original)
   claim every layer, amount in revised {
     thickness = covered_thickness(source, target, layer)
-    thickness == 0 or result.admits(amount, thickness)
+    thickness == 0
+      or result.admits(exact_within(source, target, original, layer, amount), thickness)
   }
 
   claim if is_nonnegative(original) and is_nonnegative(revised) { result.lowest.amount >= 0 }
@@ -44,11 +46,14 @@ pub fn limits_of(source: Grid, target: Grid, original: [Int], revised: [Int]) ->
     invariant limits.admits_all(source, original)
     invariant every i in 0..layer {
       covered = covered_thickness(source, target, i)
-      covered == 0 or limits.admits(revised[i], covered)
+      covered == 0 or limits.admits(exact_within(source, target, original, i, revised[i]), covered)
     }
 
     thickness = covered_thickness(source, target, layer)
-    if thickness > 0 { limits.include(Concentration { amount, thickness }) }
+    if thickness > 0 {
+      within = parts_of(source, target, original, layer, amount).within
+      limits.include(Concentration { amount: within, thickness })
+    }
   }
 
   limits

@@ -12,8 +12,8 @@ test "either profile may set either limit" {
   expect beyond.floor(10) == -10 and beyond.ceiling(10) == 320
 }
 
-test "a revised layer counts as only as thick as its pieces" {
-  partly = limits([25, 40, 50], [160, each(least, 0, most)])
+test "a revised layer counts for just what its pieces should end with" {
+  partly = limits([25, 40, 50], [480, each(least, 0, most)])
   expect partly.floor(10) == 100 and partly.ceiling(10) == 320
 }
 

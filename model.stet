@@ -137,3 +137,6 @@ pub proof fn sum_is_bounded(amounts: [Int]) {
 }
 
 pub spec fn size_of(n: Int) -> Int { max(n, -n) }
+
+// It has the sign of the whole, and is no larger.
+pub spec fn is_part_of(part: Int, whole: Int) -> Bool { 0 <= part <= whole or whole <= part <= 0 }

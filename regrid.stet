@@ -5,7 +5,8 @@
 
 pub module
 
-import ./change { are_left_out, are_unplaced, is_untouched, share_a_layer }
+import ./change { are_unplaced, is_untouched, share_a_layer }
+import ./cover { are_left_out }
 import ./grid
 import ./laws/totals {
   exact_amounts_are_nonnegative, is_nonnegative, total_at_boundary, totals_never_fall,
@@ -142,7 +143,7 @@ pub fn Plan.bring_back(self, original: [Int], revised: [Int]) -> Converted fails
     @conserves_change(original, revised, result.amounts, result.report)
   }
 
-  claim if succeeds { @reports_change(revised, result.report) }
+  claim if succeeds { @reports_change(original, revised, result.report) }
   claim if succeeds and is_nonnegative(revised) {
     keeps_sign(original, result.amounts, result.report)
   }
@@ -169,7 +170,7 @@ pub fn Plan.bring_back_holding(self, original: [Int], revised: [Int], held: [Boo
     @conserves_held_change(original, revised, result.amounts, result.report)
   }
 
-  claim if succeeds { @reports_change(revised, result.report.gaps) }
+  claim if succeeds { @reports_change(original, revised, result.report.gaps) }
   claim if succeeds {
     are_unplaced(@source, @target, original, revised, held, result.report.unplaced)
   }
@@ -329,11 +330,19 @@ pub spec fn Plan.conserves_held_change(
       <= 1 << 122
 }
 
-// The report has the depths of a conversion from target to source, and leaves out whole layers.
-pub spec fn Plan.reports_change(self, revised: [Int], report: Report) -> Bool {
+// The report has the depths of a conversion from target to source, and leaves out what's beyond
+// the source.
+pub spec fn Plan.reports_change(self, original: [Int], revised: [Int], report: Report) -> Bool {
   report.names_gaps(@target, @source)
     and report.has_ends_of(@target, @source)
-    and are_left_out(@source, @target, revised, amount_in(report.above), amount_in(report.below))
+    and are_left_out(
+      @source,
+      @target,
+      original,
+      revised,
+      amount_in(report.above),
+      amount_in(report.below),
+    )
 }
 
 // A change is only refused if a profile has the wrong size, or no Int could hold a new amount.

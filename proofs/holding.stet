@@ -67,7 +67,8 @@ spec fn shares_above(
   bottom = min(target.boundaries[count], source.bottom())
   shares_above(source, target, original, revised, held, limits, count - 1, layer)
     + if top < bottom {
-      share_between(source, original, held, top, bottom, revised[count - 1], limits, layer)
+      within = exact_within(source, target, original, count - 1, revised[count - 1])
+      share_between(source, original, held, top, bottom, within, limits, layer)
     } else {
       0
     }
@@ -100,7 +101,8 @@ pub proof fn others_are_ignored(
       top = max(target.boundaries[count - 1], source.top())
       bottom = min(target.boundaries[count], source.bottom())
       if top < bottom {
-        same_share(source, original, one, other, top, bottom, revised[count - 1], limits, layer)
+        within = exact_within(source, target, original, count - 1, revised[count - 1])
+        same_share(source, original, one, other, top, bottom, within, limits, layer)
       }
     }
   }

@@ -97,6 +97,15 @@ fn huge_loss(edit rng: Rng) {
   }
 }
 
+// One target layer passes both of the source's ends, and has saltier water at every depth.
+fn partly_covered(edit rng: Rng) {
+  plan = Plan(grid_of(List.filled(layers, 3)), Grid([-layers, 5 * layers]))
+  original = List.filled_by(layers, _ => rng.between(0, 3000))
+  if timed("Partly covered", plan, original, [6000 * layers]) != List.filled(layers, 3000) {
+    panic("a layer didn't get the model's water")
+  }
+}
+
 // Every boundary of the target divides a layer, and every layer changes.
 fn staggered(edit rng: Rng, from: Size, thickest: Int) {
   source = grid_of(List.filled_by(from, _ => rng.between(thickest / 2, thickest)))
@@ -122,4 +131,5 @@ fn main() {
   staggered(edit rng, 3, 1 << 60)
   fill_up_around_held(edit rng, layers - 1001, 0)
   fill_up_around_held(edit rng, layers, 7)
+  partly_covered(edit rng)
 }

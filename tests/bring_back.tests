@@ -41,7 +41,7 @@ test "half a unit of change rounds away from zero" {
   expect plan.bring_back([10, 20, 30, 40], [10, 49, 40]).amounts == [10, 19, 30, 40]
 }
 
-test "a partly covered layer's whole change comes back, and an uncovered layer is left out" {
+test "a layer that the source doesn't reach is left out" {
   plan = Plan(Grid([0, 10, 20, 30]), Grid([5, 25, 40, 50]))
   report = Report {
     above: :unfilled(Depths { top: 0, bottom: 5 }),
@@ -51,15 +51,13 @@ test "a partly covered layer's whole change comes back, and an uncovered layer i
   expect plan.convert([100, 200, 300]).amounts == [400, 150, 0]
   expect plan.bring_back([100, 200, 300], [420, 150, 7])
     == Converted { amounts: [107, 213, 300], report }
-  expect plan.bring_back([100, 200, 300], [420, 160, 7])
-    == Converted { amounts: [105, 210, 315], report }
 }
 
-test "a gap that holds no whole layer leaves nothing out" {
+test "a gap that holds no whole layer may still leave some out" {
   back = bring_back([0, 10], [-5, 15], [100], [130])
-  expect back.amounts == [130]
-  expect back.report.above == :left_out(Depths { top: -5, bottom: 0 }, 0)
-  expect back.report.below == :left_out(Depths { top: 10, bottom: 15 }, 0)
+  expect back.amounts == [100]
+  expect back.report.above == :left_out(Depths { top: -5, bottom: 0 }, 15)
+  expect back.report.below == :left_out(Depths { top: 10, bottom: 15 }, 15)
 }
 
 test "if the grids only touch, or don't meet, all that was revised is left out" {

@@ -107,7 +107,8 @@ pub fn convert(source: [Int], target: [Int], amounts: [Int]) -> Answer {
 expect convert([0, 4, 8, 12], [2, 5, 6, 7, 10], [64, 128, 192])
   == Answer { above: 32, amounts: [58, 30, 34, 134], below: 96 }
 
-// Brings back a change, by the seven steps in README.md. The new amounts are the source's.
+// Brings back a change, by README.md's seven steps and its rule for a partly covered layer. The new
+// amounts are the source's.
 pub fn bring_back(source: [Int], target: [Int], original: [Int], revised: [Int]) -> Answer {
   bring_back_holding(source, target, original, revised, original.map(_ => false)).0
 }
@@ -133,14 +134,8 @@ pub fn bring_back_holding(
     Layer { top: source[i], bottom: source[i + 1], amount: original[i] }.concentration()
   })
 
-  for layer, amount in revised {
-    own = pieces_in(pieces, target, layer)
-    if not own.is_empty() { concentrations.push(whole(amount).over(thickness_of(own))) }
-  }
-
-  concentrations.sort_with((a, b) => a.minus(b).sign() < 0)
   var answer = Answer { above: 0, amounts: original.map(amount => i128(amount)), below: 0 }
-  var unplaced = List.filled(revised.size, i128(0))
+  var stand_ins = revised.map(amount => i128(amount))
   for layer, amount in revised {
     own = pieces_in(pieces, target, layer)
     if own.is_empty() {
@@ -148,6 +143,27 @@ pub fn bring_back_holding(
       continue
     }
 
+    upper = whole(i128(own[0].top) - target[layer])
+    lower = whole(i128(target[layer + 1]) - own[own.size - 1].bottom)
+    uncovered = upper.plus(lower)
+    if uncovered.sign() > 0 {
+      share = whole(amount).times(thickness_of(own)).over(thickness_of(own).plus(uncovered))
+      stand_ins[layer] =
+        [share.nearest(), own.sum(piece => i128(piece.amount)), i128(amount)].sorted()[1]
+      rest = amount - stand_ins[layer]
+      upper_part = whole(rest).times(upper).over(uncovered).nearest()
+      answer.above += upper_part
+      answer.below += rest - upper_part
+    }
+
+    concentrations.push(whole(stand_ins[layer]).over(thickness_of(own)))
+  }
+
+  concentrations.sort_with((a, b) => a.minus(b).sign() < 0)
+  var unplaced = List.filled(revised.size, i128(0))
+  for layer, amount in stand_ins {
+    own = pieces_in(pieces, target, layer)
+    if own.is_empty() { continue }
     change = amount - converted[layer]
     limit = if change > 0 { concentrations[concentrations.size - 1] } else { concentrations[0] }
     free = own.filter(piece => not held[home_of(piece, source)])
@@ -201,7 +217,7 @@ fn exact_shares(pieces: [Layer], change: i128, limit: Ratio) -> List<Ratio> {
 }
 
 expect bring_back([0, 10, 20, 30], [5, 25, 40, 50], [100, 200, 300], [420, 160, 7])
-  == Answer { above: 0, amounts: [105, 210, 315], below: 7 }
+  == Answer { above: 0, amounts: [107, 213, 300], below: 17 }
 
 expect bring_back([0, 10, 20, 30], [0, 15, 30], [100, 200, 300], [158, 442]).amounts
   == [100, 200, 300]

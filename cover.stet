@@ -1,0 +1,118 @@
+// Divides a revised amount between the depths that the source covers and those beyond its ends.
+
+import ./grid { Grid }
+import ./model { exact_amount, rounded_down, size_of, thickness_of }
+import ./pieces { covered_thickness, pieces_between }
+
+// `within` is what a target layer's pieces should end with. The rest is left out.
+pub data Parts { above: Int, within: Int, below: Int }
+
+// Takes a target layer that has pieces. A total doesn't say where its salt is: it could all be in
+// the covered part, or be spread evenly. So the pieces change as little as those two allow.
+pub inline fn parts_of(
+  source: Grid,
+  target: Grid,
+  original: [Int],
+  layer: Int,
+  revised: Int,
+) -> Parts {
+  require original.size == source.layer_count(), 0 <= layer < target.layer_count()
+  require covered_thickness(source, target, layer) > 0
+  claim result.within == exact_within(source, target, original, layer, revised)
+  claim result.above == exact_above(source, target, original, layer, revised)
+  claim result.above + result.within + result.below == revised
+  claim never panics
+
+  (covered, whole) = (covered_thickness(source, target, layer), target.thickness(layer))
+  if covered == whole { return Parts { above: 0, within: revised, below: 0 } }
+  top = max(target.boundaries[layer], source.top())
+  bottom = min(target.boundaries[layer + 1], source.bottom())
+  start = pieces_between(source, original, top, bottom).sum(piece => i128(piece.start))
+  share = share_of(revised, covered, whole)
+  within = Int(start.clamp(min(share, revised), max(share, revised)))
+  rest = revised - within
+  above = share_of(rest, u64(i128(top) - target.boundaries[layer]), whole - covered)
+  Parts { above, within, below: rest - above }
+}
+
+// Returns amount * part / whole to the nearest unit, with a half away from zero.
+fn share_of(amount: Int, part: u64, whole: u64) -> Int {
+  require part <= whole, whole > 0
+
+  Int((i128(amount) * part).div_round(whole, :half_up) else never)
+}
+
+// What a target layer's pieces should end with: their start, unless that's outside the span from
+// the layer's covered share to its revised amount.
+pub spec fn exact_within(
+  source: Grid,
+  target: Grid,
+  original: [Int],
+  layer: Int,
+  revised: Int,
+) -> Int {
+  require original.size == source.layer_count(), 0 <= layer < target.layer_count()
+
+  whole = thickness_of(target, layer)
+  (upper, lower) = uncovered(source, target, layer)
+  share = nearest(revised * (whole - upper - lower), whole)
+  start = exact_amount(source, target, original, layer)
+  max(min(share, revised), min(start, max(share, revised)))
+}
+
+// The part of the rest that's left out above the source.
+spec fn exact_above(source: Grid, target: Grid, original: [Int], layer: Int, revised: Int) -> Int {
+  require original.size == source.layer_count(), 0 <= layer < target.layer_count()
+
+  rest = revised - exact_within(source, target, original, layer, revised)
+  (upper, lower) = uncovered(source, target, layer)
+  if upper == 0 { 0 } else { nearest(rest * upper, upper + lower) }
+}
+
+// How much of the target's layer is above the source, and how much is below it.
+spec fn uncovered(source: Grid, target: Grid, layer: Int) -> (Int, Int) {
+  require 0 <= layer < target.layer_count()
+
+  (top, bottom) = (target.boundaries[layer], target.boundaries[layer + 1])
+  (max(min(bottom, source.top()) - top, 0), max(bottom - max(top, source.bottom()), 0))
+}
+
+spec fn nearest(dividend: Int, divisor: Int) -> Int {
+  require divisor > 0
+
+  size = rounded_down(2 * size_of(dividend) + divisor, 2 * divisor)
+  if dividend < 0 { -size } else { size }
+}
+
+// What the first `count` of the target's layers leave out above the source, and below it.
+pub spec fn left_out(
+  source: Grid,
+  target: Grid,
+  original: [Int],
+  revised: [Int],
+  count: Int,
+) -> (Int, Int) {
+  require original.size == source.layer_count(), 0 <= count <= revised.size <= target.layer_count()
+  decreases count
+
+  if count == 0 { return (0, 0) }
+  layer = count - 1
+  rest = revised[layer] - exact_within(source, target, original, layer, revised[layer])
+  part = exact_above(source, target, original, layer, revised[layer])
+  (above, below) = left_out(source, target, original, revised, layer)
+  (above + part, below + rest - part)
+}
+
+// Each end has the revised amounts of the layers beyond it, and its part of a partly covered one's.
+pub spec fn are_left_out(
+  source: Grid,
+  target: Grid,
+  original: [Int],
+  revised: [Int],
+  above: Int,
+  below: Int,
+) -> Bool {
+  original.size == source.layer_count()
+    and revised.size == target.layer_count()
+    and left_out(source, target, original, revised, revised.size) == (above, below)
+}
