@@ -2,14 +2,14 @@
 
 part proofs/change, proofs/holding
 
-import ./cover { are_left_out, exact_within, left_out, parts_of }
+import ./cover { are_left_out, exact_within, is_only_filled, left_out, parts_of }
 import ./grid { Grid }
 import ./laws/range { bounds_are_kept }
 import ./laws/totals { is_nonnegative, part_fits }
 import ./limits { Limits, limits_of }
-import ./model { exact_amount, fits_in_int, is_part_of, size_of, thickness_of }
+import ./model { exact_amount, fits_in_int, is_part_of, size_of }
 import ./pass { ConvertError }
-import ./pieces { Piece, covered_thickness, held_between, pieces_between }
+import ./pieces { Piece, held_between, pieces_between }
 import ./report { Unplaced }
 import ./sharing { Space, can_take, excess, share_out }
 
@@ -48,22 +48,6 @@ pub spec fn is_untouched(
       amount == converted or is_only_filled(source, target, at, converted, amount)
     }
   }
-}
-
-// The target's layer has gained no more than if the water that the source covers went on through
-// the rest of it. For negative amounts, it has lost no more.
-spec fn is_only_filled(
-  source: Grid,
-  target: Grid,
-  layer: Int,
-  converted: Int,
-  revised: Int,
-) -> Bool {
-  require 0 <= layer < target.layer_count()
-
-  is_part_of(converted, revised)
-    and size_of(revised) * covered_thickness(source, target, layer)
-      <= size_of(converted) * thickness_of(target, layer)
 }
 
 spec fn overlaps(grid: Grid, layer: Int, top: Int, bottom: Int) -> Bool {
@@ -185,6 +169,7 @@ pub fn apply(source: Grid, target: Grid, original: [Int], revised: [Int], held: 
 
     invariant left_out(source, target, original, revised, layer) == (above, below)
     invariant size_of(above) + size_of(below) <= layer * (1 << 63)
+    invariant target.bottom() > source.bottom() or below == 0
 
     top = max(target.boundaries[layer], source.top())
     bottom = min(target.boundaries[layer + 1], source.bottom())

@@ -1,8 +1,8 @@
 // Divides a revised amount between the depths that the source covers and those beyond its ends.
 
 import ./grid { Grid }
-import ./model { exact_amount, rounded_down, size_of, thickness_of }
-import ./pieces { covered_thickness, pieces_between }
+import ./model { exact_amount, is_part_of, rounded_down, size_of, thickness_of }
+import ./pieces { covered_thickness, start_between }
 
 // `within` is what a target layer's pieces should end with. The rest is left out.
 pub data Parts { above: Int, within: Int, below: Int }
@@ -21,14 +21,24 @@ pub inline fn parts_of(
   claim result.within == exact_within(source, target, original, layer, revised)
   claim result.above == exact_above(source, target, original, layer, revised)
   claim result.above + result.within + result.below == revised
+  claim is_part_of(result.above, revised)
+    and is_part_of(result.within, revised)
+    and is_part_of(result.below, revised)
+  claim target.boundaries[layer] < source.top() or result.above == 0
+  claim target.boundaries[layer + 1] > source.bottom() or result.below == 0
+
+  spec converted = exact_amount(source, target, original, layer)
+  claim is_part_of(result.within - converted, revised - converted)
+  claim if is_only_filled(source, target, layer, converted, revised) { result.within == converted }
   claim never panics
 
   (covered, whole) = (covered_thickness(source, target, layer), target.thickness(layer))
   if covered == whole { return Parts { above: 0, within: revised, below: 0 } }
   top = max(target.boundaries[layer], source.top())
   bottom = min(target.boundaries[layer + 1], source.bottom())
-  start = pieces_between(source, original, top, bottom).sum(piece => i128(piece.start))
+  start = start_between(source, original, top, bottom)
   share = share_of(revised, covered, whole)
+  proof rounding_keeps_below(revised, covered, whole, size_of(start))
   within = Int(start.clamp(min(share, revised), max(share, revised)))
   rest = revised - within
   above = share_of(rest, u64(i128(top) - target.boundaries[layer]), whole - covered)
@@ -38,8 +48,25 @@ pub inline fn parts_of(
 // Returns amount * part / whole to the nearest unit, with a half away from zero.
 fn share_of(amount: Int, part: u64, whole: u64) -> Int {
   require part <= whole, whole > 0
+  claim result == exact_share_of(amount, part, whole)
 
   Int((i128(amount) * part).div_round(whole, :half_up) else never)
+}
+
+// The target's layer has gained no more than if the water that the source covers went on through
+// the rest of it. For negative amounts, it has lost no more.
+pub spec fn is_only_filled(
+  source: Grid,
+  target: Grid,
+  layer: Int,
+  converted: Int,
+  revised: Int,
+) -> Bool {
+  require 0 <= layer < target.layer_count()
+
+  is_part_of(converted, revised)
+    and size_of(revised) * covered_thickness(source, target, layer)
+      <= size_of(converted) * thickness_of(target, layer)
 }
 
 // What a target layer's pieces should end with: their start, unless that's outside the span from
@@ -55,7 +82,7 @@ pub spec fn exact_within(
 
   whole = thickness_of(target, layer)
   (upper, lower) = uncovered(source, target, layer)
-  share = nearest(revised * (whole - upper - lower), whole)
+  share = exact_share_of(revised, whole - upper - lower, whole)
   start = exact_amount(source, target, original, layer)
   max(min(share, revised), min(start, max(share, revised)))
 }
@@ -66,7 +93,7 @@ spec fn exact_above(source: Grid, target: Grid, original: [Int], layer: Int, rev
 
   rest = revised - exact_within(source, target, original, layer, revised)
   (upper, lower) = uncovered(source, target, layer)
-  if upper == 0 { 0 } else { nearest(rest * upper, upper + lower) }
+  if upper == 0 { 0 } else { exact_share_of(rest, upper, upper + lower) }
 }
 
 // How much of the target's layer is above the source, and how much is below it.
@@ -77,11 +104,24 @@ spec fn uncovered(source: Grid, target: Grid, layer: Int) -> (Int, Int) {
   (max(min(bottom, source.top()) - top, 0), max(bottom - max(top, source.bottom()), 0))
 }
 
-spec fn nearest(dividend: Int, divisor: Int) -> Int {
-  require divisor > 0
+spec fn exact_share_of(amount: Int, part: Int, whole: Int) -> Int {
+  opaque
 
-  size = rounded_down(2 * size_of(dividend) + divisor, 2 * divisor)
-  if dividend < 0 { -size } else { size }
+  require 0 <= part <= whole, whole > 0
+  claim is_part_of(result, amount)
+  claim (part != 0 or result == 0) and (part != whole or result == amount)
+  claim -whole < 2 * (size_of(result) * whole - size_of(amount) * part) <= whole
+
+  size = rounded_down(2 * size_of(amount) * part + whole, 2 * whole)
+  if amount < 0 { -size } else { size }
+}
+
+// A share that's within a whole number still is once it's rounded.
+proof fn rounding_keeps_below(amount: Int, part: Int, whole: Int, bound: Int) {
+  require 0 <= part <= whole, whole > 0
+  claim if size_of(amount) * part <= bound * whole {
+    size_of(exact_share_of(amount, part, whole)) <= bound
+  }
 }
 
 // What the first `count` of the target's layers leave out above the source, and below it.

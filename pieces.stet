@@ -2,7 +2,7 @@
 
 import ./grid { Grid }
 import ./laws/totals { part_fits, total_in_layer }
-import ./model { share_above, tilt_in, total_down_to }
+import ./model { share_above, sum_is_bounded, tilt_in, total_down_to }
 import ./narrow/exact { max_thickness }
 import ./narrow/large
 import ./overlap { Overlap }
@@ -67,6 +67,24 @@ pub fn pieces_between(source: Grid, amounts: [Int], top: Int, bottom: Int) -> Li
   }
 
   pieces
+}
+
+// What those pieces start with together, without cutting them.
+pub fn start_between(source: Grid, amounts: [Int], top: Int, bottom: Int) -> i128 {
+  require amounts.size == source.layer_count(), source.top() <= top < bottom <= source.bottom()
+  claim result == held_between(source, amounts, top, bottom)
+  claim never panics
+
+  first = source.boundaries.partition_point(depth => depth <= top) - 1
+  last = source.boundaries.partition_point(depth => depth < bottom) - 1
+  proof total_in_layer(source, amounts, first, top)
+  proof total_in_layer(source, amounts, last, bottom)
+  proof part_fits(source, amounts, first, source.boundaries[first], top)
+  proof part_fits(source, amounts, last, source.boundaries[last], bottom)
+  proof sum_is_bounded(amounts[first..last])
+  amounts[first..last].sum(amount => i128(amount))
+    - part_above(source, amounts, first, top)
+    + part_above(source, amounts, last, bottom)
 }
 
 // How much of a layer's amount a conversion puts above one of its depths. The wide fractions take
