@@ -53,6 +53,15 @@ test "a layer that the source doesn't reach is left out" {
     == Converted { amounts: [107, 213, 300], report }
 }
 
+test "depths that only the source covers are said to be kept, unlike in a conversion" {
+  back = bring_back([0, 10, 20, 30], [5, 25, 30], [100, 200, 300], [400, 150])
+  expect back.amounts == [100, 200, 300]
+  expect "{back.report}" == "kept depths 0 to 5 as they were"
+
+  converted = Plan(Grid([5, 25, 30]), Grid([0, 10, 20, 30])).convert([400, 150])
+  expect "{converted.report}" == "had nothing for depths 0 to 5"
+}
+
 test "a gap that holds no whole layer may still leave some out" {
   back = bring_back([0, 10], [-5, 15], [100], [130])
   expect back.amounts == [100]

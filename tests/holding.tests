@@ -66,6 +66,12 @@ test "the gaps are reported as usual" {
     == BroughtBack { amounts: [120, 200, 300], report: HeldReport { gaps, unplaced: [] } }
 }
 
+test "depths that only the source covers are said to be kept, beside what's unplaced" {
+  plan = Plan(Grid([0, 10, 20, 30]), Grid([5, 25, 30]))
+  expect "{hold([0, 1, 2], plan, [100, 200, 300], [430, 150]).report}"
+    == "kept depths 0 to 5 as they were, and had no room for a change of 30 in layer 0 of the target"
+}
+
 test "there has to be a yes or no for each layer, which is checked after both profiles" {
   plan = halves()
   original = [100, 200, 300]
