@@ -330,10 +330,9 @@ pub spec fn Plan.conserves_held_change(
       <= 1 << 122
 }
 
-// The report has the depths of a conversion from target to source, and leaves out what's beyond
-// the source.
+// The report names the right depths, and leaves out just what's beyond the source.
 pub spec fn Plan.reports_change(self, original: [Int], revised: [Int], report: Report) -> Bool {
-  report.names_gaps(@target, @source)
+  report.names_gaps_back(@source, @target)
     and report.has_ends_of(@target, @source)
     and are_left_out(
       @source,

@@ -7,6 +7,7 @@ pub data Depths { top: Int, bottom: Int }
 pub type Gap =
   | left_out(Depths, i128)  // Only the source has these depths, and this much was in them.
   | unfilled(Depths)        // Only the target has these depths, and they got nothing.
+  | kept(Depths)            // Only the source has these depths, so no change came back to them.
 
 // A grid has no holes, so there's at most one gap at each end of the column.
 pub data Report { above: Gap?, below: Gap? }
@@ -63,6 +64,7 @@ Gap is Shown {
     match self {
       :left_out(depths, amount) => "left out {amount} from depths {depths.top} to {depths.bottom}"
       :unfilled(depths) => "had nothing for depths {depths.top} to {depths.bottom}"
+      :kept(depths) => "kept depths {depths.top} to {depths.bottom} as they were"
     }
   }
 }
@@ -118,12 +120,29 @@ pub spec fn Report.names_gaps(self, source: Grid, target: Grid) -> Bool {
   }
 }
 
+// When a change is brought back, no depth is emptied. Those that only the source covers are kept,
+// and those that only the target covers are left out.
+pub spec fn Report.names_gaps_back(self, source: Grid, target: Grid) -> Bool {
+  every depth: Int {
+    in_source = source.top() <= depth < source.bottom()
+    in_target = target.top() <= depth < target.bottom()
+    not (is_unfilled(depth, @above) or is_unfilled(depth, @below))
+      and (is_kept(depth, @above) or is_kept(depth, @below)) == (in_source and not in_target)
+      and (is_left_out(depth, @above) or is_left_out(depth, @below))
+        == (in_target and not in_source)
+  }
+}
+
 spec fn is_left_out(depth: Int, gap: Gap?) -> Bool {
   gap is some(:left_out(depths, _)) and depths.top <= depth < depths.bottom
 }
 
 spec fn is_unfilled(depth: Int, gap: Gap?) -> Bool {
   gap is some(:unfilled(depths)) and depths.top <= depth < depths.bottom
+}
+
+spec fn is_kept(depth: Int, gap: Gap?) -> Bool {
+  gap is some(:kept(depths)) and depths.top <= depth < depths.bottom
 }
 
 pub spec fn amount_in(gap: Gap?) -> Int {
@@ -140,6 +159,6 @@ pub spec fn Report.has_ends_of(self, source: Grid, target: Grid) -> Bool {
 
 spec fn depths_of(gap: Gap) -> Depths {
   match gap {
-    :left_out(depths, _) | :unfilled(depths) => depths
+    :left_out(depths, _) | :unfilled(depths) | :kept(depths) => depths
   }
 }

@@ -71,6 +71,7 @@ test "the report names just the depths that one grid lacks" (seed: u64) {
     match end {
       some(:left_out(depths, _)) => for depth in depths.top..depths.bottom { left_out.push(depth) }
       some(:unfilled(depths)) => for depth in depths.top..depths.bottom { unfilled.push(depth) }
+      some(:kept(_)) => panic("a conversion has no depths to keep")
       none => {}
     }
   }
