@@ -25,7 +25,7 @@ fn main() {
 | `plan.convert_into(amounts, edit out)` | The same, into your own buffer, which must have a place for each target layer. It returns the report. An overflow leaves the buffer partly written. |
 | `plan.bring_back(original, revised)` | Takes the source's original amounts and the target's revised ones, and returns the source's new `amounts` and a `report`. It fails with a `BringBackError`: `:wrong_size(layers, given)`, for the original first, or `:overflow(layer)` for the first new source layer that doesn't fit in an Int. |
 | `plan.bring_back_holding(original, revised, held)` | The same, with a Bool for each source layer that says whether it's held. If there isn't one for each, that's a `:wrong_size` too, checked after both profiles. Its `report` is a `HeldReport`, as [described below](#holding-measured-layers). |
-| `report.above`, `report.below` | The gap at each end: `none`, `:left_out(depths, amount)` where only the source reaches, or `:unfilled(depths)` where only the target does. Unfilled depths get nothing, so a layer that's partly in them [looks fresh](#where-the-grids-cover-different-depths). |
+| `report.above`, `report.below` | The gap at each end: `none`, `:left_out(depths, amount)` where only the source reaches, or `:unfilled(depths)` where only the target does. Unfilled depths get nothing, so a layer that's partly in them [looks fresh](#where-the-grids-cover-different-depths). In bringing back, a gap is `:left_out` where only the target reaches, or `:kept(depths)` where only the source does. |
 | `report.is_covered()`, `report.left_out()` | Whether there are no gaps, and the total that was left out, as an i128. |
 
 Depths and amounts may be any Ints, in any units. demo/main.stet is a longer example, which `stet build demo/main.stet -o tmp/demo && tmp/demo` runs.
@@ -85,7 +85,7 @@ fn main() {
 7. Each source layer gets its original amount, plus its pieces' shares.
 
 ### Where the grids cover different depths
-Depths that only the source covers keep what they held, and a target layer with no pieces has its revised amount left out. The report has the depths that a conversion from target to source would.
+Depths that only the source covers keep what they held, and a target layer with no pieces has its revised amount left out. The report names both, as in "kept depths 0 to 5 as they were, and left out 7 from depths 30 to 50".
 
 A target layer that the source only *partly covers* is divided first, with or without holding:
 - Its *covered share* is its revised amount, times its pieces' thickness, over its whole thickness. That's rounded to the nearest unit, halves away from zero.

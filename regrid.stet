@@ -15,7 +15,7 @@ import ./model { fits_in_int, is_exact, size_of, sum_is_bounded, total_down_to }
 import ./narrow/plan { NarrowPlan }
 import ./pass { Outside }
 import ./pieces { held_between }
-import ./report { amount_in, report_of }
+import ./report { amount_in, report_back, report_of }
 import ./wide { WidePlan }
 
 pub type Grid = grid.Grid
@@ -205,7 +205,7 @@ pub fn Plan.bring_back_holding(self, original: [Int], revised: [Int], held: [Boo
   }
 
   prove if changed.unplaced.size > 0 { held.has(true) } by { prove changed.unplaced[0].amount != 0 }
-  gaps = report_of(@target, @source, changed.above, changed.below)
+  gaps = report_back(@source, @target, changed.above, changed.below)
   BroughtBack { amounts, report: HeldReport { gaps, unplaced: changed.unplaced } }
 }
 

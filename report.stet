@@ -5,8 +5,8 @@ import ./grid { Grid }
 pub data Depths { top: Int, bottom: Int }
 
 pub type Gap =
-  | left_out(Depths, i128)  // Only the source has these depths, and this much was in them.
-  | unfilled(Depths)        // Only the target has these depths, and they got nothing.
+  | left_out(Depths, i128)  // The new amounts' grid lacks these depths, and this much was in them.
+  | unfilled(Depths)        // Only a conversion's target has these depths, and they got nothing.
   | kept(Depths)            // Only the source has these depths, so no change came back to them.
 
 // A grid has no holes, so there's at most one gap at each end of the column.
@@ -35,6 +35,17 @@ pub fn report_of(source: Grid, target: Grid, amount_above: i128, amount_below: i
   }
 
   Report { above, below }
+}
+
+// The report for a change that's brought back from the target. Takes the amounts that the target
+// has above the source's top and below its bottom.
+pub fn report_back(source: Grid, target: Grid, amount_above: i128, amount_below: i128) -> Report {
+  converted = report_of(target, source, amount_above, amount_below)
+  Report { above: kept_if_unfilled(converted.above), below: kept_if_unfilled(converted.below) }
+}
+
+fn kept_if_unfilled(gap: Gap?) -> Gap? {
+  if gap is some(:unfilled(depths)) { :kept(depths) } else { gap }
 }
 
 fn depths_above(grid: Grid, other: Grid) -> Depths {

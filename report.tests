@@ -25,6 +25,13 @@ test "the depths between grids that don't meet belong to neither" {
     == "had nothing for depths 0 to 10, and left out 5 from depths 20 to 30"
 }
 
+test "a change that's brought back keeps the depths that it doesn't reach, at either end" {
+  expect "{report_back(Grid([0, 10]), Grid([2, 7]), 0, 0)}"
+    == "kept depths 0 to 2 as they were, and kept depths 7 to 10 as they were"
+  expect "{report_back(Grid([20, 30]), Grid([0, 10]), 5, 0)}"
+    == "left out 5 from depths 0 to 10, and kept depths 20 to 30 as they were"
+}
+
 test "a report of held layers adds what's unplaced to its gaps" {
   report = HeldReport {
     gaps: report_of(Grid([0, 10]), Grid([0, 7]), 0, 30),

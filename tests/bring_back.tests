@@ -44,7 +44,7 @@ test "half a unit of change rounds away from zero" {
 test "a layer that the source doesn't reach is left out" {
   plan = Plan(Grid([0, 10, 20, 30]), Grid([5, 25, 40, 50]))
   report = Report {
-    above: :unfilled(Depths { top: 0, bottom: 5 }),
+    above: :kept(Depths { top: 0, bottom: 5 }),
     below: :left_out(Depths { top: 30, bottom: 50 }, 7),
   }
 

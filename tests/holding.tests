@@ -58,7 +58,7 @@ test "running totals are rounded across a held layer" {
 test "the gaps are reported as usual" {
   plan = Plan(Grid([0, 10, 20, 30]), Grid([5, 25, 40, 50]))
   gaps = Report {
-    above: :unfilled(Depths { top: 0, bottom: 5 }),
+    above: :kept(Depths { top: 0, bottom: 5 }),
     below: :left_out(Depths { top: 30, bottom: 50 }, 7),
   }
 
