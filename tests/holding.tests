@@ -82,6 +82,21 @@ test "there has to be a yes or no for each layer, which is checked after both pr
   expect plan.bring_back_holding([100], [218], [false, true]) fails :wrong_size(3, 1)
 }
 
+fn refusal(plan: Plan, original: [Int], revised: [Int], held: [Bool]) -> Text {
+  _ = plan.bring_back_holding(original, revised, held) catch error { return "{error}" }
+  panic("it wasn't refused")
+}
+
+test "a refusal says whether a profile or the list of what's held has the wrong size" {
+  plan = Plan(Grid([0, 10, 20, 30]), Grid([5, 25, 30]))
+  expect refusal(plan, [100, 200, 300], [400, 150], [false, true])
+    == "the grid has 3 layers, but the list of what's held has 2"
+  expect refusal(plan, [100, 200], [400, 150], [false, true])
+    == "the grid has 3 layers, but the profile has 2"
+  expect refusal(Plan(Grid([0, 1]), Grid([0, 1])), [1], [1], [])
+    == "the grid has 1 layer, but the list of what's held has 0"
+}
+
 test "if all of a layer's pieces are held, its whole change is unplaced" {
   expect from_halves([0, 1], [218, 382]) == leaving([100, 200, 270], [(0, 30)])
   expect from_halves([0, 1, 2], [218, 382]) == leaving([100, 200, 300], [(0, 30), (1, -30)])
