@@ -14,13 +14,18 @@ import ./report { Unplaced }
 import ./sharing { Space, can_take, excess, share_out }
 
 pub type BringBackError =
-  | wrong_size(Int, Int)  // The number of layers, and the number of amounts that were given.
-  | overflow(Int)         // The new amount for this layer of the source doesn't fit in an Int.
+  | wrong_size(Int, Int)       // The number of layers, and the number of amounts that were given.
+  | wrong_held_size(Int, Int)  // The same, for the list of what's held.
+  | overflow(Int)              // The new amount for this layer of the source doesn't fit in an Int.
 
 BringBackError is Shown {
   fn text(self) -> Text {
     match self {
       :wrong_size(layers, given) => "{ConvertError.wrong_size(layers, given)}"
+      :wrong_held_size(layers, given) => {
+        counted = layers.with_noun("layer", "layers")
+        "the grid has {counted}, but the list of what's held has {given}"
+      }
       :overflow(layer) => "the amount for layer {layer} of the source doesn't fit in 64 bits"
     }
   }

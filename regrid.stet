@@ -354,7 +354,8 @@ pub spec fn Plan.deserves_back(
   @deserves_holding(original, revised, List.filled(@source.layer_count(), false), error)
 }
 
-// The list of what's held may have the wrong size too, but that's checked last.
+// The list of what's held may have the wrong size too. That's checked last, and is never blamed on
+// a profile.
 pub spec fn Plan.deserves_holding(
   self,
   original: [Int],
@@ -372,7 +373,7 @@ pub spec fn Plan.deserves_holding(
   }
 
   if held.size != from {
-    return error is :wrong_size(layers, given) and layers == from and given == held.size
+    return error is :wrong_held_size(layers, given) and layers == from and given == held.size
   }
 
   amounts = change.apply(@source, @target, original, revised, held).amounts
