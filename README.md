@@ -24,7 +24,7 @@ fn main() {
 | `plan.convert(amounts)` | Returns the target's `amounts` and a `report`. It fails with `:wrong_size(layers, given)`, or with `:overflow(layer)` if a new layer's amount doesn't fit in an Int. |
 | `plan.convert_into(amounts, edit out)` | The same, into your own buffer, which must have a place for each target layer. It returns the report. An overflow leaves the buffer partly written. |
 | `plan.bring_back(original, revised)` | Takes the source's original amounts and the target's revised ones, and returns the source's new `amounts` and a `report`. It fails with a `BringBackError`: `:wrong_size(layers, given)`, for the original first, or `:overflow(layer)` for the first new source layer that doesn't fit in an Int. |
-| `plan.bring_back_holding(original, revised, held)` | The same, with a Bool for each source layer that says whether it's held. If there isn't one for each, that's a `:wrong_size` too, checked after both profiles. Its `report` is a `HeldReport`, as [described below](#holding-measured-layers). |
+| `plan.bring_back_holding(original, revised, held)` | The same, with a Bool for each source layer that says whether it's held. If there isn't one for each, it fails with `:wrong_held_size(layers, given)`, which is checked after both profiles. Its `report` is a `HeldReport`, as [described below](#holding-measured-layers). |
 | `report.above`, `report.below` | The gap at each end: `none`, `:left_out(depths, amount)` where only the source reaches, or `:unfilled(depths)` where only the target does. Unfilled depths get nothing, so a layer that's partly in them [looks fresh](#where-the-grids-cover-different-depths). In bringing back, a gap is `:left_out` where only the target reaches, or `:kept(depths)` where only the source does. |
 | `report.is_covered()`, `report.left_out()` | Whether there are no gaps, and the total that was left out, as an i128. |
 
@@ -166,7 +166,7 @@ These hold of `bring_back_holding`:
 - **The new total, plus what's left out or unplaced, is the original total plus all of the changes.** `left_out()` is what's left out and unplaced together. The new total alone can fall or rise, even if the model's changes add up to nothing.
 - **Only a target layer that overlaps a held layer has anything unplaced,** and that's some or all of its own change.
 - **If no original or revised amount is negative, no new amount is,** in a layer or a gap. An unplaced loss is still negative.
-- **The gaps and the refusals are as above,** with `:wrong_size` for the list of what's held too, after both profiles. Nothing in the call wraps, panics or runs forever, unless memory runs out.
+- **The gaps and the refusals are as above,** with `:wrong_held_size` for the list of what's held, after both profiles. Nothing in the call wraps, panics or runs forever, unless memory runs out.
 
 ### Where the proofs stop
 **It's only tested that each piece gets the right share of a change,** with or without holding. That includes stopping at its ceiling or floor, and that a change is only left unplaced when none of its pieces can take more.

@@ -194,7 +194,7 @@ pub fn Plan.bring_back_holding(self, original: [Int], revised: [Int], held: [Boo
   }
 
   if revised.size != @target.layer_count() { fail :wrong_size(@target.layer_count(), revised.size) }
-  if held.size != @source.layer_count() { fail :wrong_size(@source.layer_count(), held.size) }
+  if held.size != @source.layer_count() { fail :wrong_held_size(@source.layer_count(), held.size) }
 
   changed = change.apply(@source, @target, original, revised, held)
   var amounts = List<Int>()

@@ -75,9 +75,9 @@ test "depths that only the source covers are said to be kept, beside what's unpl
 test "there has to be a yes or no for each layer, which is checked after both profiles" {
   plan = halves()
   original = [100, 200, 300]
-  expect plan.bring_back_holding(original, [218, 382], [false, true]) fails :wrong_size(3, 2)
-  expect plan.bring_back_holding(original, [218, 382], []) fails :wrong_size(3, 0)
-  expect plan.bring_back_holding(original, [218, 382], [false; 4]) fails :wrong_size(3, 4)
+  expect plan.bring_back_holding(original, [218, 382], [false, true]) fails :wrong_held_size(3, 2)
+  expect plan.bring_back_holding(original, [218, 382], []) fails :wrong_held_size(3, 0)
+  expect plan.bring_back_holding(original, [218, 382], [false; 4]) fails :wrong_held_size(3, 4)
   expect plan.bring_back_holding(original, [218], [false, true]) fails :wrong_size(2, 1)
   expect plan.bring_back_holding([100], [218], [false, true]) fails :wrong_size(3, 1)
 }
