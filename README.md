@@ -74,6 +74,8 @@ fn main() {
 
 **Detail within a target layer survives, even if the model mixes that water.** The model only sees each layer's total, and only a change in that comes back.
 
+**Bringing back can make a peak and a dip that neither profile has.** Take source [0, 10, 20, 30, 40], target [0, 10, 30, 40] and an original of [100, 100, 300, 300]. A model that mixes everything gives [200, 400, 200], which comes back as [200, 100, 300, 200], with saltier water over fresher. The middle target layer's total didn't change, so its two layers have to come back as they were. A sharp halocline within a target layer can do this. A plain conversion back avoids it, and here gives [200, 200, 200, 200], but it blurs the profile.
+
 **Converting the result needn't give exactly the revised amounts,** since its slopes are fitted afresh. With the grids and first profile above, revised amounts of [300, 300] come back as [175, 200, 225], which converts to [272, 328].
 
 1. A target layer's *change* is its revised amount, less what converting the original gives it.

@@ -115,6 +115,13 @@ test "detail within a target layer survives, and may not convert to what was rev
   expect plan.convert([175, 200, 225]).amounts == [272, 328]
 }
 
+test "a mixed halocline comes back with a peak and a dip, which a plain conversion avoids" {
+  (source, target) = ([0, 10, 20, 30, 40], [0, 10, 30, 40])
+  expect bring_back(source, target, [100, 100, 300, 300], [200, 400, 200]).amounts
+    == [200, 100, 300, 200]
+  expect Plan(Grid(target), Grid(source)).convert([200, 400, 200]).amounts == [200; 4]
+}
+
 // This is the example in README.md.
 test "a station's loop keeps the model's one change, and blurs nothing" {
   to_model = Plan(Grid([0, 10, 20, 30]), Grid([0, 15, 30]))
