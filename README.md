@@ -37,7 +37,7 @@ Depths and amounts may be any Ints, in any units. demo/main.stet is a longer exa
 
 The total is kept, but detail isn't: each conversion between mismatched grids blurs a profile a little, and thousands of round trips can mix it completely.
 
-Rounding moves a layer by less than one unit in each conversion, but **those ripples can add up** to a peak or a dip if you keep converting the result. That's worst where the boundaries barely move, since little is blurred. In trials, layers drifted by up to a quarter of a unit for each unit of their thickness. So choose a unit of amount that's small beside what one unit of depth holds, and convert from the original profile where you can, or use `bring_back`.
+Rounding moves a layer by less than one unit in each conversion, but **those ripples can add up** to a peak or a dip if you keep converting the result. That's worst where the boundaries barely move, since little is blurred. **No bound on that drift is promised,** so convert from the original profile where you can. Bringing back is no cure, since [it drifts too](#where-the-proofs-stop).
 
 model.stet states those steps in integers of any size. A plan picks one of three methods to get its answers:
 - **Identical** grids are copied.

@@ -122,6 +122,20 @@ test "a mixed halocline comes back with a peak and a dip, which a plain conversi
   expect Plan(Grid(target), Grid(source)).convert([200, 400, 200]).amounts == [200; 4]
 }
 
+test "changes that cancel can still move units between layers, again and again" {
+  plan = Plan(Grid([0, 10, 20, 30, 40]), Grid([0, 10, 30, 40]))
+  var profile: List<Int> = [10_000, 20_000, 20_000, 30_000]
+  for _ in 0..100 {
+    for change in [2, -1, -1] {
+      var in_model = plan.convert(profile).amounts
+      in_model[1] += change
+      profile = plan.bring_back(profile, in_model).amounts
+    }
+  }
+
+  expect profile == [10_000, 19_900, 20_100, 30_000]
+}
+
 // This is the example in README.md.
 test "a station's loop keeps the model's one change, and blurs nothing" {
   to_model = Plan(Grid([0, 10, 20, 30]), Grid([0, 15, 30]))

@@ -178,6 +178,18 @@ test "no concentration leaves the range that the source had" (seed: u64) {
 
 // This is the example in NOTES.md. The middle boundary passes 35.4 units on each step down, which
 // rounds to 35, and 70.8 on its step back, which rounds to 71. So each cycle moves a unit down.
+test "boundaries that barely move can shift hundreds of units between steady layers" {
+  inner = [(1000, 2000), (1001, 1999), (1002, 2001), (999, 2001), (999, 1998)]
+  grids = inner.map(((upper, lower)) => Grid([0, upper, lower, 3000]))
+  plans = List.filled_by(5, i => Plan(grids[i], grids[(i + 1) % 5]))
+  var amounts = List.filled(3, 35_515)
+  for _ in 0..3000 {
+    for plan in plans { amounts = plan.convert(amounts).amounts }
+  }
+
+  expect amounts == [35_834, 35_461, 35_250]
+}
+
 test "the ripples of many conversions can add up, though the total is kept" {
   grids = [20_000, 20_001, 20_002].map(middle => [0, 10_000, middle, 30_000, 40_000])
   var amounts = List.filled(4, 354_000)
