@@ -1,7 +1,7 @@
 # Notes
 
 ## Open questions
-1. **Where should a change go when holding leaves no room for it?** All of a target layer's pieces may be held, or the others may all stop at their ceilings or floors. For now the rest is left out, and the report lists it as *unplaced*, by target layer, with a loss as a negative amount. In the README's example, with layer 1 held, revised [188, 442] gives [100, 200, 300] and leaves 30 unplaced. So the new profile alone may lack salt that the model added, or keep salt that it took, even if the grids cover the same depths. Refusing the call would break rule 11, giving it to a held layer rule 12, and giving it to another target layer's pieces rule 14. Passing the ceilings and floors isn't what was asked, could break rule 10, and is no help if every piece is held.
+None.
 
 ## Rules that must always hold
 1. No salt is lost or made. Grids that cover the same depths hold exactly the same total, however often a profile is converted.
@@ -20,8 +20,8 @@ When a model's change is brought back to the source grid:
 11. It's only refused if a profile or the list of what's held has the wrong size, or a new source layer's amount doesn't fit in an Int. Nothing along the way wraps or causes a refusal, even if a plain conversion of the original would overflow.
 12. A held layer comes back as it was.
 13. With no layer held, the amounts and the report are those of a call that can't hold any.
-14. Holding a layer makes no difference to another source layer, unless some target layer overlaps them both.
-15. Salt from beyond the source doesn't come back. A partly covered target layer counts as unchanged if it has only gained what its uncovered part would hold at the covered part's concentration, or less.
+14. Holding a layer makes no difference to another source layer, unless some target layer overlaps them both, or the whole call is refused.
+15. Salt from beyond the source doesn't come back. A partly covered target layer counts as unchanged if it has gained, but no more than its uncovered part would hold at the covered part's concentration.
 
 ## Other rules
 - In a conversion, a total that lies halfway between two units rounds up. Rounding to even would turn a steady 1, 1, 1, 1 into 0, 2, 0, 2 on a staggered grid.
@@ -35,3 +35,7 @@ The owner has settled these:
 - An overflow may leave `convert_into`'s buffer partly written.
 - A layer with no thickness is refused. A model whose layers vanish has to drop those first.
 - Shorter arithmetic or a repeated pass is fine, if the answers are those of one pass with 256-bit products.
+- A change that holding leaves no room for is unplaced, even if that moves the profile's total.
+- The range comes from the whole column, wild readings included, even in a held layer.
+- Bringing back may drift, as conversion does.
+- An overflow that's caused by holding refuses the whole call.
