@@ -156,13 +156,14 @@ The next three are proved of one conversion at a time, unless the plan is narrow
 ### Bringing back a change
 These hold of `bring_back`, for all grids and amounts, with every kind of plan.
 - **A source layer that overlaps no changed target layer comes back as it was.** If nothing changed, the call succeeds and returns the original.
+- **Filling the depths beyond the source doesn't count as a change** there, if a partly covered layer gains no more than its uncovered part would hold at the covered part's concentration.
 - **The new total, plus what's left out, is the original total plus all of the changes.**
 - **If no original or revised amount is negative, no new amount is,** in a layer or in the report.
-- **The report is right.** It names the depths that a conversion from target to source would, and leaves out just the revised totals of the layers that have no pieces.
+- **The report is right.** It names a depth as kept just when only the source covers it, and as left out just when only the target does. Each end leaves out just the revised totals of its layers that have no pieces, and what [the rule above](#where-the-grids-cover-different-depths) gives it of a partly covered layer, rounding included.
 - **There are only two refusals.** `:wrong_size` has the true counts, of the original if both are wrong. `:overflow` names the first layer whose new amount, with the shares that it was given, doesn't fit in an Int. Nothing wraps, panics or runs forever, unless memory runs out.
 
 These hold of `bring_back_holding`:
-- **A held layer comes back as it was,** and so does one that overlaps no changed target layer.
+- **A held layer comes back as it was,** and so does one that overlaps no changed target layer, where filling doesn't count, as above.
 - **With no layer held, nothing is unplaced.** Whenever `bring_back` succeeds, the two give the same amounts and gaps.
 - **Holding a layer makes no difference to another's amount, unless some target layer overlaps them both.** But a layer that takes a held one's share could overflow, and then the whole call is refused.
 - **The new total, plus what's left out or unplaced, is the original total plus all of the changes.** `left_out()` is what's left out and unplaced together. The new total alone can fall or rise, even if the model's changes add up to nothing.
@@ -186,8 +187,9 @@ These hold of `bring_back_holding`:
 - That the floats answer ordinary profiles themselves, and don't leave them to the slower integers.
 - The built vector code, with AVX-512 and without. The scripts in test/ compare it with the wide plan on up to a million layers, and at the floats' limits on thickness, depth, amount and tilt.
 - That one conversion's rounded amounts have no more peaks and dips than its source, beyond a ripple of one unit, between grids that cover the same depths.
-- That `bring_back` gives each source layer just the amount that the seven steps do. It's compared unit for unit with a plain version in exact rationals (tests/plain.tests).
+- That `bring_back` gives each source layer just the amount that the seven steps do, with a partly covered layer divided first. It's compared unit for unit with a plain version in exact rationals (tests/plain.tests).
 - The same of `bring_back_holding`, and of each amount that's unplaced.
+- That steady water comes back as it was, whatever depths the grids cover, and that no layer comes back saltier than a whole-number concentration that both profiles keep within.
 - That both take seconds at most for a million layers (test/million.stet).
 - A `HeldReport`'s `is_complete()`, and that its `left_out()` never panics. The sizes of the amounts that it adds up are proved to total far less than an i128 holds.
 - The text of a report or an error.
