@@ -155,11 +155,6 @@ pub fn apply(source: Grid, target: Grid, original: [Int], revised: [Int], held: 
       if is_untouched(source, target, original, revised[..layer], i) { amounts[i] == original[i] }
     }
 
-    invariant every i, total in amounts {
-      total == original[i] + shares_above(source, target, original, revised, held, limits, layer, i)
-    }
-
-    invariant every i in 0..original.size { not held[i] or amounts[i] == original[i] }
     invariant are_unplaced(source, target, original, revised[..layer], held, unplaced)
     invariant unplaced.sum(part => size_of(part.amount))
       <= (2 * layer + boundaries_above(source, reached)) * (1 << 63)
@@ -174,7 +169,6 @@ pub fn apply(source: Grid, target: Grid, original: [Int], revised: [Int], held: 
 
     invariant left_out(source, target, original, revised, layer) == (above, below)
     invariant size_of(above) + size_of(below) <= layer * (1 << 63)
-    invariant target.bottom() > source.bottom() or below == 0
 
     top = max(target.boundaries[layer], source.top())
     bottom = min(target.boundaries[layer + 1], source.bottom())

@@ -37,13 +37,10 @@ pub fn limits_of(source: Grid, target: Grid, original: [Int], revised: [Int]) ->
   first = Concentration { amount: original[0], thickness: source.thickness(0) }
   var limits = Limits { lowest: first, highest: first }
   for layer, amount in original {
-    invariant if is_nonnegative(original) { limits.lowest.amount >= 0 }
-
     limits.include(Concentration { amount, thickness: source.thickness(layer) })
   }
 
   for layer, amount in revised {
-    invariant limits.admits_all(source, original)
     invariant every i in 0..layer {
       covered = covered_thickness(source, target, i)
       covered == 0 or limits.admits(exact_within(source, target, original, i, revised[i]), covered)

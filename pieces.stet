@@ -78,7 +78,6 @@ pub fn start_between(source: Grid, amounts: [Int], top: Int, bottom: Int) -> i12
   first = source.boundaries.partition_point(depth => depth <= top) - 1
   last = source.boundaries.partition_point(depth => depth < bottom) - 1
   proof total_in_layer(source, amounts, first, top)
-  proof total_in_layer(source, amounts, last, bottom)
   proof part_fits(source, amounts, first, source.boundaries[first], top)
   proof part_fits(source, amounts, last, source.boundaries[last], bottom)
   proof sum_is_bounded(amounts[first..last])

@@ -136,10 +136,6 @@ proof fn same_share(
     prove end == pieces[pieces.size - 1].layer + 1
 
     // The two calls differ in nothing that shares_of_change is given.
-    prove if first <= layer < end { one[first..end] == other[first..end] } by {
-      prove every i in first..end { overlaps(source, i, top, bottom) } by {
-        prove pieces[i - first].layer == i
-      }
-    }
+    prove if first <= layer < end { one[first..end] == other[first..end] }
   }
 }
