@@ -28,7 +28,7 @@ fn main() {
 | `report.above`, `report.below` | The gap at each end: `none`, `:left_out(depths, amount)` where only the source reaches, or `:unfilled(depths)` where only the target does. Unfilled depths get nothing, so a layer that's partly in them [looks fresh](#where-the-grids-cover-different-depths). In bringing back, a gap is `:left_out` where only the target reaches, or `:kept(depths)` where only the source does. |
 | `report.is_covered()`, `report.left_out()` | Whether there are no gaps, and the total that was left out, as an i128. |
 
-Depths and amounts may be any Ints, in any units. demo/main.stet is a longer example, which `stet build demo/main.stet -o tmp/demo && tmp/demo` runs.
+Depths and amounts may be any Ints, in any units. A layer with no thickness is refused, so a model whose layers vanish has to drop those first. demo/main.stet is a longer example, which `stet build demo/main.stet -o tmp/demo && tmp/demo` runs.
 
 ## How it converts
 1. Each source layer gets the gentler of the two slopes that lead to its neighbors (the minmod limiter). Peaks, dips and the top and bottom layers stay flat. The slope is rounded toward flat, so that it tilts the layer by a whole number of units, and it never takes part of a layer past zero.
@@ -37,7 +37,7 @@ Depths and amounts may be any Ints, in any units. demo/main.stet is a longer exa
 
 The total is kept, but detail isn't: each conversion between mismatched grids blurs a profile a little, and thousands of round trips can mix it completely.
 
-Rounding moves a layer by less than one unit in each conversion, but **those ripples can add up** to a peak or a dip if you keep converting the result. That's worst where the boundaries barely move, since little is blurred. **No bound on that drift is promised,** so convert from the original profile where you can. Bringing back is no cure, since [it drifts too](#where-the-proofs-stop).
+Rounding moves a layer by less than one unit in each conversion, but **those ripples can add up** to a peak or a dip if you keep converting the result. That's worst where the boundaries barely move, since little is blurred. No fractions are carried between conversions. Take four layers that are 10,000 thick and have 354,000 each, and move the middle boundary down by 1, down by 1 again, and back. After 1,000 such cycles they have 354,000, 353,000, 355,000 and 354,000. **No bound on that drift is promised,** so convert from the original profile where you can. Bringing back is no cure, since [it drifts too](#where-the-proofs-stop).
 
 model.stet states those steps in integers of any size. A plan picks one of three methods to get its answers:
 - **Identical** grids are copied.
@@ -80,7 +80,7 @@ fn main() {
 
 1. A target layer's *change* is its revised amount, less what converting the original gives it.
 2. The target's boundaries cut the source's layers into *pieces*. Each starts with what converting the original to a grid of all the pieces gives it.
-3. The *range* runs from the lowest to the highest concentration, among all original layers and the revised layers that have pieces. A revised layer counts as only as thick as its pieces.
+3. The *range* runs from the lowest to the highest concentration, among all original layers and the revised layers that have pieces. A revised layer counts as only as thick as its pieces. A wild reading counts too, wherever it is in the column.
 4. A piece's *ceiling* is its thickness times the highest concentration, rounded up. Its *floor* is its thickness times the lowest, rounded down.
 5. Each target layer's whole change is shared among its pieces by thickness. A piece stops at its ceiling or its floor, and the others share the rest in the same way.
 6. The shares' running totals, from that layer's top, are rounded to the nearest unit, halves away from zero. The rounded shares are their differences.

@@ -176,8 +176,6 @@ test "no concentration leaves the range that the source had" (seed: u64) {
   }
 }
 
-// This is the example in NOTES.md. The middle boundary passes 35.4 units on each step down, which
-// rounds to 35, and 70.8 on its step back, which rounds to 71. So each cycle moves a unit down.
 test "boundaries that barely move can shift hundreds of units between steady layers" {
   inner = [(1000, 2000), (1001, 1999), (1002, 2001), (999, 2001), (999, 1998)]
   grids = inner.map(((upper, lower)) => Grid([0, upper, lower, 3000]))
@@ -190,6 +188,8 @@ test "boundaries that barely move can shift hundreds of units between steady lay
   expect amounts == [35_834, 35_461, 35_250]
 }
 
+// This is the example in README.md. The middle boundary passes 35.4 units on each step down, which
+// rounds to 35, and 70.8 on its step back, which rounds to 71. So each cycle moves a unit down.
 test "the ripples of many conversions can add up, though the total is kept" {
   grids = [20_000, 20_001, 20_002].map(middle => [0, 10_000, middle, 30_000, 40_000])
   var amounts = List.filled(4, 354_000)
