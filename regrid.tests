@@ -55,6 +55,14 @@ test "a profile has to fit its grid" {
   expect convert([0, 1, 2], [0, 2], [1, 2, 3]) fails :wrong_size(2, 3)
 }
 
+test "a profile with the wrong size leaves the buffer as it was" {
+  plan = Plan(Grid([0, 10, 20, 30]), Grid([0, 15, 30]))
+  var out = [7, 9]
+  expect plan.convert_into([100, 200], edit out) fails error
+    and "{error}" == "the grid has 3 layers, but the profile has 2"
+  expect out == [7, 9]
+}
+
 test "a layer that would overflow is refused" {
   expect convert([0, 1, 2, 3], [0, 1, 3], [0, most, 1]) fails :overflow(1)
   expect convert([0, 1, 2], [0, 2], [least, -1]) fails :overflow(0)

@@ -72,6 +72,51 @@ test "depths that only the source covers are said to be kept, beside what's unpl
     == "kept depths 0 to 5 as they were, and had no room for a change of 30 in layer 0 of the target"
 }
 
+test "a layer that passes both ends leaves out the same, whatever is held" {
+  plan = Plan(Grid([10, 20, 30]), Grid([0, 60]))
+  gaps = Report {
+    above: :left_out(Depths { top: 0, bottom: 10 }, 100),
+    below: :left_out(Depths { top: 30, bottom: 60 }, 301),
+  }
+
+  expect hold([0], plan, [100, 100], [602])
+    == BroughtBack { amounts: [100, 101], report: HeldReport { gaps, unplaced: [] } }
+
+  both = hold([0, 1], plan, [100, 100], [602])
+  expect both.amounts == [100, 100] and both.report.left_out() == 402
+  expect "{both.report}"
+    == "left out 100 from depths 0 to 10, and left out 301 from depths 30 to 60, and had no room for a change of 1 in layer 0 of the target"
+}
+
+test "on an identical grid, a held layer's whole change is unplaced" {
+  back = hold([0], Plan(Grid([0, 10, 30]), Grid([0, 10, 30])), [5, 6], [-7, 900])
+  expect back.amounts == [5, 900]
+  expect "{back.report}"
+    == "covered every depth, and had no room for a change of -12 in layer 0 of the target"
+}
+
+test "if the grids don't meet, nothing is unplaced" {
+  back = hold([0], Plan(Grid([0, 10]), Grid([20, 30])), [8], [5])
+  expect back.amounts == [8] and back.report.unplaced.is_empty()
+  expect "{back.report}" == "kept depths 0 to 10 as they were, and left out 5 from depths 20 to 30"
+}
+
+test "a change comes back through a narrow plan, with a layer held or without" {
+  source = Grid([0, 10, 20, 30, 40, 50, 60, 70, 80])
+  plan = Plan(source, Grid([0, 15, 25, 35, 45, 55, 65, 75, 90]))
+  original = [100, 200, 300, 400, 500, 600, 700, 800]
+  expect plan.convert(original).amounts == [188, 250, 350, 450, 550, 650, 762, 400]
+
+  revised = [218, 220, 350, 450, 550, 650, 762, 1260]
+  gaps = Report { above: none, below: :left_out(Depths { top: 80, bottom: 90 }, 840) }
+  usual = plan.bring_back(original, revised)
+  expect usual.amounts == [120, 195, 285, 400, 500, 600, 700, 820] and usual.report == gaps
+
+  back = hold([1], plan, original, revised)
+  expect back.amounts == [130, 200, 270, 400, 500, 600, 700, 820]
+  expect back.report == HeldReport { gaps, unplaced: [] }
+}
+
 test "there has to be a yes or no for each layer, which is checked after both profiles" {
   plan = halves()
   original = [100, 200, 300]

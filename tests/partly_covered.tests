@@ -64,6 +64,15 @@ test "only the covered part counts toward the range, and the rest adds to the la
   expect bring_back(plan, [100, 200, 300], [420, 480, 7]) == (0, [105, 210, 315], 327)
 }
 
+test "each end may have its own partly covered layer" {
+  plan = Plan(Grid([10, 20, 30, 40]), Grid([0, 20, 35, 50]))
+  expect plan.convert([100, 200, 300]).amounts == [100, 350, 150]
+
+  back = plan.bring_back([100, 200, 300], [260, 350, 120])
+  expect back.amounts == [130, 200, 270]
+  expect "{back.report}" == "left out 130 from depths 0 to 10, and left out 0 from depths 40 to 50"
+}
+
 test "a layer that passes both ends divides its rest between them" {
   plan = Plan(Grid([10, 20, 30]), Grid([0, 60]))
   expect bring_back(plan, [100, 100], [602]) == (100, [101, 100], 301)
