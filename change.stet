@@ -8,28 +8,9 @@ import ./laws/range { bounds_are_kept }
 import ./laws/totals { is_nonnegative, part_fits }
 import ./limits { Limits, limits_of }
 import ./model { exact_amount, fits_in_int, is_part_of, size_of }
-import ./pass { ConvertError }
 import ./pieces { Piece, held_between, pieces_between }
 import ./report { Unplaced }
 import ./sharing { Space, can_take, excess, share_out }
-
-pub type BringBackError =
-  | wrong_size(Int, Int)       // The number of layers, and the number of amounts that were given.
-  | wrong_held_size(Int, Int)  // The same, for the list of what's held.
-  | overflow(Int)              // The new amount for this layer of the source doesn't fit in an Int.
-
-BringBackError is Shown {
-  fn text(self) -> Text {
-    match self {
-      :wrong_size(layers, given) => "{ConvertError.wrong_size(layers, given)}"
-      :wrong_held_size(layers, given) => {
-        counted = layers.with_noun("layer", "layers")
-        "the grid has {counted}, but the list of what's held has {given}"
-      }
-      :overflow(layer) => "the amount for layer {layer} of the source doesn't fit in 64 bits"
-    }
-  }
-}
 
 // The source's new amounts, what's left out above and below it, and the changes that had no room.
 // The amounts are wide, since a gain in one of a layer's pieces may be undone in the next.

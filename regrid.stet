@@ -21,7 +21,6 @@ import ./wide { WidePlan }
 pub type Grid = grid.Grid
 pub type GridError = grid.GridError
 pub type ConvertError = pass.ConvertError
-pub type BringBackError = change.BringBackError
 pub type Report = report.Report
 pub type HeldReport = report.HeldReport
 pub type Unplaced = report.Unplaced
@@ -30,6 +29,24 @@ pub type Depths = report.Depths
 
 pub data Converted { amounts: List<Int>, report: Report }
 pub data BroughtBack { amounts: List<Int>, report: HeldReport }
+
+pub type BringBackError =
+  | wrong_size(Int, Int)       // The number of layers, and the number of amounts that were given.
+  | wrong_held_size(Int, Int)  // The same, for the list of what's held.
+  | overflow(Int)              // The new amount for this layer of the source doesn't fit in an Int.
+
+BringBackError is Shown {
+  fn text(self) -> Text {
+    match self {
+      :wrong_size(layers, given) => "{ConvertError.wrong_size(layers, given)}"
+      :wrong_held_size(layers, given) => {
+        counted = layers.with_noun("layer", "layers")
+        "the grid has {counted}, but the list of what's held has {given}"
+      }
+      :overflow(layer) => "the amount for layer {layer} of the source doesn't fit in 64 bits"
+    }
+  }
+}
 
 // The part of a conversion that depends only on the two grids.
 pub type Plan { pub readonly source: Grid, pub readonly target: Grid, method: Method }
