@@ -2,6 +2,7 @@
 
 part proofs/change, proofs/holding
 
+import ./bounds { max_amount, max_change, max_layers, max_running_amount, max_total, max_unplaced }
 import ./cover { are_left_out, exact_within, is_only_filled, left_out, parts_of }
 import ./grid { Grid }
 import ./laws/range { bounds_are_kept }
@@ -114,10 +115,10 @@ pub fn apply(source: Grid, target: Grid, original: [Int], revised: [Int], held: 
 
   claim are_left_out(source, target, original, revised, result.above, result.below)
   claim are_unplaced(source, target, original, revised, held, result.unplaced)
-  claim result.unplaced.sum(part => size_of(part.amount)) <= 1 << 121
+  claim result.unplaced.sum(part => size_of(part.amount)) <= max_unplaced
   claim target.top() < source.top() or result.above == 0
   claim target.bottom() > source.bottom() or result.below == 0
-  claim size_of(result.above) + size_of(result.below) <= 1 << 119
+  claim size_of(result.above) + size_of(result.below) <= max_total
   claim never panics
   claim terminates
 
@@ -138,7 +139,7 @@ pub fn apply(source: Grid, target: Grid, original: [Int], revised: [Int], held: 
 
     invariant are_unplaced(source, target, original, revised[..layer], held, unplaced)
     invariant unplaced.sum(part => size_of(part.amount))
-      <= (2 * layer + boundaries_above(source, reached)) * (1 << 63)
+      <= (2 * layer + boundaries_above(source, reached)) * max_amount
 
     invariant amounts.sum() + above + below + unplaced.sum(part => part.amount)
       == original.sum()
@@ -149,7 +150,7 @@ pub fn apply(source: Grid, target: Grid, original: [Int], revised: [Int], held: 
     }
 
     invariant left_out(source, target, original, revised, layer) == (above, below)
-    invariant size_of(above) + size_of(below) <= layer * (1 << 63)
+    invariant size_of(above) + size_of(below) <= layer * max_amount
 
     top = max(target.boundaries[layer], source.top())
     bottom = min(target.boundaries[layer + 1], source.bottom())
@@ -188,13 +189,13 @@ fn add_change(
   require held.size == original.size
   require source.top() <= top < bottom <= source.bottom()
   proved require limits.admits_all(source, original) and limits.admits(revised, bottom - top)
-  proved require every amount in amounts { size_of(amount) <= 1 << 124 }
+  proved require every amount in amounts { size_of(amount) <= max_running_amount }
 
   spec change = revised - held_between(source, original, top, bottom)
   claim amounts.sum() + result == (old amounts).sum() + change
   claim is_part_of(result, change) and (result == 0 or holds_any(source, held, top, bottom))
   claim size_of(change)
-    <= (2 + boundaries_above(source, bottom) - boundaries_above(source, top)) * (1 << 63)
+    <= (2 + boundaries_above(source, bottom) - boundaries_above(source, top)) * max_amount
   claim every i, amount in amounts { not held[i] or amount == (old amounts)[i] }
   claim every i, amount in amounts {
     amount

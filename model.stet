@@ -1,6 +1,7 @@
 // Says what a conversion should give, in integers of any size. Only claims use it. The code is
 // proved against it, and laws/ proves that it keeps the promises in SPEC.md.
 
+import ./bounds { max_layers, max_total }
 import ./grid { Grid }
 
 pub spec fn is_exact(source: Grid, target: Grid, amounts: [Int], converted: [Int]) -> Bool {
@@ -130,8 +131,8 @@ pub proof fn compare_quotient(dividend: Int, divisor: Int, whole: Int) {
 }
 
 pub proof fn sum_is_bounded(amounts: [Int]) {
-  require amounts.size <= 1 << 56, every amount in amounts { fits_in_int(amount) }
-  claim size_of(amounts.sum()) <= 1 << 119
+  require amounts.size <= max_layers, every amount in amounts { fits_in_int(amount) }
+  claim size_of(amounts.sum()) <= max_total
 
   sum_bounds(amounts, amount => amount, Int.min_value(), Int.max_value())
 }

@@ -1,5 +1,6 @@
 // Converts a profile one boundary at a time. Its caller supplies the arithmetic within a layer.
 
+import ./bounds { max_amount, max_change }
 import ./grid { Grid }
 import ./laws/totals { share_is_within, shares_at_ends, total_in_layer }
 import ./model {
@@ -125,12 +126,12 @@ pub inline fn convert(
         and previous == total_down_to(source, amounts, target.boundaries[at - 1])
     }
 
-    invariant size_of(passed) <= layer * (1 << 63) and size_of(previous) <= 1 << 120
+    invariant size_of(passed) <= layer * max_amount and size_of(previous) <= max_change
     invariant every done in 0..at - 1 { out[done] == exact_amount(source, target, amounts, done) }
 
     while layer < amounts.size and source.boundaries[layer + 1] <= depth {
       invariant layer <= amounts.size and passed == amounts[..layer].sum()
-      invariant size_of(passed) <= layer * (1 << 63)
+      invariant size_of(passed) <= layer * max_amount
       invariant last_fitted <= layer and (layer == 0 or source.boundaries[layer] <= depth)
 
       passed += amounts[layer]
@@ -173,7 +174,7 @@ pub inline fn convert(
   }
 
   for rest in layer..amounts.size {
-    invariant passed == amounts[..rest].sum() and size_of(passed) <= rest * (1 << 63)
+    invariant passed == amounts[..rest].sum() and size_of(passed) <= rest * max_amount
 
     passed += amounts[rest]
   }

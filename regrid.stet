@@ -5,6 +5,7 @@
 
 pub module
 
+import ./bounds { max_left_out }
 import ./change { are_unplaced, is_untouched, share_a_layer }
 import ./cover { are_left_out }
 import ./grid
@@ -344,7 +345,7 @@ pub spec fn Plan.conserves_held_change(
   after.sum() + report.exact_left_out() == original.sum() + changes
     and report.gaps.left_out() returns _
     and size_of(report.gaps.left_out()) + report.unplaced.sum(part => size_of(part.amount))
-      <= 1 << 122
+      <= max_left_out
 }
 
 // The report names the right depths, and leaves out just what's beyond the source.

@@ -161,23 +161,23 @@ spec fn largest_share(source: Grid, layer: Int, top: Int, bottom: Int) -> Int {
   require 0 <= layer < source.layer_count()
 
   crosses = top < source.boundaries[layer] < bottom or top < source.boundaries[layer + 1] < bottom
-  if crosses { 1 << 120 } else { 1 << 64 }
+  if crosses { max_change } else { 2 * max_amount }
 }
 
 // Takes the depth that the changes have reached, and how many there have been.
 spec fn are_bounded(source: Grid, amounts: [i128], depth: Int, count: Int) -> Bool {
   amounts.size == source.layer_count() and every layer, amount in amounts {
     size_of(amount)
-      <= (count + 1) * (1 << 64)
-        + (if source.boundaries[layer] < depth { 1 << 120 } else { 0 })
-        + (if source.boundaries[layer + 1] < depth { 1 << 120 } else { 0 })
+      <= (count + 1) * 2 * max_amount
+        + (if source.boundaries[layer] < depth { max_change } else { 0 })
+        + (if source.boundaries[layer + 1] < depth { max_change } else { 0 })
   }
 }
 
 proof fn change_is_bounded(source: Grid, original: [Int], top: Int, bottom: Int, pieces: [Piece]) {
-  require original.size == source.layer_count(), top < bottom, pieces.size <= 1 << 56
+  require original.size == source.layer_count(), top < bottom, pieces.size <= max_layers
   require every amount in original { fits_in_int(amount) }
-  claim size_of(pieces.sum(piece => piece.start)) <= 1 << 119
+  claim size_of(pieces.sum(piece => piece.start)) <= max_total
   claim every layer in 0..original.size {
     if source.boundaries[layer] <= top and bottom <= source.boundaries[layer + 1] {
       fits_in_int(held_between(source, original, top, bottom))

@@ -2,7 +2,13 @@
 
 part of change
 
-// To a proof, these two return none if the call inside doesn't return.
+// No list in a running program is longer. A proof's lists may be, so a spec function has to rule
+// that out before it passes one to the code.
+const max_list_size = 1 << 48
+
+// No model says what each piece's share should be, so these proofs ask the code. But code that
+// builds a list could run out of memory, and a proof knows nothing of a call that may not return.
+// It does know an optional result to be none in that case, so these two wrap the calls in one.
 fn known_pieces(source: Grid, original: [Int], top: Int, bottom: Int) -> List<Piece>? {
   require original.size == source.layer_count(), source.top() <= top < bottom <= source.bottom()
 
@@ -38,7 +44,7 @@ spec fn share_between(
   require original.size == source.layer_count(), source.top() <= top < bottom <= source.bottom()
   require held.size == original.size
 
-  if original.size > 1 << 48 or not fits_in_int(revised) { return 0 }
+  if original.size > max_list_size or not fits_in_int(revised) { return 0 }
   pieces = known_pieces(source, original, top, bottom) else return 0
   first = pieces[0].layer
   own = held[first..first + pieces.size]
@@ -130,7 +136,8 @@ proof fn same_share(
   claim share_between(source, original, one, top, bottom, revised, limits, layer)
     == share_between(source, original, other, top, bottom, revised, limits, layer)
 
-  if original.size <= 1 << 48 and known_pieces(source, original, top, bottom) is some(pieces) {
+  if original.size <= max_list_size
+      and known_pieces(source, original, top, bottom) is some(pieces) {
     first = pieces[0].layer
     end = first + pieces.size
     prove end == pieces[pieces.size - 1].layer + 1
