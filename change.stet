@@ -10,8 +10,8 @@ import ./laws/totals { is_nonnegative, part_fits }
 import ./limits { Limits, limits_of }
 import ./model { exact_amount, fits_in_int, is_part_of, size_of }
 import ./pieces { Piece, held_between, pieces_between }
+import ./placing { can_share, shares_of_change, starts_within }
 import ./report { Unplaced }
-import ./sharing { Space, can_take, excess, share_out }
 
 // The source's new amounts, what's left out above and below it, and the changes that had no room.
 // The amounts are wide, since a gain in one of a layer's pieces may be undone in the next.
@@ -173,33 +173,32 @@ pub fn apply(source: Grid, target: Grid, original: [Int], revised: [Int], held: 
   Changed { amounts, above, below, unplaced }
 }
 
-// Adds the change in one target layer, whose pieces run from `top` to `bottom`. Returns the part
-// that they have no room for.
+// Adds the change in one target layer, whose pieces run from `top` to `bottom` and should end with
+// `goal` together. Returns the part that they have no room for.
 fn add_change(
   source: Grid,
   original: [Int],
   held: [Bool],
   top: Int,
   bottom: Int,
-  revised: Int,
+  goal: Int,
   limits: Limits,
   edit amounts: [i128],
 ) -> i128 {
   require original.size == source.layer_count(), amounts.size == original.size
   require held.size == original.size
   require source.top() <= top < bottom <= source.bottom()
-  proved require limits.admits_all(source, original) and limits.admits(revised, bottom - top)
+  proved require limits.admits_all(source, original) and limits.admits(goal, bottom - top)
   proved require every amount in amounts { size_of(amount) <= max_running_amount }
 
-  spec change = revised - held_between(source, original, top, bottom)
+  spec change = goal - held_between(source, original, top, bottom)
   claim amounts.sum() + result == (old amounts).sum() + change
   claim is_part_of(result, change) and (result == 0 or holds_any(source, held, top, bottom))
   claim size_of(change)
     <= (2 + boundaries_above(source, bottom) - boundaries_above(source, top)) * max_amount
   claim every i, amount in amounts { not held[i] or amount == (old amounts)[i] }
   claim every i, amount in amounts {
-    amount
-      == (old amounts)[i] + share_between(source, original, held, top, bottom, revised, limits, i)
+    amount == (old amounts)[i] + share_between(source, original, held, top, bottom, goal, limits, i)
   }
 
   claim every i, amount in amounts {
@@ -220,7 +219,7 @@ fn add_change(
   pieces = pieces_between(source, original, top, bottom)
   proof pieces_are_within(source, original, top, bottom, pieces, limits)
   first = pieces[0].layer
-  (shares, rest) = shares_of_change(pieces, held[first..first + pieces.size], revised, limits)
+  (shares, rest) = shares_of_change(pieces, held[first..first + pieces.size], goal, limits)
   proof change_is_bounded(source, original, top, bottom, pieces)
   proof sum_bounds(pieces, piece => piece.start, Int.min_value(), Int.max_value())
   prove pieces.size <= 1 + boundaries_above(source, bottom) - boundaries_above(source, top)
@@ -254,59 +253,4 @@ fn add_change(
   }
 
   rest
-}
-
-// Takes one target layer's pieces, which of them are held, and its revised amount. Returns their
-// shares, and the rest of the change. A loss is shared as a gain of the same size would be, so its
-// halves round away from zero too.
-fn shares_of_change(
-  pieces: [Piece],
-  held: [Bool],
-  revised: Int,
-  limits: Limits,
-) -> (List<i128>, i128) {
-  proved require 0 < pieces.sum(piece => piece.thickness) <= u64.max_value()
-  proved require limits.admits(revised, pieces.sum(piece => piece.thickness))
-  proved require held.size == pieces.size and every piece in pieces { starts_within(piece, limits) }
-
-  spec whole = revised - pieces.sum(piece => piece.start)
-  claim result.0.size == pieces.size and result.0.sum() + result.1 == whole
-  claim every share in result.0 { size_of(share) <= size_of(whole) }
-  claim every at, share in result.0 { not held[at] or share == 0 }
-  claim is_part_of(result.1, whole) and (result.1 == 0 or held.has(true))
-  claim if limits.lowest.amount >= 0 {
-    every at, share in result.0 { pieces[at].start + share >= 0 }
-  }
-
-  change = revised - pieces.sum(piece => i128(piece.start))
-  spaces = List.filled_by(pieces.size, at => space_in(pieces[at], held[at], limits, change > 0))
-  proof if not held.has(true) {
-    have_room(pieces, spaces, limits, change > 0)
-    room_suffices(pieces, spaces, limits, revised)
-  }
-
-  proof sums_match(pieces, spaces)
-  rest = excess(change.abs(), spaces)
-  var sizes = share_out(change.abs() - rest, spaces)
-  prove every size in sizes { 0 <= size <= size_of(change) }
-  if change > 0 { return (sizes, rest) }
-  for edit size in sizes { size = -size }
-  (sizes, -rest)
-}
-
-// A held piece has no room, so it's full from the start and the others share the change.
-fn space_in(piece: Piece, is_held: Bool, limits: Limits, is_gain: Bool) -> Space {
-  proved require starts_within(piece, limits)
-  claim result.thickness == piece.thickness
-  claim if is_held { result.room == 0 } else { is_space_in(result, piece, limits, is_gain) }
-
-  room = if is_held {
-    0
-  } else if is_gain {
-    limits.ceiling(piece.thickness) - piece.start
-  } else {
-    piece.start - limits.floor(piece.thickness)
-  }
-
-  Space { thickness: piece.thickness, room }
 }

@@ -1,14 +1,6 @@
-// Why a layer's pieces have room for its change, no amount becomes negative, and nothing overflows.
+// Why every piece starts within the limits, no amount becomes negative, and nothing overflows.
 
 part of change
-
-// The piece's start is less than one unit outside the limits, so it's within them once they're
-// rounded outward.
-spec fn starts_within(piece: Piece, limits: Limits) -> Bool {
-  piece.thickness > 0
-    and (piece.start + 1) * limits.lowest.thickness > limits.lowest.amount * piece.thickness
-    and (piece.start - 1) * limits.highest.thickness < limits.highest.amount * piece.thickness
-}
 
 proof fn pieces_are_within(
   source: Grid,
@@ -35,54 +27,6 @@ proof fn pieces_are_within(
       lower,
     )
   }
-}
-
-// Filling the space takes the piece at least as far as the limit, but not below a floor of zero.
-spec fn is_space_in(space: Space, piece: Piece, limits: Limits, is_gain: Bool) -> Bool {
-  space.thickness == piece.thickness
-    and reaches_limit(piece.start, space.room, piece.thickness, limits, is_gain)
-    and (is_gain or limits.lowest.amount < 0 or space.room <= piece.start)
-}
-
-spec fn reaches_limit(
-  start: Int,
-  room: Int,
-  thickness: Int,
-  limits: Limits,
-  is_gain: Bool,
-) -> Bool {
-  if is_gain {
-    (start + room) * limits.highest.thickness >= limits.highest.amount * thickness
-  } else {
-    (start - room) * limits.lowest.thickness <= limits.lowest.amount * thickness
-  }
-}
-
-spec fn reach_limit(pieces: [Piece], spaces: [Space], limits: Limits, is_gain: Bool) -> Bool {
-  thickness = pieces.sum(piece => piece.thickness)
-  start = pieces.sum(piece => piece.start)
-  spaces.sum(space => space.thickness) == thickness
-    and reaches_limit(start, spaces.sum(space => space.room), thickness, limits, is_gain)
-}
-
-proof fn have_room(pieces: [Piece], spaces: [Space], limits: Limits, is_gain: Bool) {
-  require spaces.size == pieces.size
-  require every at, piece in pieces { is_space_in(spaces[at], piece, limits, is_gain) }
-  decreases pieces.size
-  claim reach_limit(pieces, spaces, limits, is_gain)
-
-  last = pieces.size - 1
-  if last >= 0 { have_room(pieces[..last], spaces[..last], limits, is_gain) }
-}
-
-// The revised amount is within the limits, so pieces that can reach those can take the change.
-proof fn room_suffices(pieces: [Piece], spaces: [Space], limits: Limits, revised: Int) {
-  change = revised - pieces.sum(piece => piece.start)
-
-  require reach_limit(pieces, spaces, limits, change > 0)
-  require limits.admits(revised, pieces.sum(piece => piece.thickness))
-
-  claim size_of(change) <= spaces.sum(space => space.room)
 }
 
 // What one layer originally held below a depth.
@@ -194,12 +138,6 @@ proof fn change_is_bounded(source: Grid, original: [Int], top: Int, bottom: Int,
       part_fits(source, original, layer, top, bottom)
     }
   }
-}
-
-proof fn sums_match(pieces: [Piece], spaces: [Space]) {
-  require spaces.size == pieces.size
-  require every at, piece in pieces { spaces[at].thickness == piece.thickness }
-  claim spaces.sum(space => space.thickness) == pieces.sum(piece => piece.thickness)
 }
 
 // Each boundary within a target layer adds a piece to it, so these limit what all the changes

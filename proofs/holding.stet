@@ -15,17 +15,10 @@ fn known_pieces(source: Grid, original: [Int], top: Int, bottom: Int) -> List<Pi
   pieces_between(source, original, top, bottom)
 }
 
-fn known_shares(pieces: [Piece], held: [Bool], revised: Int, limits: Limits) -> List<i128>? {
-  proved require can_share(pieces, held, revised, limits)
+fn known_shares(pieces: [Piece], held: [Bool], goal: Int, limits: Limits) -> List<i128>? {
+  proved require can_share(pieces, held, goal, limits)
 
-  shares_of_change(pieces, held, revised, limits).0
-}
-
-spec fn can_share(pieces: [Piece], held: [Bool], revised: Int, limits: Limits) -> Bool {
-  0 < pieces.sum(piece => piece.thickness) <= u64.max_value()
-    and limits.admits(revised, pieces.sum(piece => piece.thickness))
-    and held.size == pieces.size
-    and every piece in pieces { starts_within(piece, limits) }
+  shares_of_change(pieces, held, goal, limits).0
 }
 
 // What a layer gets from the target layer whose pieces run from `top` to `bottom`.
@@ -35,7 +28,7 @@ spec fn share_between(
   held: [Bool],
   top: Int,
   bottom: Int,
-  revised: Int,
+  goal: Int,
   limits: Limits,
   layer: Int,
 ) -> Int {
@@ -44,12 +37,12 @@ spec fn share_between(
   require original.size == source.layer_count(), source.top() <= top < bottom <= source.bottom()
   require held.size == original.size
 
-  if original.size > max_list_size or not fits_in_int(revised) { return 0 }
+  if original.size > max_list_size or not fits_in_int(goal) { return 0 }
   pieces = known_pieces(source, original, top, bottom) else return 0
   first = pieces[0].layer
   own = held[first..first + pieces.size]
-  if not can_share(pieces, own, revised, limits) { return 0 }
-  shares = known_shares(pieces, own, revised, limits) else return 0
+  if not can_share(pieces, own, goal, limits) { return 0 }
+  shares = known_shares(pieces, own, goal, limits) else return 0
   shares.get(layer - first) else 0
 }
 
@@ -121,7 +114,7 @@ proof fn same_share(
   other: [Bool],
   top: Int,
   bottom: Int,
-  revised: Int,
+  goal: Int,
   limits: Limits,
   layer: Int,
 ) {
@@ -133,8 +126,8 @@ proof fn same_share(
     }
   }
 
-  claim share_between(source, original, one, top, bottom, revised, limits, layer)
-    == share_between(source, original, other, top, bottom, revised, limits, layer)
+  claim share_between(source, original, one, top, bottom, goal, limits, layer)
+    == share_between(source, original, other, top, bottom, goal, limits, layer)
 
   if original.size <= max_list_size
       and known_pieces(source, original, top, bottom) is some(pieces) {
