@@ -3,7 +3,9 @@
 part proofs/change, proofs/holding
 
 import ./bounds { max_amount, max_change, max_layers, max_running_amount, max_total, max_unplaced }
-import ./cover { are_left_out, exact_within, is_only_filled, left_out, parts_of }
+import ./cover {
+  Covered, are_left_out, covered_depths, exact_goal, is_only_filled, left_out, parts_of,
+}
 import ./grid { Grid }
 import ./laws/range { bounds_are_kept }
 import ./laws/totals { is_nonnegative, part_fits }
@@ -152,20 +154,14 @@ pub fn apply(source: Grid, target: Grid, original: [Int], revised: [Int], held: 
     invariant left_out(source, target, original, revised, layer) == (above, below)
     invariant size_of(above) + size_of(below) <= layer * max_amount
 
-    top = max(target.boundaries[layer], source.top())
-    bottom = min(target.boundaries[layer + 1], source.bottom())
     proof only_overlap_counts(source, original, reached, target.boundaries[layer + 1])
     proof more_are_above(source, reached, target.boundaries[layer + 1])
-    if top < bottom {
-      parts = parts_of(source, target, original, layer, amount)
-      above += parts.above
-      below += parts.below
-      rest = add_change(source, original, held, top, bottom, parts.within, limits, edit amounts)
+    parts = parts_of(source, target, original, layer, amount)
+    above += parts.above
+    below += parts.below
+    if parts.covered is some(covered) {
+      rest = add_change(source, original, held, covered, limits, edit amounts)
       if rest != 0 { unplaced.push(Unplaced { layer, amount: rest }) }
-    } else if bottom <= source.top() {
-      above += amount
-    } else {
-      below += amount
     }
   }
 
@@ -173,21 +169,22 @@ pub fn apply(source: Grid, target: Grid, original: [Int], revised: [Int], held: 
   Changed { amounts, above, below, unplaced }
 }
 
-// Adds the change in one target layer, whose pieces run from `top` to `bottom` and should end with
-// `goal` together. Returns the part that they have no room for.
+// Adds the change in one target layer. Returns the part that its pieces have no room for.
 fn add_change(
   source: Grid,
   original: [Int],
   held: [Bool],
-  top: Int,
-  bottom: Int,
-  goal: Int,
+  covered: Covered,
   limits: Limits,
   edit amounts: [i128],
 ) -> i128 {
   require original.size == source.layer_count(), amounts.size == original.size
   require held.size == original.size
-  require source.top() <= top < bottom <= source.bottom()
+  require source.top() <= covered.top, covered.bottom <= source.bottom()
+
+  spec top = covered.top
+  spec bottom = covered.bottom
+  spec goal = covered.goal
   proved require limits.admits_all(source, original) and limits.admits(goal, bottom - top)
   proved require every amount in amounts { size_of(amount) <= max_running_amount }
 
@@ -216,10 +213,10 @@ fn add_change(
     keeps_all_below(source, original, amounts, bottom)
   }
 
-  pieces = pieces_between(source, original, top, bottom)
+  pieces = pieces_between(source, original, covered.top, covered.bottom)
   proof pieces_are_within(source, original, top, bottom, pieces, limits)
   first = pieces[0].layer
-  (shares, rest) = shares_of_change(pieces, held[first..first + pieces.size], goal, limits)
+  (shares, rest) = shares_of_change(pieces, held[first..first + pieces.size], covered.goal, limits)
   proof change_is_bounded(source, original, top, bottom, pieces)
   proof sum_bounds(pieces, piece => piece.start, Int.min_value(), Int.max_value())
   prove pieces.size <= 1 + boundaries_above(source, bottom) - boundaries_above(source, top)

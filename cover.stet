@@ -2,13 +2,18 @@
 
 import ./grid { Grid }
 import ./model { exact_amount, is_part_of, rounded_down, size_of, thickness_of }
-import ./pieces { covered_thickness, start_between }
+import ./pieces { start_between }
 
-// `within` is what a target layer's pieces should end with. The rest is left out.
-pub data Parts { above: Int, within: Int, below: Int }
+// The depths that a target layer's pieces span, and the `goal` that they should end with together.
+pub data Covered { top: Int, bottom: Int, goal: Int } where top < bottom
 
-// Takes a target layer that has pieces. A total doesn't say where its salt is: it could all be in
-// the covered part, or be spread evenly. So the pieces change as little as those two allow.
+pub fn Covered.thickness(self) -> u64 { u64(i128(@bottom) - @top) }
+
+// What's `above` and `below` the source is left out. A layer with no pieces has no covered part.
+pub data Parts { above: Int, covered: Covered?, below: Int }
+
+// Divides any layer of the target. A total doesn't say where its salt is: it could all be in the
+// covered part, or be spread evenly. So the pieces change as little as those two allow.
 pub inline fn parts_of(
   source: Grid,
   target: Grid,
@@ -17,32 +22,44 @@ pub inline fn parts_of(
   revised: Int,
 ) -> Parts {
   require original.size == source.layer_count(), 0 <= layer < target.layer_count()
-  require covered_thickness(source, target, layer) > 0
-  claim result.within == exact_within(source, target, original, layer, revised)
+  claim match result.covered {
+    some(covered) => (covered.top, covered.bottom) == covered_depths(source, target, layer)
+    none => covered_thickness(source, target, layer) == 0
+  }
+
+  claim result.goal() == exact_goal(source, target, original, layer, revised)
   claim result.above == exact_above(source, target, original, layer, revised)
-  claim result.above + result.within + result.below == revised
+  claim result.above + result.goal() + result.below == revised
   claim is_part_of(result.above, revised)
-    and is_part_of(result.within, revised)
+    and is_part_of(result.goal(), revised)
     and is_part_of(result.below, revised)
   claim target.boundaries[layer] < source.top() or result.above == 0
   claim target.boundaries[layer + 1] > source.bottom() or result.below == 0
 
   spec converted = exact_amount(source, target, original, layer)
-  claim is_part_of(result.within - converted, revised - converted)
-  claim if is_only_filled(source, target, layer, converted, revised) { result.within == converted }
+  claim is_part_of(result.goal() - converted, revised - converted)
+  claim if is_only_filled(source, target, layer, converted, revised) { result.goal() == converted }
   claim never panics
 
-  (covered, whole) = (covered_thickness(source, target, layer), target.thickness(layer))
-  if covered == whole { return Parts { above: 0, within: revised, below: 0 } }
-  top = max(target.boundaries[layer], source.top())
-  bottom = min(target.boundaries[layer + 1], source.bottom())
+  (upper, lower) = (target.boundaries[layer], target.boundaries[layer + 1])
+  if lower <= source.top() { return Parts { above: revised, covered: none, below: 0 } }
+  if upper >= source.bottom() { return Parts { above: 0, covered: none, below: revised } }
+
+  (top, bottom) = (max(upper, source.top()), min(lower, source.bottom()))
+  if top == upper and bottom == lower {
+    return Parts { above: 0, covered: Covered { top, bottom, goal: revised }, below: 0 }
+  }
+
+  (thickness, whole) = (u64(i128(bottom) - top), target.thickness(layer))
   start = start_between(source, original, top, bottom)
-  share = share_of(revised, covered, whole)
-  proof rounding_keeps_below(revised, covered, whole, size_of(start))
-  within = Int(start.clamp(min(share, revised), max(share, revised)))
-  rest = revised - within
-  above = share_of(rest, u64(i128(top) - target.boundaries[layer]), whole - covered)
-  Parts { above, within, below: rest - above }
+  share = share_of(revised, thickness, whole)
+  prove start == converted and thickness == covered_thickness(source, target, layer)
+  prove uncovered(source, target, layer) == (top - upper, lower - bottom)
+  proof rounding_keeps_below(revised, thickness, whole, size_of(start))
+  goal = Int(start.clamp(min(share, revised), max(share, revised)))
+  rest = revised - goal
+  above = share_of(rest, u64(i128(top) - upper), whole - thickness)
+  Parts { above, covered: Covered { top, bottom, goal }, below: rest - above }
 }
 
 // Returns amount * part / whole to the nearest unit, with a half away from zero.
@@ -51,6 +68,24 @@ fn share_of(amount: Int, part: u64, whole: u64) -> Int {
   claim result == exact_share_of(amount, part, whole)
 
   Int((i128(amount) * part).div_round(whole, :half_up) else never)
+}
+
+spec fn Parts.goal(self) -> Int {
+  if @covered is some(covered) { covered.goal } else { 0 }
+}
+
+// The top and bottom of a target layer's pieces. If it has none, the bottom is no deeper.
+pub spec fn covered_depths(source: Grid, target: Grid, layer: Int) -> (Int, Int) {
+  require 0 <= layer < target.layer_count()
+
+  (max(target.boundaries[layer], source.top()), min(target.boundaries[layer + 1], source.bottom()))
+}
+
+pub spec fn covered_thickness(source: Grid, target: Grid, layer: Int) -> Int {
+  require 0 <= layer < target.layer_count()
+
+  (top, bottom) = covered_depths(source, target, layer)
+  max(bottom - top, 0)
 }
 
 // The target's layer has gained no more than if the water that the source covers went on through
@@ -71,7 +106,7 @@ pub spec fn is_only_filled(
 
 // What a target layer's pieces should end with: their start, unless that's outside the span from
 // the layer's covered share to its revised amount.
-pub spec fn exact_within(
+pub spec fn exact_goal(
   source: Grid,
   target: Grid,
   original: [Int],
@@ -91,7 +126,7 @@ pub spec fn exact_within(
 spec fn exact_above(source: Grid, target: Grid, original: [Int], layer: Int, revised: Int) -> Int {
   require original.size == source.layer_count(), 0 <= layer < target.layer_count()
 
-  rest = revised - exact_within(source, target, original, layer, revised)
+  rest = revised - exact_goal(source, target, original, layer, revised)
   (upper, lower) = uncovered(source, target, layer)
   if upper == 0 { 0 } else { exact_share_of(rest, upper, upper + lower) }
 }
@@ -137,7 +172,7 @@ pub spec fn left_out(
 
   if count == 0 { return (0, 0) }
   layer = count - 1
-  rest = revised[layer] - exact_within(source, target, original, layer, revised[layer])
+  rest = revised[layer] - exact_goal(source, target, original, layer, revised[layer])
   part = exact_above(source, target, original, layer, revised[layer])
   (above, below) = left_out(source, target, original, revised, layer)
   (above + part, below + rest - part)

@@ -1,10 +1,9 @@
 // The range of concentrations that a change has to keep within.
 
-import ./cover { exact_within, parts_of }
+import ./cover { covered_thickness, exact_goal, parts_of }
 import ./grid { Grid }
 import ./laws/totals { is_nonnegative }
 import ./model { thickness_of }
-import ./pieces { covered_thickness }
 
 // An amount over a thickness, exactly.
 pub data Concentration { amount: Int, thickness: u64 } where thickness > 0
@@ -27,8 +26,7 @@ pub fn limits_of(source: Grid, target: Grid, original: [Int], revised: [Int]) ->
   claim result.admits_all(source, original)
   claim every layer, amount in revised {
     thickness = covered_thickness(source, target, layer)
-    thickness == 0
-      or result.admits(exact_within(source, target, original, layer, amount), thickness)
+    thickness == 0 or result.admits(exact_goal(source, target, original, layer, amount), thickness)
   }
 
   claim if is_nonnegative(original) and is_nonnegative(revised) { result.lowest.amount >= 0 }
@@ -42,14 +40,13 @@ pub fn limits_of(source: Grid, target: Grid, original: [Int], revised: [Int]) ->
 
   for layer, amount in revised {
     invariant every i in 0..layer {
-      covered = covered_thickness(source, target, i)
-      covered == 0 or limits.admits(exact_within(source, target, original, i, revised[i]), covered)
+      thickness = covered_thickness(source, target, i)
+      thickness == 0
+        or limits.admits(exact_goal(source, target, original, i, revised[i]), thickness)
     }
 
-    thickness = covered_thickness(source, target, layer)
-    if thickness > 0 {
-      within = parts_of(source, target, original, layer, amount).within
-      limits.include(Concentration { amount: within, thickness })
+    if parts_of(source, target, original, layer, amount).covered is some(covered) {
+      limits.include(Concentration { amount: covered.goal, thickness: covered.thickness() })
     }
   }
 

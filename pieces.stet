@@ -28,15 +28,6 @@ pub spec fn Piece.is_between(self, source: Grid, amounts: [Int], top: Int, botto
     and @start == held_between(source, amounts, upper, lower)
 }
 
-// The thickness of one target layer's pieces together, which is 0 if it has none.
-pub fn covered_thickness(source: Grid, target: Grid, layer: Int) -> u64 {
-  require 0 <= layer < target.layer_count()
-
-  top = max(target.boundaries[layer], source.top())
-  bottom = min(target.boundaries[layer + 1], source.bottom())
-  if top < bottom { u64(i128(bottom) - top) } else { 0 }
-}
-
 // Returns the pieces between two of the source's depths, from the top down.
 pub fn pieces_between(source: Grid, amounts: [Int], top: Int, bottom: Int) -> List<Piece> {
   require amounts.size == source.layer_count(), source.top() <= top < bottom <= source.bottom()

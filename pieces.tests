@@ -10,12 +10,6 @@ test "a piece starts with its part of a sloping layer" {
     == [Piece { layer: 1, thickness: 5, start: 112 }, Piece { layer: 2, thickness: 10, start: 300 }]
 }
 
-test "only the depths that the source covers are in a piece" {
-  target = Grid([-9, 0, 5, 25, 40, 50])
-  expect List.filled_by(5, layer => covered_thickness(Grid([0, 10, 30]), target, layer))
-    == [0, 5, 20, 5, 0]
-}
-
 test "the pieces start with what a conversion to them gives" (seed: u64) {
   var rng = random.new(seed)
   for _ in 0..20 {

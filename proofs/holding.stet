@@ -62,12 +62,11 @@ spec fn shares_above(
   decreases count
 
   if count == 0 { return 0 }
-  top = max(target.boundaries[count - 1], source.top())
-  bottom = min(target.boundaries[count], source.bottom())
+  (top, bottom) = covered_depths(source, target, count - 1)
   shares_above(source, target, original, revised, held, limits, count - 1, layer)
     + if top < bottom {
-      within = exact_within(source, target, original, count - 1, revised[count - 1])
-      share_between(source, original, held, top, bottom, within, limits, layer)
+      goal = exact_goal(source, target, original, count - 1, revised[count - 1])
+      share_between(source, original, held, top, bottom, goal, limits, layer)
     } else {
       0
     }
@@ -97,11 +96,10 @@ pub proof fn others_are_ignored(
       == shares_above(source, target, original, revised, other, limits, count, layer)
   } by {
     if count > 0 {
-      top = max(target.boundaries[count - 1], source.top())
-      bottom = min(target.boundaries[count], source.bottom())
+      (top, bottom) = covered_depths(source, target, count - 1)
       if top < bottom {
-        within = exact_within(source, target, original, count - 1, revised[count - 1])
-        same_share(source, original, one, other, top, bottom, within, limits, layer)
+        goal = exact_goal(source, target, original, count - 1, revised[count - 1])
+        same_share(source, original, one, other, top, bottom, goal, limits, layer)
       }
     }
   }
