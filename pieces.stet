@@ -37,10 +37,9 @@ pub fn pieces_between(source: Grid, amounts: [Int], top: Int, bottom: Int) -> Li
   claim result.sum(piece => piece.start) == held_between(source, amounts, top, bottom)
   claim never panics
 
-  first = source.boundaries.partition_point(depth => depth <= top) - 1
-  end = source.boundaries.partition_point(depth => depth < bottom)
+  (first, last) = layers_between(source, top, bottom)
   var pieces = List<Piece>()
-  for layer in first..end {
+  for layer in first..last + 1 {
     spec reached = max(top, min(bottom, source.boundaries[layer]))
 
     invariant pieces.size == layer - first
@@ -66,8 +65,7 @@ pub fn start_between(source: Grid, amounts: [Int], top: Int, bottom: Int) -> i12
   claim result == held_between(source, amounts, top, bottom)
   claim never panics
 
-  first = source.boundaries.partition_point(depth => depth <= top) - 1
-  last = source.boundaries.partition_point(depth => depth < bottom) - 1
+  (first, last) = layers_between(source, top, bottom)
   proof total_in_layer(source, amounts, first, top)
   proof part_fits(source, amounts, first, source.boundaries[first], top)
   proof part_fits(source, amounts, last, source.boundaries[last], bottom)
@@ -75,6 +73,13 @@ pub fn start_between(source: Grid, amounts: [Int], top: Int, bottom: Int) -> i12
   amounts[first..last].sum(amount => i128(amount))
     - part_above(source, amounts, first, top)
     + part_above(source, amounts, last, bottom)
+}
+
+// Returns the first and last of the layers that have a piece between these depths.
+inline fn layers_between(source: Grid, top: Int, bottom: Int) -> (Int, Int) {
+  first = source.boundaries.partition_point(depth => depth <= top) - 1
+  last = source.boundaries.partition_point(depth => depth < bottom) - 1
+  (first, last)
 }
 
 // How much of a layer's amount a conversion puts above one of its depths. The wide fractions take
