@@ -1,4 +1,5 @@
-// Says which depths only one of two grids covers.
+// Says what a call couldn't carry over: the depths that only one of two grids covers, the amounts
+// that were left out there, and any change that holding left no room for.
 
 import ./grid { Grid }
 
@@ -12,40 +13,55 @@ pub type Gap =
 // A grid has no holes, so there's at most one gap at each end of the column.
 pub data Report { above: Gap?, below: Gap? }
 
-// Takes the amounts that the source has above the target's top and below its bottom.
+// The report for a conversion. Takes the amounts that the source has above the target's top and
+// below its bottom.
 pub fn report_of(source: Grid, target: Grid, amount_above: i128, amount_below: i128) -> Report {
   claim result.names_gaps(source, target) and result.has_ends_of(source, target)
   claim amount_in(result.above) == if source.top() < target.top() { amount_above } else { 0 }
   claim amount_in(result.below) == if source.bottom() > target.bottom() { amount_below } else { 0 }
 
-  above: Gap? = if source.top() < target.top() {
-    :left_out(depths_above(source, target), amount_above)
-  } else if target.top() < source.top() {
-    :unfilled(depths_above(target, source))
-  } else {
-    none
+  Report {
+    above: overhang_above(source, target).map(overhang => overhang.gap(amount_above)),
+    below: overhang_below(source, target).map(overhang => overhang.gap(amount_below)),
   }
-
-  below: Gap? = if source.bottom() > target.bottom() {
-    :left_out(depths_below(source, target), amount_below)
-  } else if target.bottom() > source.bottom() {
-    :unfilled(depths_below(target, source))
-  } else {
-    none
-  }
-
-  Report { above, below }
 }
 
 // The report for a change that's brought back from the target. Takes the amounts that the target
 // has above the source's top and below its bottom.
 pub fn report_back(source: Grid, target: Grid, amount_above: i128, amount_below: i128) -> Report {
-  converted = report_of(target, source, amount_above, amount_below)
-  Report { above: kept_if_unfilled(converted.above), below: kept_if_unfilled(converted.below) }
+  Report {
+    above: overhang_above(source, target).map(overhang => overhang.gap_back(amount_above)),
+    below: overhang_below(source, target).map(overhang => overhang.gap_back(amount_below)),
+  }
 }
 
-fn kept_if_unfilled(gap: Gap?) -> Gap? {
-  if gap is some(:unfilled(depths)) { :kept(depths) } else { gap }
+// The depths at one end of the column that only one of the grids covers.
+type Overhang = source(Depths) | target(Depths)
+
+fn Overhang.gap(self, amount: i128) -> Gap {
+  match self {
+    :source(depths) => :left_out(depths, amount)
+    :target(depths) => :unfilled(depths)
+  }
+}
+
+fn Overhang.gap_back(self, amount: i128) -> Gap {
+  match self {
+    :source(depths) => :kept(depths)
+    :target(depths) => :left_out(depths, amount)
+  }
+}
+
+fn overhang_above(source: Grid, target: Grid) -> Overhang? {
+  if source.top() < target.top() { return :source(depths_above(source, target)) }
+  if target.top() < source.top() { return :target(depths_above(target, source)) }
+  none
+}
+
+fn overhang_below(source: Grid, target: Grid) -> Overhang? {
+  if source.bottom() > target.bottom() { return :source(depths_below(source, target)) }
+  if target.bottom() > source.bottom() { return :target(depths_below(target, source)) }
+  none
 }
 
 fn depths_above(grid: Grid, other: Grid) -> Depths {
@@ -59,7 +75,8 @@ fn depths_below(grid: Grid, other: Grid) -> Depths {
 // Whether the two grids cover the same depths.
 pub fn Report.is_covered(self) -> Bool { @above is none and @below is none }
 
-// The amount that the target had no place for. A total of many layers may not fit in an Int.
+// The amount that the new amounts' grid had no place for. That grid is the target in a conversion,
+// and the source when a change is brought back. A total of many layers may not fit in an Int.
 pub fn Report.left_out(self) -> i128 {
   claim result == amount_in(@above) + amount_in(@below)
 
