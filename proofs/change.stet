@@ -1,6 +1,100 @@
-// Why every piece starts within the limits, no amount becomes negative, and nothing overflows.
+// Why apply's claims hold: every unit is accounted for, every piece starts within the limits, no
+// amount becomes negative, and nothing overflows.
 
 part of change
+
+// What's known once the first `count` of the target's layers have been brought back.
+spec fn Changed.is_partway(
+  self,
+  source: Grid,
+  target: Grid,
+  original: [Int],
+  revised: [Int],
+  held: [Bool],
+  count: Int,
+) -> Bool {
+  require original.size == source.layer_count(), 0 <= count <= revised.size <= target.layer_count()
+  require held.size == original.size
+
+  reached = target.boundaries[count]
+  @keeps_layers(source, target, original, revised[..count], held)
+    and @conserves(source, target, original, revised[..count])
+    and left_out(source, target, original, revised, count) == (@above, @below)
+    and are_unplaced(source, target, original, revised[..count], held, @unplaced)
+    and (target.top() < source.top() or @above == 0)
+    and (target.bottom() > source.bottom() or @below == 0)
+    and @unplaced.sum(part => size_of(part.amount))
+      <= (2 * count + boundaries_above(source, reached)) * max_amount
+    and if is_nonnegative(original) and is_nonnegative(revised) {
+      keeps_all_below(source, original, @amounts, reached) and @above >= 0 and @below >= 0
+    }
+}
+
+// No sum overflows. That's what shows that apply returns, which others_are_ignored needs, and the
+// prover only sees it if this is an invariant of its own.
+spec fn Changed.is_bounded(self, source: Grid, target: Grid, count: Int) -> Bool {
+  require 0 <= count <= target.layer_count()
+
+  are_bounded(source, @amounts, target.boundaries[count], count)
+    and size_of(@above) + size_of(@below) <= count * max_amount
+}
+
+// The limits take in the original and the goal, and no amount is close to overflowing.
+spec fn can_add(
+  source: Grid,
+  original: [Int],
+  covered: Covered,
+  limits: Limits,
+  amounts: [i128],
+) -> Bool {
+  limits.admits_all(source, original)
+    and limits.admits(covered.goal, covered.bottom - covered.top)
+    and every amount in amounts { size_of(amount) <= max_running_amount }
+}
+
+// One target layer's change took the amounts from `before` to `after`, and left `rest` unplaced.
+spec fn is_added(
+  source: Grid,
+  original: [Int],
+  held: [Bool],
+  covered: Covered,
+  limits: Limits,
+  before: [i128],
+  after: [i128],
+  rest: Int,
+) -> Bool {
+  require original.size == source.layer_count(), held.size == original.size
+  require before.size == original.size, after.size == original.size
+  require source.top() <= covered.top, covered.bottom <= source.bottom()
+
+  (top, bottom) = (covered.top, covered.bottom)
+  change = covered.goal - held_between(source, original, top, bottom)
+  stays_nonnegative = is_nonnegative(original)
+    and limits.lowest.amount >= 0
+    and keeps_all_below(source, original, before, top)
+  after.sum() + rest == before.sum() + change
+    and is_part_of(rest, change)
+    and (rest == 0 or holds_any(source, held, top, bottom))
+    and size_of(change)
+      <= (2 + boundaries_above(source, bottom) - boundaries_above(source, top)) * max_amount
+    and (not stays_nonnegative or keeps_all_below(source, original, after, bottom))
+    and every layer, amount in after {
+      share = amount - before[layer]
+      share == share_between(source, original, held, top, bottom, covered.goal, limits, layer)
+        and (share == 0 or (overlaps(source, layer, top, bottom) and not held[layer]))
+        and size_of(share) <= min(size_of(change), largest_share(source, layer, top, bottom))
+    }
+}
+
+// The layers from `first` on have each gained a share, and the others are as they were.
+spec fn has_added(shares: [i128], first: Int, before: [i128], after: [i128]) -> Bool {
+  after.size == before.size
+    and after.sum() == before.sum() + shares.sum()
+    and every layer, amount in after {
+      amount
+        == before[layer] + if 0 <= layer - first < shares.size { shares[layer - first] } else { 0 }
+    }
+}
 
 proof fn pieces_are_within(
   source: Grid,
@@ -62,6 +156,45 @@ proof fn less_is_below(source: Grid, original: [Int], layer: Int, upper: Int, lo
   part_fits(source, original, layer, to, bottom)
 }
 
+proof fn shares_keep_all_below(
+  source: Grid,
+  original: [Int],
+  covered: Covered,
+  pieces: [Piece],
+  shares: [i128],
+  before: [i128],
+  after: [i128],
+) {
+  (top, bottom) = (covered.top, covered.bottom)
+
+  require pieces.size > 0, shares.size == pieces.size
+  require has_added(shares, pieces[0].layer, before, after)
+  require every at, piece in pieces {
+    piece.layer == pieces[0].layer + at and piece.is_between(source, original, top, bottom)
+  }
+
+  can_keep = is_nonnegative(original)
+    and keeps_all_below(source, original, before, top)
+    and every at, share in shares { pieces[at].start + share >= 0 }
+  claim if can_keep { keeps_all_below(source, original, after, bottom) }
+
+  if can_keep {
+    prove every layer, amount in after {
+      amount >= held_below(source, original, layer, bottom)
+    } by {
+      less_is_below(source, original, layer, top, bottom)
+      prove before[layer] >= held_below(source, original, layer, top)
+      at = layer - pieces[0].layer
+      if 0 <= at < pieces.size {
+        prove pieces[at].layer == layer and pieces[at].is_between(source, original, top, bottom)
+        prove held_below(source, original, layer, top)
+          == pieces[at].start + held_below(source, original, layer, bottom)
+        prove pieces[at].start + shares[at] >= 0
+      }
+    }
+  }
+}
+
 proof fn starts_whole(source: Grid, original: [Int], amounts: [i128], depth: Int) {
   require original.size == source.layer_count(), amounts.size == original.size
   require every layer, amount in amounts { amount == original[layer] }
@@ -90,13 +223,18 @@ proof fn ends_nonnegative(source: Grid, original: [Int], amounts: [i128], depth:
   }
 }
 
-proof fn only_overlap_counts(source: Grid, original: [Int], upper: Int, lower: Int) {
-  require original.size == source.layer_count(), upper < lower
+// Beyond the source, a target layer gets nothing from a conversion, and has no pieces.
+proof fn only_covered_counts(source: Grid, target: Grid, original: [Int], layer: Int) {
+  require original.size == source.layer_count(), 0 <= layer < target.layer_count()
 
-  top = max(upper, source.top())
-  bottom = min(lower, source.bottom())
+  (upper, lower) = (target.boundaries[layer], target.boundaries[layer + 1])
+  top = covered_depths(source, target, layer).0
+  bottom = covered_depths(source, target, layer).1
   claim held_between(source, original, upper, lower)
     == if top < bottom { held_between(source, original, top, bottom) } else { 0 }
+  claim boundaries_above(source, upper) <= boundaries_above(source, lower)
+  claim boundaries_above(source, upper) <= boundaries_above(source, top)
+  claim boundaries_above(source, bottom) <= boundaries_above(source, lower)
 }
 
 // A change may be huge if its layer has many pieces, but only two such layers reach a source layer:
@@ -118,10 +256,37 @@ spec fn are_bounded(source: Grid, amounts: [i128], depth: Int, count: Int) -> Bo
   }
 }
 
+// There's one piece for each layer that the covered depths overlap.
+proof fn pieces_are_in_order(
+  source: Grid,
+  original: [Int],
+  held: [Bool],
+  covered: Covered,
+  pieces: [Piece],
+) {
+  (top, bottom) = (covered.top, covered.bottom)
+
+  require held.size == source.layer_count(), pieces.size > 0
+  require every at, piece in pieces {
+    piece.layer == pieces[0].layer + at and piece.is_between(source, original, top, bottom)
+  }
+
+  (first, end) = (pieces[0].layer, pieces[0].layer + pieces.size)
+  claim end <= held.size
+  claim every layer in first..end { overlaps(source, layer, top, bottom) }
+  claim pieces.size <= 1 + boundaries_above(source, bottom) - boundaries_above(source, top)
+  claim if held[first..end].has(true) { holds_any(source, held, top, bottom) }
+
+  prove end == pieces[pieces.size - 1].layer + 1
+  prove every layer in first..end { overlaps(source, layer, top, bottom) } by {
+    prove pieces[layer - first].layer == layer
+  }
+}
+
 proof fn change_is_bounded(source: Grid, original: [Int], top: Int, bottom: Int, pieces: [Piece]) {
   require original.size == source.layer_count(), top < bottom, pieces.size <= max_layers
   require every amount in original { fits_in_int(amount) }
-  claim size_of(pieces.sum(piece => piece.start)) <= max_total
+  claim size_of(pieces.sum(piece => piece.start)) <= pieces.size * max_amount
   claim every layer in 0..original.size {
     if source.boundaries[layer] <= top and bottom <= source.boundaries[layer + 1] {
       fits_in_int(held_between(source, original, top, bottom))
@@ -147,14 +312,4 @@ spec fn boundaries_above(source: Grid, depth: Int) -> Int {
   claim every at, boundary in source.boundaries { (boundary < depth) == (at < result) }
 
   source.boundaries.find_where(boundary => boundary >= depth) else source.boundaries.size
-}
-
-proof fn more_are_above(source: Grid, upper: Int, lower: Int) {
-  require upper < lower
-
-  top = max(upper, source.top())
-  bottom = min(lower, source.bottom())
-  claim boundaries_above(source, upper) <= boundaries_above(source, lower)
-  claim boundaries_above(source, upper) <= boundaries_above(source, top)
-  claim boundaries_above(source, bottom) <= boundaries_above(source, lower)
 }

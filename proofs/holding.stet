@@ -72,6 +72,27 @@ spec fn shares_above(
     }
 }
 
+// Each layer has its original amount, plus its shares from the first `count` of the target's.
+spec fn Changed.has_shares(
+  self,
+  source: Grid,
+  target: Grid,
+  original: [Int],
+  revised: [Int],
+  held: [Bool],
+  limits: Limits,
+  count: Int,
+) -> Bool {
+  require original.size == source.layer_count(), 0 <= count <= revised.size <= target.layer_count()
+  require held.size == original.size
+
+  @amounts.size == original.size and every layer, amount in @amounts {
+    amount
+      == original[layer]
+        + shares_above(source, target, original, revised, held, limits, count, layer)
+  }
+}
+
 pub proof fn others_are_ignored(
   source: Grid,
   target: Grid,
