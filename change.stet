@@ -11,7 +11,7 @@ import ./laws/range { bounds_are_kept }
 import ./laws/totals { is_nonnegative, part_fits }
 import ./limits { Limits, limits_of }
 import ./model { exact_amount, fits_in_int, is_part_of, size_of }
-import ./pieces { Piece, held_between, pieces_between }
+import ./pieces { Piece, amount_between, pieces_between }
 import ./placing { can_share, shares_of_change, starts_within }
 import ./report { Unplaced }
 

@@ -71,7 +71,7 @@ fn Concentration.is_below(self, other: Concentration) -> Bool {
   i128(@amount) * other.thickness < i128(other.amount) * @thickness
 }
 
-// The most that a piece of this thickness may hold.
+// The most that a piece of this thickness may end with.
 pub fn Limits.ceiling(self, thickness: u64) -> i128 {
   claim 0 <= result * @highest.thickness - @highest.amount * thickness < @highest.thickness
   claim result <= Int.max_value() * u64.max_value()
@@ -79,7 +79,7 @@ pub fn Limits.ceiling(self, thickness: u64) -> i128 {
   (i128(@highest.amount) * thickness).div_round(@highest.thickness, :ceiling) else never
 }
 
-// The least that a piece of this thickness may hold.
+// The least that a piece of this thickness may end with.
 pub fn Limits.floor(self, thickness: u64) -> i128 {
   claim 0 <= @lowest.amount * thickness - result * @lowest.thickness < @lowest.thickness
   claim result >= Int.min_value() * u64.max_value()

@@ -20,7 +20,7 @@ pub spec fn exact_amount(source: Grid, target: Grid, amounts: [Int], layer: Int)
     - total_down_to(source, amounts, target.boundaries[layer])
 }
 
-// All that the profile holds above a depth, rounded once.
+// All that the profile has above a depth, rounded once.
 pub spec fn total_down_to(grid: Grid, amounts: [Int], depth: Int) -> Int {
   opaque
 

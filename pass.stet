@@ -36,7 +36,7 @@ pub spec fn ConvertError.is_first_overflow(
     and every earlier in 0..layer { fits_in_int(exact_amount(source, target, amounts, earlier)) }
 }
 
-// What the source holds above the target's top and below its bottom.
+// What the source has above the target's top and below its bottom.
 pub data Outside { above: i128, below: i128 }
 
 // Every unit is in the target or outside it, and none is outside at an end that the target covers.

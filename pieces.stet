@@ -12,7 +12,7 @@ import ./slope { Limiter, Slope, flat }
 pub data Piece { layer: Size, thickness: u64, start: Int }
 
 // What a conversion puts between two depths.
-pub spec fn held_between(source: Grid, amounts: [Int], top: Int, bottom: Int) -> Int {
+pub spec fn amount_between(source: Grid, amounts: [Int], top: Int, bottom: Int) -> Int {
   require amounts.size == source.layer_count()
 
   total_down_to(source, amounts, bottom) - total_down_to(source, amounts, top)
@@ -25,7 +25,7 @@ pub spec fn Piece.is_between(self, source: Grid, amounts: [Int], top: Int, botto
   lower = min(bottom, source.boundaries[@layer + 1])
   @thickness > 0
     and @thickness == lower - upper
-    and @start == held_between(source, amounts, upper, lower)
+    and @start == amount_between(source, amounts, upper, lower)
 }
 
 // Returns the pieces between two of the source's depths, from the top down.
@@ -34,7 +34,7 @@ pub fn pieces_between(source: Grid, amounts: [Int], top: Int, bottom: Int) -> Li
   claim every piece in result { piece.is_between(source, amounts, top, bottom) }
   claim every at, piece in result { piece.layer == result[0].layer + at }
   claim result.sum(piece => piece.thickness) == bottom - top
-  claim result.sum(piece => piece.start) == held_between(source, amounts, top, bottom)
+  claim result.sum(piece => piece.start) == amount_between(source, amounts, top, bottom)
   claim never panics
 
   (first, last) = layers_between(source, top, bottom)
@@ -45,7 +45,7 @@ pub fn pieces_between(source: Grid, amounts: [Int], top: Int, bottom: Int) -> Li
     invariant pieces.size == layer - first
     invariant every at, piece in pieces { piece.layer == first + at }
     invariant pieces.sum(piece => piece.thickness) == reached - top
-    invariant pieces.sum(piece => piece.start) == held_between(source, amounts, top, reached)
+    invariant pieces.sum(piece => piece.start) == amount_between(source, amounts, top, reached)
 
     upper = max(top, source.boundaries[layer])
     lower = min(bottom, source.boundaries[layer + 1])
@@ -62,7 +62,7 @@ pub fn pieces_between(source: Grid, amounts: [Int], top: Int, bottom: Int) -> Li
 // What those pieces start with together, without cutting them.
 pub fn start_between(source: Grid, amounts: [Int], top: Int, bottom: Int) -> i128 {
   require amounts.size == source.layer_count(), source.top() <= top < bottom <= source.bottom()
-  claim result == held_between(source, amounts, top, bottom)
+  claim result == amount_between(source, amounts, top, bottom)
   claim never panics
 
   (first, last) = layers_between(source, top, bottom)

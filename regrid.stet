@@ -15,7 +15,7 @@ import ./laws/totals {
 import ./model { fits_in_int, is_exact, size_of, sum_is_bounded, total_down_to }
 import ./narrow/plan { NarrowPlan }
 import ./pass { Outside }
-import ./pieces { held_between }
+import ./pieces { amount_between }
 import ./report { amount_in, report_back, report_of }
 import ./wide { WidePlan }
 
@@ -271,7 +271,7 @@ pub spec fn Plan.conserves(self, before: [Int], after: [Int], report: Report) ->
     }
 }
 
-// The report names the right depths, each gap has just what the source held there, and its methods
+// The report names the right depths, each gap has just what the source had there, and its methods
 // tell a caller the truth.
 pub spec fn Plan.is_reported(self, before: [Int], after: [Int], report: Report) -> Bool {
   before.size == @source.layer_count()
@@ -327,7 +327,7 @@ pub spec fn Plan.conserves_change(
   report: Report,
 ) -> Bool {
   if original.size != @source.layer_count() { return false }
-  changes = revised.sum() - held_between(@source, original, @target.top(), @target.bottom())
+  changes = revised.sum() - amount_between(@source, original, @target.top(), @target.bottom())
   report.left_out() returns _ and after.sum() + report.left_out() == original.sum() + changes
 }
 
@@ -341,7 +341,7 @@ pub spec fn Plan.conserves_held_change(
   report: HeldReport,
 ) -> Bool {
   if original.size != @source.layer_count() { return false }
-  changes = revised.sum() - held_between(@source, original, @target.top(), @target.bottom())
+  changes = revised.sum() - amount_between(@source, original, @target.top(), @target.bottom())
   after.sum() + report.exact_left_out() == original.sum() + changes
     and report.gaps.left_out() returns _
     and size_of(report.gaps.left_out()) + report.unplaced.sum(part => size_of(part.amount))

@@ -31,7 +31,7 @@ spec fn Changed.conserves(
 ) -> Bool {
   require original.size == source.layer_count(), revised.size <= target.layer_count()
 
-  converted = held_between(source, original, target.top(), target.boundaries[revised.size])
+  converted = amount_between(source, original, target.top(), target.boundaries[revised.size])
   @amounts.sum() + @above + @below + @unplaced.sum(part => part.amount)
     == original.sum() + revised.sum() - converted
 }
@@ -75,7 +75,7 @@ spec fn overlaps(grid: Grid, layer: Int, top: Int, bottom: Int) -> Bool {
 }
 
 // Some layer that's held is at least partly between these depths.
-spec fn holds_any(source: Grid, held: [Bool], top: Int, bottom: Int) -> Bool {
+spec fn overlaps_held(source: Grid, held: [Bool], top: Int, bottom: Int) -> Bool {
   require held.size == source.layer_count()
 
   any layer in 0..held.size { held[layer] and overlaps(source, layer, top, bottom) }
@@ -112,6 +112,11 @@ pub spec fn are_unplaced(
         part.amount,
         revised[part.layer] - exact_amount(source, target, original, part.layer),
       )
-      and holds_any(source, held, target.boundaries[part.layer], target.boundaries[part.layer + 1])
+      and overlaps_held(
+        source,
+        held,
+        target.boundaries[part.layer],
+        target.boundaries[part.layer + 1],
+      )
   }
 }

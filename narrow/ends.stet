@@ -1,4 +1,4 @@
-// Works out in integers what the source holds above the target's top and below its bottom. That
+// Works out in integers what the source has above the target's top and below its bottom. That
 // makes the report exact whatever the floats do, and gives their last total something to match.
 
 import ../grid { Grid }

@@ -68,13 +68,13 @@ spec fn is_added(
   require source.top() <= covered.top, covered.bottom <= source.bottom()
 
   (top, bottom) = (covered.top, covered.bottom)
-  change = covered.goal - held_between(source, original, top, bottom)
+  change = covered.goal - amount_between(source, original, top, bottom)
   stays_nonnegative = is_nonnegative(original)
     and limits.lowest.amount >= 0
     and keeps_all_below(source, original, before, top)
   after.sum() + rest == before.sum() + change
     and is_part_of(rest, change)
-    and (rest == 0 or holds_any(source, held, top, bottom))
+    and (rest == 0 or overlaps_held(source, held, top, bottom))
     and size_of(change)
       <= (2 + boundaries_above(source, bottom) - boundaries_above(source, top)) * max_amount
     and (not stays_nonnegative or keeps_all_below(source, original, after, bottom))
@@ -123,29 +123,29 @@ proof fn pieces_are_within(
   }
 }
 
-// What one layer originally held below a depth.
-spec fn held_below(source: Grid, original: [Int], layer: Int, depth: Int) -> Int {
+// What one layer originally had below a depth.
+spec fn original_below(source: Grid, original: [Int], layer: Int, depth: Int) -> Int {
   require original.size == source.layer_count(), 0 <= layer < original.size
 
   top = max(depth, source.boundaries[layer])
   bottom = source.boundaries[layer + 1]
-  if top < bottom { held_between(source, original, top, bottom) } else { 0 }
+  if top < bottom { amount_between(source, original, top, bottom) } else { 0 }
 }
 
 // No piece ends below zero, so each layer has at least what its unchanged pieces started with.
 spec fn keeps_all_below(source: Grid, original: [Int], amounts: [i128], depth: Int) -> Bool {
   original.size == source.layer_count()
     and amounts.size == original.size
-    and every layer, amount in amounts { amount >= held_below(source, original, layer, depth) }
+    and every layer, amount in amounts { amount >= original_below(source, original, layer, depth) }
 }
 
 proof fn less_is_below(source: Grid, original: [Int], layer: Int, upper: Int, lower: Int) {
   require original.size == source.layer_count(), 0 <= layer < original.size
   require is_nonnegative(original), upper <= lower
   claim 0
-    <= held_below(source, original, layer, lower)
-    <= held_below(source, original, layer, upper)
-  claim held_below(source, original, layer, upper) <= original[layer]
+    <= original_below(source, original, layer, lower)
+    <= original_below(source, original, layer, upper)
+  claim original_below(source, original, layer, upper) <= original[layer]
 
   top = source.boundaries[layer]
   bottom = source.boundaries[layer + 1]
@@ -180,15 +180,15 @@ proof fn shares_keep_all_below(
 
   if can_keep {
     prove every layer, amount in after {
-      amount >= held_below(source, original, layer, bottom)
+      amount >= original_below(source, original, layer, bottom)
     } by {
       less_is_below(source, original, layer, top, bottom)
-      prove before[layer] >= held_below(source, original, layer, top)
+      prove before[layer] >= original_below(source, original, layer, top)
       at = layer - pieces[0].layer
       if 0 <= at < pieces.size {
         prove pieces[at].layer == layer and pieces[at].is_between(source, original, top, bottom)
-        prove held_below(source, original, layer, top)
-          == pieces[at].start + held_below(source, original, layer, bottom)
+        prove original_below(source, original, layer, top)
+          == pieces[at].start + original_below(source, original, layer, bottom)
         prove pieces[at].start + shares[at] >= 0
       }
     }
@@ -201,10 +201,10 @@ proof fn starts_whole(source: Grid, original: [Int], amounts: [i128], depth: Int
   claim if is_nonnegative(original) { keeps_all_below(source, original, amounts, depth) }
 
   prove if is_nonnegative(original) {
-    every layer, amount in amounts { amount >= held_below(source, original, layer, depth) }
+    every layer, amount in amounts { amount >= original_below(source, original, layer, depth) }
   } by {
     prove every layer, amount in amounts {
-      amount >= held_below(source, original, layer, depth)
+      amount >= original_below(source, original, layer, depth)
     } by {
       less_is_below(source, original, layer, depth, depth)
     }
@@ -230,8 +230,8 @@ proof fn only_covered_counts(source: Grid, target: Grid, original: [Int], layer:
   (upper, lower) = (target.boundaries[layer], target.boundaries[layer + 1])
   top = covered_depths(source, target, layer).0
   bottom = covered_depths(source, target, layer).1
-  claim held_between(source, original, upper, lower)
-    == if top < bottom { held_between(source, original, top, bottom) } else { 0 }
+  claim amount_between(source, original, upper, lower)
+    == if top < bottom { amount_between(source, original, top, bottom) } else { 0 }
   claim boundaries_above(source, upper) <= boundaries_above(source, lower)
   claim boundaries_above(source, upper) <= boundaries_above(source, top)
   claim boundaries_above(source, bottom) <= boundaries_above(source, lower)
@@ -275,7 +275,7 @@ proof fn pieces_are_in_order(
   claim end <= held.size
   claim every layer in first..end { overlaps(source, layer, top, bottom) }
   claim pieces.size <= 1 + boundaries_above(source, bottom) - boundaries_above(source, top)
-  claim if held[first..end].has(true) { holds_any(source, held, top, bottom) }
+  claim if held[first..end].has(true) { overlaps_held(source, held, top, bottom) }
 
   prove end == pieces[pieces.size - 1].layer + 1
   prove every layer in first..end { overlaps(source, layer, top, bottom) } by {
@@ -289,14 +289,14 @@ proof fn change_is_bounded(source: Grid, original: [Int], top: Int, bottom: Int,
   claim size_of(pieces.sum(piece => piece.start)) <= pieces.size * max_amount
   claim every layer in 0..original.size {
     if source.boundaries[layer] <= top and bottom <= source.boundaries[layer + 1] {
-      fits_in_int(held_between(source, original, top, bottom))
+      fits_in_int(amount_between(source, original, top, bottom))
     }
   }
 
   sum_bounds(pieces, piece => piece.start, Int.min_value(), Int.max_value())
   prove every layer in 0..original.size {
     if source.boundaries[layer] <= top and bottom <= source.boundaries[layer + 1] {
-      fits_in_int(held_between(source, original, top, bottom))
+      fits_in_int(amount_between(source, original, top, bottom))
     }
   } by {
     if source.boundaries[layer] <= top and bottom <= source.boundaries[layer + 1] {

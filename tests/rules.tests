@@ -156,10 +156,10 @@ fn check_range(source: [Int], target: [Int], amounts: [Int]) {
   for at, amount in convert(source, target, amounts) {
     thickness = i128(target[at + 1]) - target[at]
     var reaches_up = false, reaches_down = false
-    for i, held in amounts {
+    for i, source_amount in amounts {
       source_thickness = i128(source[i + 1]) - source[i]
-      reaches_up = reaches_up or (amount - 1) * source_thickness < held * thickness
-      reaches_down = reaches_down or (amount + 1) * source_thickness > held * thickness
+      reaches_up = reaches_up or (amount - 1) * source_thickness < source_amount * thickness
+      reaches_down = reaches_down or (amount + 1) * source_thickness > source_amount * thickness
     }
 
     expect reaches_up and reaches_down
