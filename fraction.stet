@@ -107,7 +107,7 @@ pub inline fn Fraction.whole_of(self, factor: U128) -> U128 {
 
 // Like whole_of, but with just the two leading words, so it's exact while factor * denominator is
 // below 2^128. Adding the factor rounds those words up.
-pub inline fn Fraction.whole_of_narrow(self, factor: u64) -> u64 {
+pub inline fn Fraction.whole_of_short(self, factor: u64) -> u64 {
   claim 0 <= (@leading_value() + 1) * factor - result * (1 << 128) < 1 << 128
 
   leading = Fraction { words: [@words[n - 2], @words[n - 1]] }

@@ -68,5 +68,5 @@ test "two words are exact for a 64-bit factor and denominator" (
   factor: u64,
 ) {
   fraction = Fraction<4>.of(below(n, a, b), a, b)
-  expect U128 { low: fraction.whole_of_narrow(factor) } == fraction.whole_of(U128 { low: factor })
+  expect U128 { low: fraction.whole_of_short(factor) } == fraction.whole_of(U128 { low: factor })
 }

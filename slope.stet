@@ -22,12 +22,12 @@ pub spec fn Slope.signed(self) -> Int {
 pub const flat = Slope { tilt: 0, rises: false }
 
 // All that's needed to fit a slope to one layer, apart from the amounts.
-// Amounts whose magnitudes are below `narrow_bound` can be fitted in 64-bit arithmetic.
-pub type Limiter { thickness: u64, above: Neighbor, below: Neighbor, narrow_bound: u64 }
+// Amounts whose magnitudes are below `short_bound` can be fitted in 64-bit arithmetic.
+pub type Limiter { thickness: u64, above: Neighbor, below: Neighbor, short_bound: u64 }
   claim @above.adjoins(@thickness) and @below.adjoins(@thickness)
-  claim @narrow_bound == 0
+  claim @short_bound == 0
     or (@thickness + max(@above.thickness, @below.thickness) < 1 << 32
-      and @narrow_bound * (@thickness + max(@above.thickness, @below.thickness)) <= 1 << 63)
+      and @short_bound * (@thickness + max(@above.thickness, @below.thickness)) <= 1 << 63)
 
 pub spec fn Limiter.has_thicknesses(self, above: Int, thickness: Int, below: Int) -> Bool {
   @above.thickness == above and @thickness == thickness and @below.thickness == below
@@ -54,17 +54,17 @@ pub fn Limiter.new(above: u64, thickness: u64, below: u64) -> Limiter {
   claim result.has_thicknesses(above, thickness, below)
   claim never panics
 
-  narrow_bound = narrow_bound_for(thickness + max(above, below))
+  short_bound = short_bound_for(thickness + max(above, below))
   Limiter {
     thickness,
     above: Neighbor(above, thickness),
     below: Neighbor(below, thickness),
-    narrow_bound,
+    short_bound,
   }
 }
 
 // Below this bound, a rise fits in an Int, and each reciprocal's denominator fits in a word.
-fn narrow_bound_for(span: u64) -> u64 {
+fn short_bound_for(span: u64) -> u64 {
   claim result == 0 or (span < 1 << 32 and result * span <= 1 << 63)
 
   width = span.bit_width()
@@ -84,41 +84,41 @@ pub inline fn Limiter.fit(self, above: Int, amount: Int, below: Int) -> Slope {
   claim result.signed() == @exact_tilt(above, amount, below)
   claim never panics
 
-  if (magnitude(above) | magnitude(amount) | magnitude(below)) < @narrow_bound {
-    @fit_narrow(above, amount, below)
+  if (magnitude(above) | magnitude(amount) | magnitude(below)) < @short_bound {
+    @fit_short(above, amount, below)
   } else {
-    @fit_wide(above, amount, below)
+    @fit_full(above, amount, below)
   }
 }
 
-// Gives the same tilt as fit_wide. It has no branch on peaks, which noise makes hard to predict.
-inline fn Limiter.fit_narrow(self, above: Int, amount: Int, below: Int) -> Slope {
-  proved require max(size_of(above), max(size_of(amount), size_of(below))) < @narrow_bound
+// Gives the same tilt as fit_full. It has no branch on peaks, which noise makes hard to predict.
+inline fn Limiter.fit_short(self, above: Int, amount: Int, below: Int) -> Slope {
+  proved require max(size_of(above), max(size_of(amount), size_of(below))) < @short_bound
   claim result.signed() == @exact_tilt(above, amount, below)
   claim never panics
 
-  proof rise_is_bounded(above, amount, @above.thickness, @thickness, @narrow_bound - 1)
-  proof rise_is_bounded(amount, below, @thickness, @below.thickness, @narrow_bound - 1)
+  proof rise_is_bounded(above, amount, @above.thickness, @thickness, @short_bound - 1)
+  proof rise_is_bounded(amount, below, @thickness, @below.thickness, @short_bound - 1)
   rise_in = amount * Int(@above.thickness) - above * Int(@thickness)
   rise_out = below * Int(@thickness) - amount * Int(@below.thickness)
-  from_above = @above.narrow_reach(rise_in, proof_only(@thickness))
-  from_below = @below.narrow_reach(rise_out, proof_only(@thickness))
+  from_above = @above.short_reach(rise_in, proof_only(@thickness))
+  from_below = @below.short_reach(rise_out, proof_only(@thickness))
   tilt = min(min(from_above, from_below), magnitude(amount))
   is_monotonic = (rise_in < 0) == (rise_out < 0)
   Slope { tilt: tilt * u64(is_monotonic), rises: rise_in > 0 }
 }
 
 // Returns the tilt of the line that reaches this neighbor's middle.
-inline fn Neighbor.narrow_reach(self, rise: Int, middle: ProofOnly<u64>) -> u64 {
+inline fn Neighbor.short_reach(self, rise: Int, middle: ProofOnly<u64>) -> u64 {
   proved require @adjoins(middle) and @thickness + middle < 1 << 32
   claim result == reach(rise, middle, @thickness)
 
-  whole = @reciprocal.whole_of_narrow(magnitude(rise))
-  proof narrow_reach_is_exact(self, middle, rise, whole)
+  whole = @reciprocal.whole_of_short(magnitude(rise))
+  proof short_reach_is_exact(self, middle, rise, whole)
   whole
 }
 
-fn Limiter.fit_wide(self, above: Int, amount: Int, below: Int) -> Slope {
+fn Limiter.fit_full(self, above: Int, amount: Int, below: Int) -> Slope {
   claim result.signed() == @exact_tilt(above, amount, below)
   claim never panics
 

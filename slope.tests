@@ -34,23 +34,23 @@ test "a tilt of more than 64 bits isn't mistaken for its low word" {
   expect slope == Slope { tilt: 1 << 63, rises: false }
 }
 
-test "the narrow fit agrees with the wide one, on both sides of its bound" {
+test "the short fit agrees with the full one, on both sides of its bound" {
   thicknesses: List<u64> = [1, 2, 255, (1 << 31) - 1, 1 << 31, (1 << 32) - 2]
   limiter = Limiter(each(thicknesses), each(thicknesses), each(thicknesses))
-  bound = Int(limiter.narrow_bound)
+  bound = Int(limiter.short_bound)
   amounts = [-bound, 1 - bound, -bound / 3, 0, bound / 2, bound - 1, bound]
   for above in amounts {
     for amount in amounts {
       for below in amounts {
         fitted = limiter.fit(above, amount, below)
-        wide = limiter.fit_wide(above, amount, below)
-        expect fitted == wide or (fitted.tilt == 0 and wide.tilt == 0)
+        full = limiter.fit_full(above, amount, below)
+        expect fitted == full or (fitted.tilt == 0 and full.tilt == 0)
       }
     }
   }
 }
 
-test "a denominator that may not fit in a word always takes the wide fit" {
-  expect Limiter(1, 1 << 31, 1 << 31).narrow_bound == 0
-  expect Limiter(1 << 31, 1 << 31, 1).narrow_bound == 0
+test "a denominator that may not fit in a word always takes the full fit" {
+  expect Limiter(1, 1 << 31, 1 << 31).short_bound == 0
+  expect Limiter(1 << 31, 1 << 31, 1).short_bound == 0
 }

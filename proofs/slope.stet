@@ -11,7 +11,7 @@ proof fn reach_is_exact(neighbor: Neighbor, middle: u64, rise: Int, whole: Int) 
   whole_is_exact(neighbor.reciprocal.value(), 1 << 256, middle, denominator, size_of(rise), whole)
 }
 
-proof fn narrow_reach_is_exact(neighbor: Neighbor, middle: u64, rise: Int, whole: Int) {
+proof fn short_reach_is_exact(neighbor: Neighbor, middle: u64, rise: Int, whole: Int) {
   leading = neighbor.reciprocal.leading_value()
 
   require neighbor.adjoins(middle), neighbor.thickness + middle < 1 << 32, size_of(rise) <= 1 << 63
