@@ -52,20 +52,20 @@ pub inline fn parts_of(
 
   (thickness, whole) = (u64(i128(bottom) - top), target.thickness(layer))
   start = start_between(source, original, top, bottom)
-  share = share_of(revised, thickness, whole)
+  share = proportion(revised, thickness, whole)
   prove start == converted and thickness == covered_thickness(source, target, layer)
   prove uncovered(source, target, layer) == (top - upper, lower - bottom)
   proof rounding_keeps_below(revised, thickness, whole, size_of(start))
   goal = Int(start.clamp(min(share, revised), max(share, revised)))
   rest = revised - goal
-  above = share_of(rest, u64(i128(top) - upper), whole - thickness)
+  above = proportion(rest, u64(i128(top) - upper), whole - thickness)
   Parts { above, covered: Covered { top, bottom, goal }, below: rest - above }
 }
 
 // Returns amount * part / whole to the nearest unit, with a half away from zero.
-fn share_of(amount: Int, part: u64, whole: u64) -> Int {
+fn proportion(amount: Int, part: u64, whole: u64) -> Int {
   require part <= whole, whole > 0
-  claim result == exact_share_of(amount, part, whole)
+  claim result == exact_proportion(amount, part, whole)
 
   Int((i128(amount) * part).div_round(whole, :half_up) else never)
 }
@@ -117,7 +117,7 @@ pub spec fn exact_goal(
 
   whole = thickness_of(target, layer)
   (upper, lower) = uncovered(source, target, layer)
-  share = exact_share_of(revised, whole - upper - lower, whole)
+  share = exact_proportion(revised, whole - upper - lower, whole)
   start = exact_amount(source, target, original, layer)
   max(min(share, revised), min(start, max(share, revised)))
 }
@@ -128,7 +128,7 @@ spec fn exact_above(source: Grid, target: Grid, original: [Int], layer: Int, rev
 
   rest = revised - exact_goal(source, target, original, layer, revised)
   (upper, lower) = uncovered(source, target, layer)
-  if upper == 0 { 0 } else { exact_share_of(rest, upper, upper + lower) }
+  if upper == 0 { 0 } else { exact_proportion(rest, upper, upper + lower) }
 }
 
 // How much of the target's layer is above the source, and how much is below it.
@@ -139,7 +139,8 @@ spec fn uncovered(source: Grid, target: Grid, layer: Int) -> (Int, Int) {
   (max(min(bottom, source.top()) - top, 0), max(bottom - max(top, source.bottom()), 0))
 }
 
-spec fn exact_share_of(amount: Int, part: Int, whole: Int) -> Int {
+// A half rounds away from zero, unlike in a conversion, where model.exact_share rounds it up.
+spec fn exact_proportion(amount: Int, part: Int, whole: Int) -> Int {
   opaque
 
   require 0 <= part <= whole, whole > 0
@@ -155,7 +156,7 @@ spec fn exact_share_of(amount: Int, part: Int, whole: Int) -> Int {
 proof fn rounding_keeps_below(amount: Int, part: Int, whole: Int, bound: Int) {
   require 0 <= part <= whole, whole > 0
   claim if size_of(amount) * part <= bound * whole {
-    size_of(exact_share_of(amount, part, whole)) <= bound
+    size_of(exact_proportion(amount, part, whole)) <= bound
   }
 }
 

@@ -47,7 +47,7 @@ spec fn share_between(
 }
 
 // What a layer gets from the first `count` of the target's.
-spec fn shares_above(
+spec fn shares_received(
   source: Grid,
   target: Grid,
   original: [Int],
@@ -63,7 +63,7 @@ spec fn shares_above(
 
   if count == 0 { return 0 }
   (top, bottom) = covered_depths(source, target, count - 1)
-  shares_above(source, target, original, revised, held, limits, count - 1, layer)
+  shares_received(source, target, original, revised, held, limits, count - 1, layer)
     + if top < bottom {
       goal = exact_goal(source, target, original, count - 1, revised[count - 1])
       share_between(source, original, held, top, bottom, goal, limits, layer)
@@ -89,7 +89,7 @@ spec fn Changed.has_shares(
   @amounts.size == original.size and every layer, amount in @amounts {
     amount
       == original[layer]
-        + shares_above(source, target, original, revised, held, limits, count, layer)
+        + shares_received(source, target, original, revised, held, limits, count, layer)
   }
 }
 
@@ -113,8 +113,8 @@ pub proof fn others_are_ignored(
 
   limits = limits_of(source, target, original, revised)
   prove every count in 0..revised.size + 1 {
-    shares_above(source, target, original, revised, one, limits, count, layer)
-      == shares_above(source, target, original, revised, other, limits, count, layer)
+    shares_received(source, target, original, revised, one, limits, count, layer)
+      == shares_received(source, target, original, revised, other, limits, count, layer)
   } by {
     if count > 0 {
       (top, bottom) = covered_depths(source, target, count - 1)
