@@ -4,9 +4,9 @@
 import ../grid { Grid }
 import ../laws/totals { share_is_within, shares_at_ends }
 import ../model { size_of, thickness_of, tilt_in, total_down_to }
-import ./exact { max_product }
+import ./exact { Thickness, max_product }
 import ./large
-import ./small { Thickness }
+import ./small
 
 // Where a depth falls in the source. One that's outside it counts as the nearer end. If it divides
 // its layer, this has the thicknesses of that and its neighbors, with 1 for one that's missing.
@@ -34,9 +34,9 @@ pub fn End.new(source: Grid, depth: Int) -> End {
   }
 
   layer = source.boundaries.partition_point(boundary => boundary <= depth) - 1
-  above = if layer > 0 { Int(source.thickness(layer - 1)) } else { 1 }
-  below = if layer < source.layer_count() - 1 { Int(source.thickness(layer + 1)) } else { 1 }
-  thicknesses: [Thickness; 3] = [above, Int(source.thickness(layer)), below]
+  above = if layer > 0 { source.thickness(layer - 1) } else { 1 }
+  below = if layer < source.layer_count() - 1 { source.thickness(layer + 1) } else { 1 }
+  thicknesses: [Thickness; 3] = [above, source.thickness(layer), below]
   End { layer, offset: depth - source.boundaries[layer], thicknesses }
 }
 
@@ -107,7 +107,7 @@ fn End.share(
     0
   }
 
-  small.share(@offset, @thicknesses[1], amounts[@layer], tilt)
+  small.share(u64(@offset), @thicknesses[1], amounts[@layer], tilt)
 }
 
 inline fn small_sum(amounts: [Int], limit: ProofOnly<Int>) -> Int {

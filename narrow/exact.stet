@@ -11,6 +11,9 @@ import ./row { Floats, greater, lesser, repeats, row }
 pub const max_thickness = 1 << 24
 pub const max_product = 1 << 49
 
+// The thickness of any layer in a narrow plan's source.
+pub type Thickness = u64 where 0 < it <= max_thickness
+
 pub type Arithmetic = quick | careful
 
 // Totals are counted from here. Floats within 2^51 of it are whole numbers, so adding to a total

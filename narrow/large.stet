@@ -9,9 +9,7 @@ import ../model {
 }
 import ../pass { ConvertError, Outside }
 import ../slope { Slope, flat, magnitude }
-import ./exact { max_thickness }
-
-pub type Thickness = u64 where 0 < it <= max_thickness
+import ./exact { Thickness, max_thickness }
 
 pub spec fn is_thin(grid: Grid) -> Bool {
   every layer in 0..grid.layer_count() { thickness_of(grid, layer) <= max_thickness }

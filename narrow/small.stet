@@ -5,9 +5,7 @@ import u128 { mul_wide }
 import ../laws/totals { scaled_is_within }
 import ../model { compare_quotient, exact_share, exact_tilt, reach, size_of }
 import ../slope { magnitude }
-import ./exact { max_product, max_thickness }
-
-pub type Thickness = Int where 0 < it <= max_thickness
+import ./exact { Thickness, max_product }
 
 // Returns the tilt of the middle one of three layers, which is positive if it rises.
 pub inline fn fit(thicknesses: [Thickness; 3], amounts: [Int; 3]) -> Int {
@@ -27,8 +25,8 @@ pub inline fn fit(thicknesses: [Thickness; 3], amounts: [Int; 3]) -> Int {
 
   [upper, thickness, lower] = thicknesses
   [above, amount, below] = amounts
-  rise_in = amount * upper - above * thickness
-  rise_out = below * thickness - amount * lower
+  rise_in = amount * Int(upper) - above * Int(thickness)
+  rise_out = below * Int(thickness) - amount * Int(lower)
   if (rise_in < 0) != (rise_out < 0) { return 0 }
 
   gentler = min(small_reach(rise_in, thickness, upper), small_reach(rise_out, thickness, lower))
@@ -41,8 +39,8 @@ inline fn small_reach(rise: Int, thickness: Thickness, neighbor: Thickness) -> u
   claim result == reach(rise, thickness, neighbor)
   claim never panics
 
-  dividend = mul_wide(magnitude(rise), u64(thickness))
-  divisor = u64(neighbor * (neighbor + thickness))
+  dividend = mul_wide(magnitude(rise), thickness)
+  divisor = neighbor * (neighbor + thickness)
   (quotient, _) = dividend.high.div_wide(dividend.low, divisor)
   proof compare_quotient(size_of(rise) * thickness, divisor, quotient)
   quotient
@@ -56,12 +54,12 @@ pub inline fn share(offset: Thickness, thickness: Thickness, amount: Int, tilt: 
   claim never panics
 
   square = thickness * thickness
-  twice_scaled = i128(amount * thickness - tilt * (thickness - offset)) * (2 * offset)
+  twice_scaled = i128(amount * Int(thickness) - tilt * Int(thickness - offset)) * (2 * offset)
   proof scaled_is_within(offset, thickness, amount, tilt)
 
   // Only numbers that aren't negative can be divided, so max_product is added to the quotient.
   dividend = u128.wrap(twice_scaled + i128(square) * (1 + 2 * max_product))
-  (quotient, _) = dividend.high.div_wide(dividend.low, u64(2 * square))
+  (quotient, _) = dividend.high.div_wide(dividend.low, 2 * square)
   proof compare_quotient(twice_scaled + square, 2 * square, quotient - max_product)
   Int(quotient) - max_product
 }

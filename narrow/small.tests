@@ -1,3 +1,5 @@
+import ./exact { max_thickness }
+
 test "a straight profile keeps its slope, and a peak is flat" {
   expect fit([10; 3], [100, 200, 300]) == 50 and fit([10; 3], [-100, -200, -300]) == -50
   expect fit([10; 3], [100, 300, 200]) == 0
