@@ -2,8 +2,12 @@
 //
 //     plan = Plan(Grid([0, 10, 20, 30]), Grid([0, 15, 30]))
 //     expect plan.convert([100, 200, 300]).amounts == [188, 412]
+//
+// The spec functions that its claims name are in claims/, and README.md says what they add up to.
 
 pub module
+
+part claims/convert, claims/bring_back, proofs/regrid
 
 import ./bounds { max_left_out }
 import ./change { are_unplaced, is_untouched, share_a_layer }
@@ -12,7 +16,7 @@ import ./grid
 import ./laws/totals {
   exact_amounts_are_nonnegative, is_nonnegative, total_at_boundary, totals_never_fall,
 }
-import ./model { fits_in_int, is_exact, size_of, sum_is_bounded, total_down_to }
+import ./model { exact_amount, fits_in_int, is_exact, size_of, sum_is_bounded, total_down_to }
 import ./narrow/plan { NarrowPlan }
 import ./pass { Outside }
 import ./pieces { amount_between }
@@ -123,22 +127,11 @@ pub fn Plan.convert_into(self, amounts: [Int], edit out: [Int]) -> Report fails 
 
   if amounts.size != @source.layer_count() { fail :wrong_size(@source.layer_count(), amounts.size) }
 
-  proof {
-    exact_amounts_are_nonnegative(@source, @target, amounts)
-    if is_nonnegative(amounts) {
-      totals_never_fall(@source, amounts, @target.top(), @target.bottom())
-    }
-  }
-
+  proof signs_are_kept(@source, @target, amounts)
   outside = match @method {
     :identical => {
       out.copy_from(amounts)
-      prove every at in 0..amounts.size + 1 {
-        total_down_to(@source, amounts, @source.boundaries[at]) == amounts[..at].sum()
-      } by {
-        total_at_boundary(@source, amounts, at)
-      }
-
+      proof copy_is_exact(@source, amounts)
       Outside { above: 0, below: 0 }
     }
 
@@ -225,175 +218,4 @@ pub fn Plan.bring_back_holding(self, original: [Int], revised: [Int], held: [Boo
   prove if changed.unplaced.size > 0 { held.has(true) } by { prove changed.unplaced[0].amount != 0 }
   gaps = report_back(@source, @target, changed.above, changed.below)
   BroughtBack { amounts, report: HeldReport { gaps, unplaced: changed.unplaced } }
-}
-
-// With no layer held, the answer is bring_back's.
-pub proof fn Plan.holding_none_is_usual(self, original: [Int], revised: [Int], held: [Bool]) {
-  require held.size == @source.layer_count(), not held.has(true)
-  claim if @bring_back(original, revised) returns usual {
-    @bring_back_holding(original, revised, held) returns back
-      and back.amounts == usual.amounts
-      and back.report.gaps == usual.report
-      and back.report.unplaced.is_empty()
-  }
-}
-
-// A layer's new amount only depends on whether those that share a target layer with it are held.
-pub proof fn Plan.holding_is_local(
-  self,
-  original: [Int],
-  revised: [Int],
-  one: [Bool],
-  other: [Bool],
-  layer: Int,
-) {
-  require original.size == @source.layer_count(), revised.size == @target.layer_count()
-  require one.size == original.size, other.size == original.size, 0 <= layer < original.size
-  require every i in 0..original.size {
-    if share_a_layer(@source, @target, i, layer) { one[i] == other[i] }
-  }
-
-  claim if @bring_back_holding(original, revised, one) returns a
-      and @bring_back_holding(original, revised, other) returns b {
-    a.amounts[layer] == b.amounts[layer]
-  }
-
-  change.others_are_ignored(@source, @target, original, revised, one, other, layer)
-}
-
-// Every unit is either in the target or in the report, and between grids that cover the same depths
-// they're all in the target.
-pub spec fn Plan.conserves(self, before: [Int], after: [Int], report: Report) -> Bool {
-  after.size == @target.layer_count()
-    and after.sum() + amount_in(report.above) + amount_in(report.below) == before.sum()
-    and if @source.top() == @target.top() and @source.bottom() == @target.bottom() {
-      after.sum() == before.sum()
-    }
-}
-
-// The report names the right depths, each gap has just what the source had there, and its methods
-// tell a caller the truth.
-pub spec fn Plan.is_reported(self, before: [Int], after: [Int], report: Report) -> Bool {
-  before.size == @source.layer_count()
-    and report.names_gaps(@source, @target)
-    and report.has_ends_of(@source, @target)
-    and amount_in(report.above) == total_down_to(@source, before, @target.top())
-    and amount_in(report.below) == before.sum() - total_down_to(@source, before, @target.bottom())
-    and report.is_covered()
-      == (@source.top() == @target.top() and @source.bottom() == @target.bottom())
-    and report.left_out() returns _
-    and report.left_out() == before.sum() - after.sum()
-}
-
-pub spec fn keeps_sign(before: [Int], after: [Int], report: Report) -> Bool {
-  if is_nonnegative(before) {
-    is_nonnegative(after) and amount_in(report.above) >= 0 and amount_in(report.below) >= 0
-  }
-}
-
-// A profile is only refused if it has the wrong size, or no Int could hold a layer's exact amount.
-pub spec fn Plan.deserves(self, amounts: [Int], error: ConvertError) -> Bool {
-  match error {
-    :wrong_size(layers, given) =>
-      layers == @source.layer_count() and given == amounts.size and given != layers
-    :overflow(_) => error.is_first_overflow(@source, @target, amounts)
-  }
-}
-
-// A source layer that overlaps no changed target layer comes back as it was. Filling the depths
-// beyond the source, with water that's no saltier, doesn't count as a change.
-pub spec fn Plan.keeps_untouched(self, original: [Int], revised: [Int], after: [Int]) -> Bool {
-  original.size == @source.layer_count()
-    and revised.size == @target.layer_count()
-    and after.size == original.size
-    and every layer, amount in after {
-      if is_untouched(@source, @target, original, revised, layer) { amount == original[layer] }
-    }
-}
-
-// A held layer comes back as it was.
-pub spec fn keeps_held(original: [Int], held: [Bool], after: [Int]) -> Bool {
-  held.size == original.size
-    and after.size == original.size
-    and every layer, amount in after { not held[layer] or amount == original[layer] }
-}
-
-// The new total, plus what's left out, is the original total plus all of the changes.
-pub spec fn Plan.conserves_change(
-  self,
-  original: [Int],
-  revised: [Int],
-  after: [Int],
-  report: Report,
-) -> Bool {
-  if original.size != @source.layer_count() { return false }
-  changes = revised.sum() - amount_between(@source, original, @target.top(), @target.bottom())
-  report.left_out() returns _ and after.sum() + report.left_out() == original.sum() + changes
-}
-
-// The same, where what's left out includes what's unplaced. Its parts are small enough to add up in
-// an i128.
-pub spec fn Plan.conserves_held_change(
-  self,
-  original: [Int],
-  revised: [Int],
-  after: [Int],
-  report: HeldReport,
-) -> Bool {
-  if original.size != @source.layer_count() { return false }
-  changes = revised.sum() - amount_between(@source, original, @target.top(), @target.bottom())
-  after.sum() + report.exact_left_out() == original.sum() + changes
-    and report.gaps.left_out() returns _
-    and size_of(report.gaps.left_out()) + report.unplaced.sum(part => size_of(part.amount))
-      <= max_left_out
-}
-
-// The report names the right depths, and leaves out just what's beyond the source.
-pub spec fn Plan.reports_change(self, original: [Int], revised: [Int], report: Report) -> Bool {
-  report.names_gaps_back(@source, @target)
-    and report.has_ends_of(@target, @source)
-    and are_left_out(
-      @source,
-      @target,
-      original,
-      revised,
-      amount_in(report.above),
-      amount_in(report.below),
-    )
-}
-
-// A change is only refused if a profile has the wrong size, or no Int could hold a new amount.
-pub spec fn Plan.deserves_back(
-  self,
-  original: [Int],
-  revised: [Int],
-  error: BringBackError,
-) -> Bool {
-  @deserves_holding(original, revised, List.filled(@source.layer_count(), false), error)
-}
-
-// The list of what's held may have the wrong size too. That's checked last, and is never blamed on
-// a profile.
-pub spec fn Plan.deserves_holding(
-  self,
-  original: [Int],
-  revised: [Int],
-  held: [Bool],
-  error: BringBackError,
-) -> Bool {
-  (from, to) = (@source.layer_count(), @target.layer_count())
-  if original.size != from {
-    return error is :wrong_size(layers, given) and layers == from and given == original.size
-  }
-
-  if revised.size != to {
-    return error is :wrong_size(layers, given) and layers == to and given == revised.size
-  }
-
-  if held.size != from {
-    return error is :wrong_held_size(layers, given) and layers == from and given == held.size
-  }
-
-  amounts = change.apply(@source, @target, original, revised, held).amounts
-  error is :overflow(layer) and amounts.find_where(amount => not fits_in_int(amount)) == layer
 }
