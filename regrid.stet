@@ -94,7 +94,7 @@ pub fn Plan.convert(self, amounts: [Int]) -> Converted fails ConvertError {
   }
 
   tested claim if succeeds { is_exact(@source, @target, amounts, result.amounts) }
-  claim if fails error { @deserves(amounts, error) }
+  claim if fails error { @is_right_refusal(amounts, error) }
   claim if @source.boundaries == @target.boundaries and amounts.size == @source.layer_count() {
     succeeds and result.amounts == amounts
   }
@@ -115,7 +115,7 @@ pub fn Plan.convert_into(self, amounts: [Int], edit out: [Int]) -> Report fails 
   claim if succeeds { @is_reported(amounts, out, result) }
   claim if succeeds { keeps_sign(amounts, out, result) }
   claim if succeeds and @method is not :narrow(_) { is_exact(@source, @target, amounts, out) }
-  claim if fails error { @deserves(amounts, error) }
+  claim if fails error { @is_right_refusal(amounts, error) }
   claim if amounts.size != @source.layer_count() { fails :wrong_size(_, _) and out == old out }
   claim if @source.boundaries == @target.boundaries and amounts.size == @source.layer_count() {
     succeeds and out == amounts
@@ -159,7 +159,7 @@ pub fn Plan.bring_back(self, original: [Int], revised: [Int]) -> Converted fails
     keeps_sign(original, result.amounts, result.report)
   }
 
-  claim if fails error { @deserves_back(original, revised, error) }
+  claim if fails error { @is_right_refusal_back(original, revised, error) }
   claim never panics
   claim terminates
 
@@ -191,12 +191,13 @@ pub fn Plan.bring_back_holding(self, original: [Int], revised: [Int], held: [Boo
     keeps_sign(original, result.amounts, result.report.gaps)
   }
 
+  // The amounts are the ones that change.apply works out. No model says what those should be.
   claim if succeeds {
-    exact = change.apply(@source, @target, original, revised, held).amounts
-    every layer, amount in result.amounts { amount == exact[layer] }
+    applied = change.apply(@source, @target, original, revised, held).amounts
+    every layer, amount in result.amounts { amount == applied[layer] }
   }
 
-  claim if fails error { @deserves_holding(original, revised, held, error) }
+  claim if fails error { @is_right_refusal_holding(original, revised, held, error) }
   claim never panics
   claim terminates
 

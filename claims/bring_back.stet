@@ -21,6 +21,13 @@ pub spec fn keeps_held(original: [Int], held: [Bool], after: [Int]) -> Bool {
 }
 
 // The new total, plus what's left out, is the original total plus all of the changes.
+spec fn Plan.adds_up(self, original: [Int], revised: [Int], after: [Int], left_out: Int) -> Bool {
+  if original.size != @source.layer_count() { return false }
+  changes = revised.sum() - amount_between(@source, original, @target.top(), @target.bottom())
+  after.sum() + left_out == original.sum() + changes
+}
+
+// The totals add up, with what the report's own method says was left out.
 pub spec fn Plan.conserves_change(
   self,
   original: [Int],
@@ -28,9 +35,7 @@ pub spec fn Plan.conserves_change(
   after: [Int],
   report: Report,
 ) -> Bool {
-  if original.size != @source.layer_count() { return false }
-  changes = revised.sum() - amount_between(@source, original, @target.top(), @target.bottom())
-  report.left_out() returns _ and after.sum() + report.left_out() == original.sum() + changes
+  report.left_out() returns _ and @adds_up(original, revised, after, report.left_out())
 }
 
 // The same, where what's left out includes what's unplaced. Its parts are small enough to add up in
@@ -42,9 +47,7 @@ pub spec fn Plan.conserves_held_change(
   after: [Int],
   report: HeldReport,
 ) -> Bool {
-  if original.size != @source.layer_count() { return false }
-  changes = revised.sum() - amount_between(@source, original, @target.top(), @target.bottom())
-  after.sum() + report.exact_left_out() == original.sum() + changes
+  @adds_up(original, revised, after, report.exact_left_out())
     and report.gaps.left_out() returns _
     and size_of(report.gaps.left_out()) + report.unplaced.sum(part => size_of(part.amount))
       <= max_left_out
@@ -65,18 +68,18 @@ pub spec fn Plan.reports_change(self, original: [Int], revised: [Int], report: R
 }
 
 // A change is only refused if a profile has the wrong size, or no Int could hold a new amount.
-pub spec fn Plan.deserves_back(
+pub spec fn Plan.is_right_refusal_back(
   self,
   original: [Int],
   revised: [Int],
   error: BringBackError,
 ) -> Bool {
-  @deserves_holding(original, revised, List.filled(@source.layer_count(), false), error)
+  @is_right_refusal_holding(original, revised, List.filled(@source.layer_count(), false), error)
 }
 
 // The list of what's held may have the wrong size too. That's checked last, and is never blamed on
 // a profile.
-pub spec fn Plan.deserves_holding(
+pub spec fn Plan.is_right_refusal_holding(
   self,
   original: [Int],
   revised: [Int],

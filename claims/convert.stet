@@ -33,7 +33,7 @@ pub spec fn keeps_sign(before: [Int], after: [Int], report: Report) -> Bool {
 }
 
 // A profile is only refused if it has the wrong size, or no Int could hold a layer's exact amount.
-pub spec fn Plan.deserves(self, amounts: [Int], error: ConvertError) -> Bool {
+pub spec fn Plan.is_right_refusal(self, amounts: [Int], error: ConvertError) -> Bool {
   match error {
     :wrong_size(layers, given) =>
       layers == @source.layer_count() and given == amounts.size and given != layers
