@@ -5,7 +5,7 @@ import ../grid { is_increasing }
 import ../model { size_of }
 import ./exact { Arithmetic, Fitted, Limiters, Overlaps, max_product }
 import ./row { Floats, floats, load, load_runs, minus, repeats, row, search }
-import ./stream { Batch, Differences, Span, Sums, Written }
+import ./stream { Batch, Differences, Span, Sums, Written, follow_on, reached }
 
 // A cut needs the layer below its own, so a tile's cuts run from the layer before its first to the
 // one before its last.
@@ -22,23 +22,17 @@ type Cuts { limiters: Limiters, overlaps: Overlaps, places: [u8; 8], tile: Size,
 // Each of the cuts is in one of the source's tiles, and each of the target's boundaries is in one
 // of the cuts.
 pub spec fn Coarsener.fits(self, from: Int, to: Int) -> Bool {
-  follow_on(@cuts, from / tile_size, to + 1)
+  are_in_order(@cuts, from / tile_size) and follow_on(spans_of(@cuts), to + 1)
 }
 
-// Each span starts where the one before it ended, up to the boundary `end`, and in the same tile or
-// a later one, up to `last_tile`.
-spec fn follow_on(cuts: [Cuts], last_tile: Int, end: Int) -> Bool {
-  reached(cuts, cuts.size) == end and every at in 0..cuts.size {
-    cuts[at].span.first == reached(cuts, at)
-      and cuts[at].span.end <= end
-      and cuts[at].tile <= last_tile
-      and if at > 0 { cuts[at - 1].tile <= cuts[at].tile }
+// Each is in the same tile as the one before it or a later one, up to `last_tile`.
+spec fn are_in_order(cuts: [Cuts], last_tile: Int) -> Bool {
+  every at in 0..cuts.size {
+    cuts[at].tile <= last_tile and if at > 0 { cuts[at - 1].tile <= cuts[at].tile }
   }
 }
 
-spec fn reached(cuts: [Cuts], at: Int) -> Int {
-  if 0 < at <= cuts.size { cuts[at - 1].span.end } else { 1 }
-}
+spec fn spans_of(cuts: [Cuts]) -> [Span] { cuts.map(each => each.span) }
 
 // Takes the boundaries of two grids that suit a NarrowPlan.
 pub simd fn Coarsener.new(source: [Int], target: [Int]) -> Coarsener {
@@ -52,11 +46,13 @@ pub simd fn Coarsener.new(source: [Int], target: [Int]) -> Coarsener {
 
   var next: Size = 1, searched: Size = 0
   for tile in 0..=last_tile {
-    invariant follow_on(cuts, tile, next) and next <= target.size and searched < source.size - 1
+    invariant are_in_order(cuts, tile) and follow_on(spans_of(cuts), next)
+    invariant next <= target.size and searched < source.size - 1
 
     limit = if tile < last_tile { source[(tile + 1) * tile_size - 1] - 1 } else { Int.max_value() }
     while next < target.size and target[next] <= limit {
-      invariant follow_on(cuts, tile, next) and next <= target.size and searched < source.size - 1
+      invariant are_in_order(cuts, tile) and follow_on(spans_of(cuts), next)
+      invariant next <= target.size and searched < source.size - 1
 
       batch = Batch(source, target, next, limit)
       layers = find_layers(source[..source.size - 1], batch, edit searched)
@@ -134,7 +130,7 @@ pub inline fn Coarsener.convert(
     }
 
     while next < @cuts.size and @cuts[next].tile == tile {
-      invariant next <= @cuts.size and differences.has_written(out, reached(@cuts, next))
+      invariant next <= @cuts.size and differences.has_written(out, reached(spans_of(@cuts), next))
       invariant if next < @cuts.size { tile <= @cuts[next].tile }
 
       cuts = @cuts[next]

@@ -5,7 +5,7 @@ import ../grid { is_increasing }
 import ../model { size_of }
 import ./exact { Arithmetic, Fitted, Limiters, Overlaps, max_product }
 import ./row { Lanes, floats, load, minus, pick, repeats, search, slide }
-import ./stream { Batch, Differences, Span, Sums, Written, thicknesses }
+import ./stream { Batch, Differences, Span, Sums, Written, follow_on, reached, thicknesses }
 
 pub type Refiner { blocks: List<Block>, cuts: List<Cuts> }
 
@@ -19,7 +19,9 @@ type Cuts { lanes: Lanes, overlaps: Overlaps, span: Span }
 // There's a block for each eight of the source's layers, each of the cuts is in one block, and each
 // of the target's boundaries is in one of the cuts.
 pub spec fn Refiner.fits(self, from: Int, to: Int) -> Bool {
-  @blocks.size == (from + 7) / 8 and are_in_order(@blocks, @cuts.size) and follow_on(@cuts, to + 1)
+  @blocks.size == (from + 7) / 8
+    and are_in_order(@blocks, @cuts.size)
+    and follow_on(spans_of(@cuts), to + 1)
 }
 
 spec fn are_in_order(blocks: [Block], end: Int) -> Bool {
@@ -31,16 +33,7 @@ spec fn cuts_before(blocks: [Block], at: Int) -> Int {
   if 0 < at <= blocks.size { blocks[at - 1].cuts_end } else { 0 }
 }
 
-// Each span starts where the one before it ended, up to the boundary `end`.
-spec fn follow_on(cuts: [Cuts], end: Int) -> Bool {
-  reached(cuts, cuts.size) == end and every at in 0..cuts.size {
-    cuts[at].span.first == reached(cuts, at) and cuts[at].span.end <= end
-  }
-}
-
-spec fn reached(cuts: [Cuts], at: Int) -> Int {
-  if 0 < at <= cuts.size { cuts[at - 1].span.end } else { 1 }
-}
+spec fn spans_of(cuts: [Cuts]) -> [Span] { cuts.map(each => each.span) }
 
 // Takes the boundaries of two grids that suit a NarrowPlan.
 pub simd fn Refiner.new(source: [Int], target: [Int]) -> Refiner {
@@ -56,7 +49,7 @@ pub simd fn Refiner.new(source: [Int], target: [Int]) -> Refiner {
   var next: Size = 1, previous = [0.0; 8], thickness = thicknesses(source, 0)
   for first in 0..layers by 8 {
     invariant blocks.size * 8 == first and are_in_order(blocks, cuts.size)
-    invariant follow_on(cuts, next) and next <= target.size
+    invariant follow_on(spans_of(cuts), next) and next <= target.size
 
     following = thicknesses(source, first + 8)
     limiters = Limiters(slide(previous, thickness, 7), thickness, slide(thickness, following, 1))
@@ -65,7 +58,7 @@ pub simd fn Refiner.new(source: [Int], target: [Int]) -> Refiner {
     tops = load(source[..layers], first, Int.max_value())
     limit = if first + 8 < layers { source[first + 8] - 1 } else { Int.max_value() }
     while next < target.size and target[next] <= limit {
-      invariant follow_on(cuts, next) and next <= target.size
+      invariant follow_on(spans_of(cuts), next) and next <= target.size
       invariant are_in_order(blocks, cuts_before(blocks, blocks.size))
         and cuts_before(blocks, blocks.size) <= cuts.size
 
@@ -111,7 +104,8 @@ pub inline fn Refiner.convert(
   var start: Size = 0, end: Size = 0
   for at, block in @blocks {
     invariant start <= end <= @cuts.size and end == cuts_before(@blocks, at)
-    invariant differences.has_written(out, reached(@cuts, start)) and differences.top == top
+    invariant differences.has_written(out, reached(spans_of(@cuts), start))
+      and differences.top == top
 
     following = floats(load(amounts, at * 8 + 8, 0))
     above = slide(previous, current, 7)
@@ -141,12 +135,13 @@ inline fn Refiner.write_cuts(
   edit out: [Int],
 ) {
   require out.size >= 8
-  proved require start <= end <= @cuts.size and follow_on(@cuts, out.size + 1)
-  proved require differences.has_written(out, reached(@cuts, start))
-  claim differences.has_written(out, reached(@cuts, end)) and differences.top == old differences.top
+  proved require start <= end <= @cuts.size and follow_on(spans_of(@cuts), out.size + 1)
+  proved require differences.has_written(out, reached(spans_of(@cuts), start))
+  claim differences.has_written(out, reached(spans_of(@cuts), end))
+    and differences.top == old differences.top
 
   for at, cuts in @cuts[start..end] {
-    invariant differences.has_written(out, reached(@cuts, start + at))
+    invariant differences.has_written(out, reached(spans_of(@cuts), start + at))
       and differences.top == old differences.top
 
     layers = Fitted {

@@ -46,6 +46,17 @@ pub type Span { pub readonly first: Size where it > 0, pub readonly end: Size }
 
 pub spec fn Span.size(self) -> Int { @end - @first }
 
+// Each span starts where the one before it ended, up to the boundary `end`.
+pub spec fn follow_on(spans: [Span], end: Int) -> Bool {
+  reached(spans, spans.size) == end
+    and every at, span in spans { span.first == reached(spans, at) and span.end <= end }
+}
+
+// The boundary that comes next after the first `count` of the spans.
+pub spec fn reached(spans: [Span], count: Int) -> Int {
+  if 0 < count <= spans.size { spans[count - 1].end } else { 1 }
+}
+
 // A span's boundaries, moved to within the source's depths. Spare lanes repeat the last, so that
 // the next batch always finds the total before its own in lane 7.
 pub data Batch { depths: Ints, deepest: Int, span: Span }
