@@ -11,6 +11,14 @@ import ./stream { Batch, Differences, Span, Sums, Written, follow_on, reached }
 // one before its last.
 const tile_size = 256
 
+// A tile's totals start with a row from the tile before it.
+const carried = 8
+
+// Where a cut's four totals start, counted from its place. The total at its own layer's bottom is
+// at `carried + place - 1`, since places start a layer early. The run starts two before that, at
+// the top of the layer above.
+const run_offset = carried - 1 - 2
+
 pub type Coarsener { cuts: List<Cuts> }
 
 // Where a span of the target's boundaries falls in a tile. A place counts layers from the one
@@ -119,14 +127,14 @@ pub inline fn Coarsener.convert(
 
   // These are the totals down to the bottoms of a tile's layers, after the eight before them. A
   // cut in the bottom layer reads one that isn't written, but that layer is flat whatever it is.
-  var totals = [0.0; 8 + tile_size]
+  var totals = [0.0; carried + tile_size]
   var sums = Sums(), differences = Differences(top), next: Size = 0
   for tile in 0..=amounts.size / tile_size {
-    for k in 0..8 { totals[k] = sums.totals[k] }
+    for k in 0..carried { totals[k] = sums.totals[k] }
     first = tile * tile_size
     for at in 0..min(tile_size, amounts.size - first) by 8 {
       sums.add(floats(load(amounts, first + at, 0)))
-      for k in 0..8 { totals[8 + at + k] = sums.totals[k] }
+      for k in 0..8 { totals[carried + at + k] = sums.totals[k] }
     }
 
     while next < @cuts.size and @cuts[next].tile == tile {
@@ -134,7 +142,7 @@ pub inline fn Coarsener.convert(
       invariant if next < @cuts.size { tile <= @cuts[next].tile }
 
       cuts = @cuts[next]
-      run = load_runs(totals, k => Int(cuts.places[k]) + 5)
+      run = load_runs(totals, k => Int(cuts.places[k]) + run_offset)
       amount = minus(run[2], run[1])
       tilt = cuts.limiters.fit(minus(run[1], run[0]), amount, minus(run[3], run[2]), arithmetic)
       differences.note_tilts(tilt)
