@@ -1,6 +1,6 @@
 import big { Nat }
 
-const most = u64.max_value()
+const max_word = u64.max_value()
 
 type Divisor = u64 where it > 0
 
@@ -18,11 +18,11 @@ fn quotient(n: Nat, a: Divisor, b: Divisor) -> Nat {
 test "a fraction is rounded up only if it doesn't end" {
   expect Fraction<2>.of(U128 {}, 3, 5).words == [0, 0]
   expect Fraction<2>.of(U128 { low: 3 }, 2, 3).words == [0, 1 << 63]
-  expect Fraction<2>.of(U128 { low: 1 }, 1, 3).words == [most / 3 + 1, most / 3]
-  expect Fraction<2>.of(U128 { low: 1 }, 3, 1).words == [most / 3 + 1, most / 3]
+  expect Fraction<2>.of(U128 { low: 1 }, 1, 3).words == [max_word / 3 + 1, max_word / 3]
+  expect Fraction<2>.of(U128 { low: 1 }, 3, 1).words == [max_word / 3 + 1, max_word / 3]
 }
 
-expect Fraction<3> { words: [most, most, 4] }.next_up().words == [0, 0, 5]
+expect Fraction<3> { words: [max_word, max_word, 4] }.next_up().words == [0, 0, 5]
 
 test "a fraction is the least that isn't too small" (n: U128, a: Divisor, b: Divisor) {
   numerator = below(n, a, b)
@@ -43,7 +43,7 @@ test "a product keeps all 256 bits" (fraction: Fraction<3>, factor: u64, addend:
 }
 
 test "the largest product doesn't wrap" {
-  check_mul_add(Fraction { words: [most; 3] }, most, Fraction { words: [most; 3] })
+  check_mul_add(Fraction { words: [max_word; 3] }, max_word, Fraction { words: [max_word; 3] })
 }
 
 test "four words are exact for any 128-bit factor" (n: U128, a: Divisor, b: Divisor, factor: U128) {
@@ -53,8 +53,8 @@ test "four words are exact for any 128-bit factor" (n: U128, a: Divisor, b: Divi
 }
 
 test "a product just short of a whole number stays short of it" {
-  fraction = Fraction<4>.of(U128 { low: 1 }, most, most)
-  square = mul_wide(most, most)
+  fraction = Fraction<4>.of(U128 { low: 1 }, max_word, max_word)
+  square = mul_wide(max_word, max_word)
   expect fraction.whole_of(square) == U128 { low: 1 }
   expect fraction.whole_of(square.wrapping_sub(U128 { low: 1 })) == U128 {}
 }

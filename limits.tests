@@ -1,5 +1,4 @@
-const least = Int.min_value()
-const most = Int.max_value()
+import /tests/helpers { least, most }
 
 fn limits(target: [Int], revised: [Int]) -> Limits {
   limits_of(Grid([0, 10, 20, 30]), Grid(target), [100, 300, 200], revised)

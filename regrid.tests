@@ -1,12 +1,6 @@
 import random
+import /tests/helpers { convert, least, most }
 import /tests/samples
-
-const least = Int.min_value()
-const most = Int.max_value()
-
-fn convert(source: [Int], target: [Int], amounts: [Int]) -> Converted {
-  Plan(Grid(source), Grid(target)).convert(amounts)
-}
 
 test "merged layers are added up" {
   expect convert([0, 1, 5, 6, 9], [0, 5, 9], [1, 20, 300, 4000]).amounts == [21, 4300]

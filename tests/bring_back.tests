@@ -1,38 +1,25 @@
 // Examples of bringing back a model's change.
 
 import regrid { BringBackError, Converted, Depths, Grid, Plan, Report }
-
-const least = Int.min_value()
-const most = Int.max_value()
-
-fn bring_back(source: [Int], target: [Int], original: [Int], revised: [Int]) -> Converted {
-  Plan(Grid(source), Grid(target)).bring_back(original, revised)
-}
-
-// The original converts to [188, 412], and the pieces start with 100, 88, 112 and 300.
-fn from_halves(revised: [Int]) -> List<Int> {
-  back = bring_back([0, 10, 20, 30], [0, 15, 30], [100, 200, 300], revised)
-  expect back.report.is_covered()
-  back.amounts
-}
+import ./helpers { bring_back, from_halves, halves, least, most }
 
 test "no change brings back the original, which a plain conversion blurs" {
-  expect from_halves([188, 412]) == [100, 200, 300]
+  expect from_halves([188, 412]).amounts == [100, 200, 300]
   expect Plan(Grid([0, 15, 30]), Grid([0, 10, 20, 30])).convert([188, 412]).amounts
     == [125, 200, 275]
 }
 
-test "a change is shared by thickness" { expect from_halves([218, 382]) == [120, 200, 280] }
+test "a change is shared by thickness" { expect from_halves([218, 382]).amounts == [120, 200, 280] }
 
 test "a gain stops at a piece's ceiling, which a revised layer may raise" {
-  expect from_halves([188, 442]) == [100, 230, 300]
-  expect from_halves([188, 480]) == [100, 248, 320]
+  expect from_halves([188, 442]).amounts == [100, 230, 300]
+  expect from_halves([188, 480]).amounts == [100, 248, 320]
 }
 
 test "a loss stops at a piece's floor, which a revised layer may lower" {
-  expect from_halves([158, 412]) == [100, 170, 300]
-  expect from_halves([0, 412]) == [0, 112, 300]
-  expect from_halves([-15, 412]) == [-10, 107, 300]
+  expect from_halves([158, 412]).amounts == [100, 170, 300]
+  expect from_halves([0, 412]).amounts == [0, 112, 300]
+  expect from_halves([-15, 412]).amounts == [-10, 107, 300]
 }
 
 test "half a unit of change rounds away from zero" {
@@ -110,9 +97,8 @@ test "a layer may span every depth, and go from one end of the Ints to the other
 }
 
 test "detail within a target layer survives, and may not convert to what was revised" {
-  plan = Plan(Grid([0, 10, 20, 30]), Grid([0, 15, 30]))
-  expect from_halves([300, 300]) == [175, 200, 225]
-  expect plan.convert([175, 200, 225]).amounts == [272, 328]
+  expect from_halves([300, 300]).amounts == [175, 200, 225]
+  expect halves().convert([175, 200, 225]).amounts == [272, 328]
 }
 
 test "a mixed halocline comes back with a peak and a dip, which a plain conversion avoids" {

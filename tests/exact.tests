@@ -1,13 +1,10 @@
 // Compares the package with the plain version, unit for unit.
 
 import random
-import regrid { Gap, Grid, Plan, Unplaced }
+import regrid { Grid, Plan, Unplaced }
+import ./helpers { amount_in }
 import ./plain
 import ./samples
-
-fn amount_in(gap: Gap?) -> i128 {
-  if gap is some(:left_out(_, amount)) { amount } else { 0 }
-}
 
 fn compare(source: [Int], target: [Int], amounts: [Int]) {
   expected = plain.convert(source, target, amounts)

@@ -1,21 +1,7 @@
 // Examples of bringing back a change while some layers are held.
 
 import regrid { BroughtBack, Depths, Grid, HeldReport, Plan, Report, Unplaced }
-
-const least = Int.min_value()
-const most = Int.max_value()
-
-// Takes the numbers of the layers to hold.
-fn hold(layers: [Int], plan: Plan, original: [Int], revised: [Int]) -> BroughtBack {
-  plan.bring_back_holding(original, revised, List.filled_by(original.size, i => layers.has(i)))
-}
-
-// [100, 200, 300] converts to [188, 412], and its pieces start with 100, 88, 112 and 300.
-fn halves() -> Plan { Plan(Grid([0, 10, 20, 30]), Grid([0, 15, 30])) }
-
-fn from_halves(layers: [Int], revised: [Int]) -> BroughtBack {
-  hold(layers, halves(), [100, 200, 300], revised)
-}
+import ./helpers { from_halves, halves, hold, least, most }
 
 // An answer with no gaps, and with these amounts unplaced in these target layers.
 fn leaving(amounts: [Int], unplaced: [(Size, i128)]) -> BroughtBack {
@@ -29,15 +15,11 @@ fn leaving(amounts: [Int], unplaced: [(Size, i128)]) -> BroughtBack {
 
 fn complete(amounts: [Int]) -> BroughtBack { leaving(amounts, []) }
 
-test "with no layer held, a change is shared as usual" {
-  expect from_halves([], [218, 382]) == complete([120, 200, 280])
-}
-
 test "a held layer's share goes to the other pieces" {
-  expect from_halves([1], [218, 382]) == complete([130, 200, 270])
-  expect from_halves([0], [218, 382]) == complete([100, 220, 280])
-  expect from_halves([2], [218, 382]) == complete([120, 180, 300])
-  expect from_halves([0, 2], [218, 402]) == complete([100, 220, 300])
+  expect from_halves([218, 382], holding: [1]) == complete([130, 200, 270])
+  expect from_halves([218, 382], holding: [0]) == complete([100, 220, 280])
+  expect from_halves([218, 382], holding: [2]) == complete([120, 180, 300])
+  expect from_halves([218, 402], holding: [0, 2]) == complete([100, 220, 300])
 }
 
 test "the others stop at their limits, which a held layer may set" {
@@ -143,25 +125,26 @@ test "a refusal says whether a profile or the list of what's held has the wrong 
 }
 
 test "if all of a layer's pieces are held, its whole change is unplaced" {
-  expect from_halves([0, 1], [218, 382]) == leaving([100, 200, 270], [(0, 30)])
-  expect from_halves([0, 1, 2], [218, 382]) == leaving([100, 200, 300], [(0, 30), (1, -30)])
-  expect from_halves([0, 1, 2], [188, 412]) == complete([100, 200, 300])
+  expect from_halves([218, 382], holding: [0, 1]) == leaving([100, 200, 270], [(0, 30)])
+  expect from_halves([218, 382], holding: [0, 1, 2])
+    == leaving([100, 200, 300], [(0, 30), (1, -30)])
+  expect from_halves([188, 412], holding: [0, 1, 2]) == complete([100, 200, 300])
 }
 
 test "a gain that's left once the others reach their ceilings is unplaced" {
-  expect from_halves([1], [188, 442]) == leaving([100, 200, 300], [(1, 30)])
-  expect from_halves([0], [250, 412]) == complete([100, 262, 300])
-  expect from_halves([0], [251, 412]) == leaving([100, 262, 300], [(0, 1)])
+  expect from_halves([188, 442], holding: [1]) == leaving([100, 200, 300], [(1, 30)])
+  expect from_halves([250, 412], holding: [0]) == complete([100, 262, 300])
+  expect from_halves([251, 412], holding: [0]) == leaving([100, 262, 300], [(0, 1)])
 }
 
 test "a loss that's left once the others reach their floors is unplaced, and none goes negative" {
-  expect from_halves([0], [150, 412]) == complete([100, 162, 300])
-  expect from_halves([1], [0, 412]) == leaving([0, 200, 300], [(0, -88)])
+  expect from_halves([150, 412], holding: [0]) == complete([100, 162, 300])
+  expect from_halves([0, 412], holding: [1]) == leaving([0, 200, 300], [(0, -88)])
 }
 
 test "a held layer counts toward its target layer's thickness" {
   // The revised 480 is 32 for each unit of depth, and not 48.
-  expect from_halves([1], [188, 480]) == leaving([100, 200, 320], [(1, 48)])
+  expect from_halves([188, 480], holding: [1]) == leaving([100, 200, 320], [(1, 48)])
 }
 
 test "what's unplaced needn't fit in an Int" {

@@ -1,16 +1,10 @@
 // Examples of bringing back a target layer that the source only partly covers.
 
-import regrid { Depths, Gap, Grid, Plan, Unplaced }
-
-const least = Int.min_value()
-const most = Int.max_value()
-
-fn amount_in(gap: Gap?) -> i128 {
-  if gap is some(:left_out(_, amount)) { amount } else { 0 }
-}
+import regrid { Depths, Grid, Plan, Unplaced }
+import ./helpers { amount_in, least, most }
 
 // Returns what's left out above, the new amounts, and what's left out below.
-fn bring_back(plan: Plan, original: [Int], revised: [Int]) -> (i128, List<Int>, i128) {
+fn ends_and_amounts(plan: Plan, original: [Int], revised: [Int]) -> (i128, List<Int>, i128) {
   back = plan.bring_back(original, revised)
   (amount_in(back.report.above), back.amounts, amount_in(back.report.below))
 }
@@ -19,7 +13,7 @@ fn bring_back(plan: Plan, original: [Int], revised: [Int]) -> (i128, List<Int>, 
 fn deeper_model() -> Plan { Plan(Grid([0, 10, 20, 30]), Grid([0, 20, 40])) }
 
 fn from_deeper(bottom_layer: Int) -> (i128, List<Int>, i128) {
-  bring_back(deeper_model(), [350, 350, 350], [700, bottom_layer])
+  ends_and_amounts(deeper_model(), [350, 350, 350], [700, bottom_layer])
 }
 
 test "the same water beyond the instruments doesn't come back" {
@@ -61,7 +55,7 @@ test "only the covered part counts toward the range, and the rest adds to the la
   back = plan.bring_back([100, 200, 300], [420, 160, 7])
   expect back.amounts == [107, 213, 300]
   expect back.report.below == :left_out(Depths { top: 30, bottom: 50 }, 17)
-  expect bring_back(plan, [100, 200, 300], [420, 480, 7]) == (0, [105, 210, 315], 327)
+  expect ends_and_amounts(plan, [100, 200, 300], [420, 480, 7]) == (0, [105, 210, 315], 327)
 }
 
 test "each end may have its own partly covered layer" {
@@ -75,25 +69,26 @@ test "each end may have its own partly covered layer" {
 
 test "a layer that passes both ends divides its rest between them" {
   plan = Plan(Grid([10, 20, 30]), Grid([0, 60]))
-  expect bring_back(plan, [100, 100], [602]) == (100, [101, 100], 301)
-  expect bring_back(plan, [100, 100], [-60]) == (-10, [-10, -10], -30)
-  expect bring_back(plan, [-100, -100], [-602]) == (-100, [-101, -100], -301)
+  expect ends_and_amounts(plan, [100, 100], [602]) == (100, [101, 100], 301)
+  expect ends_and_amounts(plan, [100, 100], [-60]) == (-10, [-10, -10], -30)
+  expect ends_and_amounts(plan, [-100, -100], [-602]) == (-100, [-101, -100], -301)
 }
 
 test "halves round away from zero, in the covered share and in the upper part" {
   sign = each(1, -1)
   plan = Plan(Grid([1, 3]), Grid([0, 4]))
-  expect bring_back(plan, [0], [sign * 7]) == (sign * 2, [sign * 4], sign * 1)
+  expect ends_and_amounts(plan, [0], [sign * 7]) == (sign * 2, [sign * 4], sign * 1)
 }
 
 test "nothing wraps, however large the depths and amounts are" {
   half = 4611686018427387904
-  expect bring_back(Plan(Grid([0, 1]), Grid([0, 2])), [0], [most]) == (0, [half], half - 1)
-  expect bring_back(Plan(Grid([0, 1]), Grid([least, most])), [0], [most]) == (half, [0], half - 1)
+  expect ends_and_amounts(Plan(Grid([0, 1]), Grid([0, 2])), [0], [most]) == (0, [half], half - 1)
+  expect ends_and_amounts(Plan(Grid([0, 1]), Grid([least, most])), [0], [most])
+    == (half, [0], half - 1)
 }
 
 test "what the pieces started with needn't fit in an Int" {
   plan = Plan(Grid([0, 1, 2]), Grid([0, 4]))
-  expect bring_back(plan, [most, most], [8]) == (0, [4, 4], 0)
-  expect bring_back(plan, [least, least], [8]) == (0, [2, 2], 4)
+  expect ends_and_amounts(plan, [most, most], [8]) == (0, [4, 4], 0)
+  expect ends_and_amounts(plan, [least, least], [8]) == (0, [2, 2], 4)
 }

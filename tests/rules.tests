@@ -3,11 +3,8 @@
 import random
 import regrid { Grid, Plan }
 import /narrow/plan { NarrowPlan }
+import ./helpers { convert }
 import ./samples
-
-fn convert(source: [Int], target: [Int], amounts: [Int]) -> List<Int> {
-  Plan(Grid(source), Grid(target)).convert(amounts).amounts
-}
 
 test "a total survives a long chain of conversions" (seed: u64) {
   var rng = random.new(seed)
@@ -17,7 +14,7 @@ test "a total survives a long chain of conversions" (seed: u64) {
   total = amounts.sum()
   for _ in 0..100 {
     next = samples.boundaries_within(edit rng, boundaries, bits)
-    amounts = convert(boundaries, next, amounts)
+    amounts = convert(boundaries, next, amounts).amounts
     boundaries = next
     expect amounts.sum() == total
   }
@@ -31,7 +28,7 @@ test "a total survives a long chain of conversions between long grids" (seed: u6
   is_nonnegative = amounts.all(amount => amount >= 0)
   for _ in 0..30 {
     next = samples.narrow_within(edit rng, first, rng.between(8, 2 * first.size))
-    amounts = convert(boundaries, next, amounts)
+    amounts = convert(boundaries, next, amounts).amounts
     boundaries = next
     expect amounts.sum() == total
     if is_nonnegative {
@@ -47,7 +44,7 @@ test "long grids lose nothing, and make no negative amount" (seed: u64) {
 
     // Even the total of these fits in an Int, so no layer overflows.
     amounts = drawn.map(amount => amount.abs() >> 9)
-    converted = Plan(Grid(source), Grid(target)).convert(amounts)
+    converted = convert(source, target, amounts)
     expect converted.amounts.sum() + converted.report.left_out() == amounts.sum()
     expect every amount in converted.amounts { amount >= 0 }
   }
@@ -63,7 +60,7 @@ test "the report names just the depths that one grid lacks" (seed: u64) {
   shift = rng.between(-30, 30)
   target = samples.boundaries(edit rng, 5).map(depth => depth + shift)
   amounts = samples.amounts(edit rng, source.size - 1, 20)
-  converted = Plan(Grid(source), Grid(target)).convert(amounts)
+  converted = convert(source, target, amounts)
   expect converted.amounts.sum() + converted.report.left_out() == amounts.sum()
 
   var left_out = List<Int>(), unfilled = List<Int>()
@@ -88,7 +85,7 @@ test "a layer that draws on no negative amount isn't negative" (seed: u64) {
     source = samples.boundaries(edit rng, bits)
     target = samples.boundaries(edit rng, bits)
     amounts = List.filled_by(source.size - 1, _ => samples.number(edit rng, rng.between(1, 60)))
-    for at, amount in convert(source, target, amounts) {
+    for at, amount in convert(source, target, amounts).amounts {
       if amount >= 0 { continue }
       expect any i in 0..amounts.size {
         amounts[i] < 0 and source[i] < target[at + 1] and target[at] < source[i + 1]
@@ -101,7 +98,7 @@ test "an identical grid changes nothing" (seed: u64) {
   var rng = random.new(seed)
   boundaries = samples.boundaries(edit rng, rng.between(4, 64))
   amounts = samples.amounts(edit rng, boundaries.size - 1, 64)
-  expect convert(boundaries, boundaries, amounts) == amounts
+  expect convert(boundaries, boundaries, amounts).amounts == amounts
 }
 
 test "splitting layers and merging them again changes nothing" (seed: u64) {
@@ -110,7 +107,7 @@ test "splitting layers and merging them again changes nothing" (seed: u64) {
   coarse = samples.boundaries(edit rng, bits)
   fine = Set.of(coarse + samples.boundaries_within(edit rng, coarse, bits)).keys().sorted()
   amounts = samples.amounts(edit rng, coarse.size - 1, 64)
-  expect convert(fine, coarse, convert(coarse, fine, amounts)) == amounts
+  expect convert(fine, coarse, convert(coarse, fine, amounts).amounts).amounts == amounts
 }
 
 // Lists the profile's runs from the top, with 1 for a rise in concentration and -1 for a fall. It
@@ -131,7 +128,7 @@ fn runs(boundaries: [Int], amounts: [Int], slack: Int) -> List<Int> {
 fn check_peaks(source: [Int], target: [Int], amounts: [Int]) {
   // Runs alternate, so one list is within another if it's shorter or the same.
   before = runs(source, amounts, 0)
-  after = runs(target, convert(source, target, amounts), 1)
+  after = runs(target, convert(source, target, amounts).amounts, 1)
   expect after.size < before.size or after == before
 }
 
@@ -153,7 +150,7 @@ test "no peak or dip appears, beyond the rounding of a unit" (seed: u64) {
 }
 
 fn check_range(source: [Int], target: [Int], amounts: [Int]) {
-  for at, amount in convert(source, target, amounts) {
+  for at, amount in convert(source, target, amounts).amounts {
     thickness = i128(target[at + 1]) - target[at]
     var reaches_up = false, reaches_down = false
     for i, source_amount in amounts {
@@ -195,7 +192,7 @@ test "the ripples of many conversions can add up, though the total is kept" {
   var amounts = List.filled(4, 354_000)
   for step in 0..3000 {
     check_range(grids[step % 3], grids[(step + 1) % 3], amounts)
-    amounts = convert(grids[step % 3], grids[(step + 1) % 3], amounts)
+    amounts = convert(grids[step % 3], grids[(step + 1) % 3], amounts).amounts
   }
 
   expect amounts == [354_000, 353_000, 355_000, 354_000]
@@ -237,7 +234,7 @@ test "a narrow plan keeps a staircase rising" (seed: u64, direction: Direction) 
     level * (source[i + 1] - source[i])
   })
 
-  expect not runs(target, convert(source, target, amounts), 1).has(-1)
+  expect not runs(target, convert(source, target, amounts).amounts, 1).has(-1)
 }
 
 // Code that flattened every slope would pass all of the tests above.
@@ -246,7 +243,7 @@ test "a straight profile is kept exactly between its end layers" (seed: u64) {
   inner = samples.boundaries(edit rng, 20)
   source = [inner[0] - 7] + inner + [inner[inner.size - 1] + 300]
   target = samples.boundaries_within(edit rng, inner, 20)
-  expect convert(source, target, straight_profile(source)) == straight_profile(target)
+  expect convert(source, target, straight_profile(source)).amounts == straight_profile(target)
 }
 
 // The concentration is 2^21 plus twice the depth.
