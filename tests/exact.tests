@@ -1,23 +1,30 @@
 // Compares the package with the plain version, unit for unit.
 
 import random
-import regrid { Grid, Plan, Unplaced }
-import ./helpers { amount_in }
+import regrid { Converted, Grid, Plan, Unplaced }
+import ./helpers { amount_in, bring_back, convert }
 import ./plain
 import ./samples
 
-fn compare(source: [Int], target: [Int], amounts: [Int]) {
-  expected = plain.convert(source, target, amounts)
-  plan = Plan(Grid(source), Grid(target))
-  if expected.amounts.find_where(amount => Int.of(amount) is none) is some(layer) {
-    expect plan.convert(amounts) fails :overflow(found) and found == layer
-    return
-  }
+// How a call ends, in a form that suits both versions.
+type Outcome = answer(plain.Answer) | overflow(Int)
 
-  converted = plan.convert(amounts)
-  expect converted.amounts.map(amount => i128(amount)) == expected.amounts
-  expect amount_in(converted.report.above) == expected.above
-  expect amount_in(converted.report.below) == expected.below
+fn expected_outcome(answer: plain.Answer) -> Outcome {
+  layer = answer.amounts.find_where(amount => Int.of(amount) is none) else return :answer(answer)
+  :overflow(layer)
+}
+
+fn outcome_of(converted: Converted) -> Outcome {
+  :answer(plain.Answer {
+    above: amount_in(converted.report.above),
+    amounts: converted.amounts.map(amount => i128(amount)),
+    below: amount_in(converted.report.below),
+  })
+}
+
+fn compare(source: [Int], target: [Int], amounts: [Int]) {
+  found = outcome_of(convert(source, target, amounts)) catch :overflow(layer) { :overflow(layer) }
+  expect found == expected_outcome(plain.convert(source, target, amounts))
 }
 
 test "depths and amounts of any size convert exactly" (seed: u64) {
@@ -91,45 +98,38 @@ test "a station's profile converts exactly, to a model's layers and back" {
   })
 
   compare(instruments, model, measured)
-  compare(model, instruments, Plan(Grid(instruments), Grid(model)).convert(measured).amounts)
+  compare(model, instruments, convert(instruments, model, measured).amounts)
 }
 
-fn compare_back(source: [Int], target: [Int], original: [Int], revised: [Int]) {
-  expected = plain.bring_back(source, target, original, revised)
-  plan = Plan(Grid(source), Grid(target))
-  if expected.amounts.find_where(amount => Int.of(amount) is none) is some(layer) {
-    expect plan.bring_back(original, revised) fails :overflow(found) and found == layer
-    return
+// With no layer held, it tries bring_back too.
+fn compare_back(source: [Int], target: [Int], original: [Int], revised: [Int], held: [Bool]) {
+  (answer, rests) = plain.bring_back_holding(source, target, original, revised, held)
+  found = {
+    back = Plan(Grid(source), Grid(target)).bring_back_holding(original, revised, held)
+    unplaced = List.filled_by(rests.size, layer => Unplaced { layer, amount: rests[layer] })
+    expect back.report.unplaced == unplaced.filter(part => part.amount != 0)
+    outcome_of(Converted { amounts: back.amounts, report: back.report.gaps })
+  } catch :overflow(layer) {
+    :overflow(layer)
   }
 
-  back = plan.bring_back(original, revised)
-  expect back.amounts.map(amount => i128(amount)) == expected.amounts
-  expect amount_in(back.report.above) == expected.above
-  expect amount_in(back.report.below) == expected.below
-}
-
-fn compare_holding(source: [Int], target: [Int], original: [Int], revised: [Int], held: [Bool]) {
-  (expected, rests) = plain.bring_back_holding(source, target, original, revised, held)
-  plan = Plan(Grid(source), Grid(target))
-  if expected.amounts.find_where(amount => Int.of(amount) is none) is some(layer) {
-    expect plan.bring_back_holding(original, revised, held) fails :overflow(found)
-      and found == layer
-    return
+  expect found == expected_outcome(answer)
+  if held.has(true) { return }
+  usual = outcome_of(bring_back(source, target, original, revised)) catch :overflow(layer) {
+    :overflow(layer)
   }
 
-  back = plan.bring_back_holding(original, revised, held)
-  unplaced = List.filled_by(rests.size, layer => Unplaced { layer, amount: rests[layer] })
-  expect back.amounts.map(amount => i128(amount)) == expected.amounts
-  expect amount_in(back.report.gaps.above) == expected.above
-  expect amount_in(back.report.gaps.below) == expected.below
-  expect back.report.unplaced == unplaced.filter(part => part.amount != 0)
+  expect usual == expected_outcome(answer)
 }
+
+fn none_held(layers: Size) -> List<Bool> { List.filled(layers, false) }
 
 fn compare_revision(edit rng: random.Rng, source: [Int], target: [Int], original: [Int]) {
   converted = plain.convert(source, target, original).amounts
   revised = samples.revision(edit rng, converted)
-  compare_back(source, target, original, revised)
-  compare_holding(source, target, original, revised, samples.held(edit rng, original.size))
+  for held in [none_held(original.size), samples.held(edit rng, original.size)] {
+    compare_back(source, target, original, revised, held)
+  }
 }
 
 test "a change of any size comes back exactly" (seed: u64) {
@@ -143,32 +143,13 @@ test "a change of any size comes back exactly" (seed: u64) {
   }
 }
 
-test "an extreme change comes back exactly" (from: [(Int, Int); 5], to: [(Int, Int); 4]) {
-  source = Set.of(from.map(layer => layer.0)).keys().sorted()
-  target = Set.of(to.map(layer => layer.0)).keys().sorted()
-  if source.size < 2 or target.size < 2 { return }
-  original = from[..source.size - 1].map(layer => layer.1)
-  compare_back(source, target, original, to[..target.size - 1].map(layer => layer.1))
-}
-
-// Thin layers with few units make many ties, and many pieces that just reach their limits.
-test "every small change comes back exactly" {
-  source = [0, 1, 3, 4, 7, 9]
-  target = each([0, 9], [0, 2, 9], [-1, 5, 8], [2, 6, 12])
-  sign = each(1, -1)
-  original = [2, 1, 3, 4, 5].map(amount => sign * amount)
-  for amount in -6..30 {
-    compare_back(source, target, original, [sign * amount, sign * 9][..target.size - 1])
-  }
-}
-
 test "a change comes back exactly between long grids" (seed: u64) {
   var rng = random.new(seed)
   (source, target, original) = samples.long_case(edit rng, rng.between(7, 26), rng.between(1, 12))
   compare_revision(edit rng, source, target, original)
 }
 
-test "an extreme change comes back exactly past held layers" (
+test "an extreme change comes back exactly, with layers held or without" (
   from: [(Int, Int, Bool); 5],
   to: [(Int, Int); 4],
 ) {
@@ -177,23 +158,33 @@ test "an extreme change comes back exactly past held layers" (
   if source.size < 2 or target.size < 2 { return }
   layers = from[..source.size - 1]
   revised = to[..target.size - 1].map(layer => layer.1)
-  compare_holding(
-    source,
-    target,
-    layers.map(layer => layer.1),
-    revised,
-    layers.map(layer => layer.2),
-  )
+  for held in [none_held(layers.size), layers.map(layer => layer.2)] {
+    compare_back(source, target, layers.map(layer => layer.1), revised, held)
+  }
+}
+
+// Thin layers with few units make many ties, and many pieces that just reach their limits. This
+// takes the first few of five such layers, and tries them with either sign.
+fn compare_small(target: [Int], revised: [Int; 2], held: [Bool]) {
+  for sign in [1, -1] {
+    compare_back(
+      [0, 1, 3, 4, 7, 9][..held.size + 1],
+      target,
+      [2, 1, 3, 4, 5][..held.size].map(amount => sign * amount),
+      revised[..target.size - 1].map(amount => sign * amount),
+      held,
+    )
+  }
+}
+
+test "every small change comes back exactly" {
+  target = each([0, 9], [0, 2, 9], [-1, 5, 8], [2, 6, 12])
+  for amount in -6..30 { compare_small(target, [amount, 9], none_held(5)) }
 }
 
 test "a small change comes back exactly, whichever layers are held" {
   target = each([0, 7], [-1, 5, 8])
-  sign = each(1, -1)
   choice = each(0..16)
   held = List.filled_by(4, i => (choice >> i) % 2 == 1)
-  original = [2, 1, 3, 4].map(amount => sign * amount)
-  for amount in -2..18 {
-    revised = [sign * amount, sign * 5][..target.size - 1]
-    compare_holding([0, 1, 3, 4, 7], target, original, revised, held)
-  }
+  for amount in -2..18 { compare_small(target, [amount, 5], held) }
 }
