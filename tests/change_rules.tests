@@ -1,36 +1,21 @@
 // Tries the rules in NOTES.md on bringing back a change, without saying how a change is shared.
 
-import random { Rng }
+import random
 import regrid { Gap, Grid, Plan }
 import ./samples
 
-// Most of these get a narrow plan, whose conversions come from floats. Even the total of the
-// amounts fits in an Int many times over, so nothing overflows.
-fn long_case(edit rng: Rng) -> (Plan, List<Int>) {
-  (source, target, drawn) = samples.long_case(edit rng, rng.between(1, 100), rng.between(1, 100))
-  (Plan(Grid(source), Grid(target)), drawn.map(amount => amount >> 12))
-}
-
-// Changes about a third of the layers, by up to twice their amount and a few units.
-fn revise(edit rng: Rng, converted: [Int]) -> List<Int> {
-  converted.map(amount => {
-    reach = ((2 * amount.abs()) >> rng.below(8)) + 3
-    if rng.below(3) == 0 { amount + rng.between(-reach, reach) } else { amount }
-  })
-}
-
 test "if the model changes nothing, nothing changes" (seed: u64) {
   var rng = random.new(seed)
-  (plan, original) = long_case(edit rng)
+  (plan, original) = samples.modest_case(edit rng)
   back = plan.bring_back(original, plan.convert(original).amounts)
   expect back.amounts == original and back.report.left_out() == 0
 }
 
 test "a layer that overlaps no changed layer comes back as it was" (seed: u64) {
   var rng = random.new(seed)
-  (plan, original) = long_case(edit rng)
+  (plan, original) = samples.modest_case(edit rng)
   converted = plan.convert(original).amounts
-  revised = revise(edit rng, converted)
+  revised = samples.modest_revision(edit rng, converted)
   (source, target) = (plan.source.boundaries, plan.target.boundaries)
   for at, amount in plan.bring_back(original, revised).amounts {
     if amount == original[at] { continue }
@@ -40,53 +25,54 @@ test "a layer that overlaps no changed layer comes back as it was" (seed: u64) {
   }
 }
 
-test "all of the changes come back, or are reported" (seed: u64) {
+test "every change comes back or is reported, and held layers stay as they were" (seed: u64) {
   var rng = random.new(seed)
-  (plan, original) = long_case(edit rng)
+  (plan, original) = samples.modest_case(edit rng)
   converted = plan.convert(original).amounts
-  revised = revise(edit rng, converted)
-  back = plan.bring_back(original, revised)
-  expect back.amounts.sum() + back.report.left_out()
-    == original.sum() + revised.sum() - converted.sum()
+  revised = samples.modest_revision(edit rng, converted)
+  total = original.sum() + revised.sum() - converted.sum()
+  usual = plan.bring_back(original, revised)
+  expect usual.amounts.sum() + usual.report.left_out() == total
+
+  held = samples.held(edit rng, original.size)
+  back = plan.bring_back_holding(original, revised, held)
+  expect back.amounts.sum() + back.report.left_out() == total
+  expect every at, amount in back.amounts { not held[at] or amount == original[at] }
 }
 
-test "no loss makes an amount negative" (seed: u64) {
+test "no loss makes an amount negative, with no sensors or as they come and go" (seed: u64) {
   var rng = random.new(seed)
-  (plan, drawn) = long_case(edit rng)
-  var amounts = drawn.map(amount => amount.abs() >> rng.below(50))
-  for _ in 0..5 {
-    revised = plan.convert(amounts).amounts.map(amount => amount >> (rng.below(3) * rng.below(30)))
-    amounts = plan.bring_back(amounts, revised).amounts
-    expect every amount in amounts { amount >= 0 }
+  (plan, drawn) = samples.modest_case(edit rng)
+  for has_sensors in [false, true] {
+    var amounts = drawn.map(amount => amount.abs() >> rng.below(50))
+    for _ in 0..5 {
+      converted = plan.convert(amounts).amounts
+      revised = converted.map(amount => amount >> (rng.below(3) * rng.below(30)))
+      amounts = if has_sensors {
+        plan.bring_back_holding(amounts, revised, samples.held(edit rng, amounts.size)).amounts
+      } else {
+        plan.bring_back(amounts, revised).amounts
+      }
+
+      expect every amount in amounts { amount >= 0 }
+    }
   }
 }
 
 test "with no layer held, the amounts and the report are bring_back's" (seed: u64) {
   var rng = random.new(seed)
-  (plan, original) = long_case(edit rng)
-  revised = revise(edit rng, plan.convert(original).amounts)
+  (plan, original) = samples.modest_case(edit rng)
+  revised = samples.modest_revision(edit rng, plan.convert(original).amounts)
   usual = plan.bring_back(original, revised)
   back = plan.bring_back_holding(original, revised, original.map(_ => false))
   expect back.amounts == usual.amounts
   expect back.report.gaps == usual.report and back.report.unplaced.is_empty()
 }
 
-test "held layers come back as they were, and every change is placed or reported" (seed: u64) {
-  var rng = random.new(seed)
-  (plan, original) = long_case(edit rng)
-  converted = plan.convert(original).amounts
-  revised = revise(edit rng, converted)
-  held = samples.held(edit rng, original.size)
-  back = plan.bring_back_holding(original, revised, held)
-  expect every at, amount in back.amounts { not held[at] or amount == original[at] }
-  expect back.amounts.sum() + back.report.left_out()
-    == original.sum() + revised.sum() - converted.sum()
-}
-
 test "holding a layer only matters to those that share a target layer with it" (seed: u64) {
   var rng = random.new(seed)
-  (plan, original) = long_case(edit rng)
-  revised = revise(edit rng, plan.convert(original).amounts)
+  (plan, original) = samples.modest_case(edit rng)
+  revised = samples.modest_revision(edit rng, plan.convert(original).amounts)
   (source, target) = (plan.source.boundaries, plan.target.boundaries)
   var held = samples.held(edit rng, original.size)
   before = plan.bring_back_holding(original, revised, held).amounts
@@ -97,18 +83,6 @@ test "holding a layer only matters to those that share a target layer with it" (
     expect any i in 0..revised.size {
       [at, layer].all(either => target[i] < source[either + 1] and source[either] < target[i + 1])
     }
-  }
-}
-
-test "no loss makes an amount negative, as sensors come and go" (seed: u64) {
-  var rng = random.new(seed)
-  (plan, drawn) = long_case(edit rng)
-  var amounts = drawn.map(amount => amount.abs() >> rng.below(50))
-  for _ in 0..5 {
-    revised = plan.convert(amounts).amounts.map(amount => amount >> (rng.below(3) * rng.below(30)))
-    amounts =
-      plan.bring_back_holding(amounts, revised, samples.held(edit rng, amounts.size)).amounts
-    expect every amount in amounts { amount >= 0 }
   }
 }
 

@@ -1,6 +1,7 @@
 // Draws grids and profiles of every magnitude, since the arithmetic's hard cases depend on that.
 
 import random { Rng }
+import regrid { Grid, Plan }
 
 // Any Int that fits in this many bits.
 pub fn number(edit rng: Rng, bits: Int) -> Int { Int.wrap(rng.next()) >> (64 - bits) }
@@ -77,6 +78,13 @@ pub fn long_case(edit rng: Rng, from: Size, to: Size) -> (List<Int>, List<Int>, 
   (source, target, profile(edit rng, source, max((1 << bits) / thickest, 1)))
 }
 
+// A long case whose amounts total an Int many times over, so that no modest revision overflows.
+// Most get a narrow plan, whose conversions come from floats.
+pub fn modest_case(edit rng: Rng) -> (Plan, List<Int>) {
+  (source, target, drawn) = long_case(edit rng, rng.between(1, 100), rng.between(1, 100))
+  (Plan(Grid(source), Grid(target)), drawn.map(amount => amount >> 12))
+}
+
 // A source that gets a narrow plan, with room for `narrow_within` to pick its boundaries.
 pub fn narrow_source(edit rng: Rng, layers: Size) -> List<Int> {
   thickest = rng.between(1, 1 << rng.below(23))
@@ -129,6 +137,15 @@ pub fn revision(edit rng: Rng, converted: [i128]) -> List<Int> {
     }
 
     Int(revised.clamp(Int.min_value(), Int.max_value()))
+  })
+}
+
+// Unlike revision, this keeps a modest case from overflowing. It changes about a third of the
+// layers, by up to twice their amount and a few units.
+pub fn modest_revision(edit rng: Rng, converted: [Int]) -> List<Int> {
+  converted.map(amount => {
+    reach = ((2 * amount.abs()) >> rng.below(8)) + 3
+    if rng.below(3) == 0 { amount + rng.between(-reach, reach) } else { amount }
   })
 }
 
