@@ -122,7 +122,6 @@ test "changes that cancel can still move units between layers, again and again" 
   expect profile == [10_000, 19_900, 20_100, 30_000]
 }
 
-// This is the example in README.md.
 test "a station's loop keeps the model's one change, and blurs nothing" {
   to_model = Plan(Grid([0, 10, 20, 30]), Grid([0, 15, 30]))
   var profile: List<Int> = [100, 200, 300]

@@ -158,7 +158,7 @@ test "only a layer that isn't held can overflow" {
   expect hold([0], plan, [most, 0], [most, 1, 0]).amounts == [most, 0]
 }
 
-// This is the example in README.md.
+// This is the second example in README.md, and then its limit on holding.
 test "a station keeps its sensor's layer, and is told of a change that had no room" {
   has_sensor = [false, true, false]
   back = halves().bring_back_holding([100, 200, 300], [218, 382], has_sensor)
