@@ -97,6 +97,9 @@ pub type Differences {
 // overflow.
 type Units = Int where 0 <= it < 1 << 52
 
+// The difference between two of those. With this range, adding another total needs no test either.
+pub type UnitsApart = Int where -(1 << 52) < it < 1 << 52
+
 // Takes the total down to the target's top.
 pub inline fn Differences.new(top: Int) -> Differences {
   proved require size_of(top) <= 2 * max_product
@@ -147,7 +150,7 @@ pub inline fn Differences.finish(self, tilt_limit: F64) -> Written? {
 }
 
 // The total down to the target's bottom, and whether any of its layers got a negative amount.
-pub data Written { bottom: Int, has_negative: Bool }
+pub data Written { bottom: UnitsApart, has_negative: Bool }
 
 pub spec fn Written.describes(self, top: Int, out: [Int]) -> Bool {
   top + out.sum() == @bottom and (@has_negative or is_nonnegative(out))
