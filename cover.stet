@@ -54,7 +54,6 @@ pub inline fn parts_of(
   start = start_between(source, original, top, bottom)
   share = proportion(revised, thickness, whole)
   prove start == converted and thickness == covered_thickness(source, target, layer)
-  prove uncovered(source, target, layer) == (top - upper, lower - bottom)
   proof rounding_keeps_below(revised, thickness, whole, size_of(start))
   goal = Int(start.clamp(min(share, revised), max(share, revised)))
   rest = revised - goal

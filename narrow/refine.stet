@@ -104,6 +104,8 @@ pub inline fn Refiner.convert(
   var start: Size = 0, end: Size = 0
   for at, block in @blocks {
     invariant start <= end <= @cuts.size and end == cuts_before(@blocks, at)
+
+    // All that's before the waiting block's cuts has been written.
     invariant differences.has_written(out, reached(spans_of(@cuts), start))
       and differences.top == top
 

@@ -2,7 +2,6 @@
 // half as long as large.stet, which matters since every profile needs it at the target's ends.
 
 import u128 { mul_wide }
-import ../laws/totals { scaled_is_within }
 import ../model { compare_quotient, exact_share, exact_tilt, reach, size_of }
 import ../slope { magnitude }
 import ./exact { Thickness, max_product }
@@ -55,7 +54,6 @@ pub inline fn share(offset: Thickness, thickness: Thickness, amount: Int, tilt: 
 
   square = thickness * thickness
   twice_scaled = i128(amount * Int(thickness) - tilt * Int(thickness - offset)) * (2 * offset)
-  proof scaled_is_within(offset, thickness, amount, tilt)
 
   // Only numbers that aren't negative can be divided, so max_product is added to the quotient.
   dividend = u128.wrap(twice_scaled + i128(square) * (1 + 2 * max_product))

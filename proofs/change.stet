@@ -183,13 +183,9 @@ proof fn shares_keep_all_below(
       amount >= original_below(source, original, layer, bottom)
     } by {
       less_is_below(source, original, layer, top, bottom)
-      prove before[layer] >= original_below(source, original, layer, top)
       at = layer - pieces[0].layer
       if 0 <= at < pieces.size {
         prove pieces[at].layer == layer and pieces[at].is_between(source, original, top, bottom)
-        prove original_below(source, original, layer, top)
-          == pieces[at].start + original_below(source, original, layer, bottom)
-        prove pieces[at].start + shares[at] >= 0
       }
     }
   }
@@ -278,9 +274,6 @@ proof fn pieces_are_in_order(
   claim if held[first..end].has(true) { overlaps_held(source, held, top, bottom) }
 
   prove end == pieces[pieces.size - 1].layer + 1
-  prove every layer in first..end { overlaps(source, layer, top, bottom) } by {
-    prove pieces[layer - first].layer == layer
-  }
 }
 
 proof fn change_is_bounded(source: Grid, original: [Int], top: Int, bottom: Int, pieces: [Piece]) {
@@ -293,7 +286,6 @@ proof fn change_is_bounded(source: Grid, original: [Int], top: Int, bottom: Int,
     }
   }
 
-  sum_bounds(pieces, piece => piece.start, Int.min_value(), Int.max_value())
   prove every layer in 0..original.size {
     if source.boundaries[layer] <= top and bottom <= source.boundaries[layer + 1] {
       fits_in_int(amount_between(source, original, top, bottom))
