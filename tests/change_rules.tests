@@ -6,17 +6,18 @@ import ./samples
 
 test "if the model changes nothing, nothing changes" (seed: u64) {
   var rng = random.new(seed)
-  (plan, original) = samples.modest_case(edit rng)
+  (source, target, original) = samples.modest_case(edit rng)
+  plan = Plan(Grid(source), Grid(target))
   back = plan.bring_back(original, plan.convert(original).amounts)
   expect back.amounts == original and back.report.left_out() == 0
 }
 
 test "a layer that overlaps no changed layer comes back as it was" (seed: u64) {
   var rng = random.new(seed)
-  (plan, original) = samples.modest_case(edit rng)
+  (source, target, original) = samples.modest_case(edit rng)
+  plan = Plan(Grid(source), Grid(target))
   converted = plan.convert(original).amounts
   revised = samples.modest_revision(edit rng, converted)
-  (source, target) = (plan.source.boundaries, plan.target.boundaries)
   for at, amount in plan.bring_back(original, revised).amounts {
     if amount == original[at] { continue }
     expect any i in 0..revised.size {
@@ -27,7 +28,8 @@ test "a layer that overlaps no changed layer comes back as it was" (seed: u64) {
 
 test "every change comes back or is reported, and held layers stay as they were" (seed: u64) {
   var rng = random.new(seed)
-  (plan, original) = samples.modest_case(edit rng)
+  (source, target, original) = samples.modest_case(edit rng)
+  plan = Plan(Grid(source), Grid(target))
   converted = plan.convert(original).amounts
   revised = samples.modest_revision(edit rng, converted)
   total = original.sum() + revised.sum() - converted.sum()
@@ -42,7 +44,8 @@ test "every change comes back or is reported, and held layers stay as they were"
 
 test "no loss makes an amount negative, with no sensors or as they come and go" (seed: u64) {
   var rng = random.new(seed)
-  (plan, drawn) = samples.modest_case(edit rng)
+  (source, target, drawn) = samples.modest_case(edit rng)
+  plan = Plan(Grid(source), Grid(target))
   for has_sensors in [false, true] {
     var amounts = drawn.map(amount => amount.abs() >> rng.below(50))
     for _ in 0..5 {
@@ -61,7 +64,8 @@ test "no loss makes an amount negative, with no sensors or as they come and go" 
 
 test "with no layer held, the amounts and the report are bring_back's" (seed: u64) {
   var rng = random.new(seed)
-  (plan, original) = samples.modest_case(edit rng)
+  (source, target, original) = samples.modest_case(edit rng)
+  plan = Plan(Grid(source), Grid(target))
   revised = samples.modest_revision(edit rng, plan.convert(original).amounts)
   usual = plan.bring_back(original, revised)
   back = plan.bring_back_holding(original, revised, original.map(_ => false))
@@ -71,9 +75,9 @@ test "with no layer held, the amounts and the report are bring_back's" (seed: u6
 
 test "holding a layer only matters to those that share a target layer with it" (seed: u64) {
   var rng = random.new(seed)
-  (plan, original) = samples.modest_case(edit rng)
+  (source, target, original) = samples.modest_case(edit rng)
+  plan = Plan(Grid(source), Grid(target))
   revised = samples.modest_revision(edit rng, plan.convert(original).amounts)
-  (source, target) = (plan.source.boundaries, plan.target.boundaries)
   var held = samples.held(edit rng, original.size)
   before = plan.bring_back_holding(original, revised, held).amounts
   layer = rng.below(original.size)

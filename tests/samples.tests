@@ -1,7 +1,6 @@
 // Draws grids and profiles of every magnitude, since the arithmetic's hard cases depend on that.
 
 import random { Rng }
-import regrid { Grid, Plan }
 
 // Any Int that fits in this many bits.
 pub fn number(edit rng: Rng, bits: Int) -> Int { Int.wrap(rng.next()) >> (64 - bits) }
@@ -80,9 +79,9 @@ pub fn long_case(edit rng: Rng, from: Size, to: Size) -> (List<Int>, List<Int>, 
 
 // A long case whose amounts total an Int many times over, so that no modest revision overflows.
 // Most get a narrow plan, whose conversions come from floats.
-pub fn modest_case(edit rng: Rng) -> (Plan, List<Int>) {
+pub fn modest_case(edit rng: Rng) -> (List<Int>, List<Int>, List<Int>) {
   (source, target, drawn) = long_case(edit rng, rng.between(1, 100), rng.between(1, 100))
-  (Plan(Grid(source), Grid(target)), drawn.map(amount => amount >> 12))
+  (source, target, drawn.map(amount => amount >> 12))
 }
 
 // A source that gets a narrow plan, with room for `narrow_within` to pick its boundaries.
